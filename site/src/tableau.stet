@@ -1,0 +1,102 @@
+// Where every card is. This file only moves cards about, and game.stet says when that's allowed.
+import ./card { Card, pack_size }
+import ./floor { Tile, tile_count }
+
+pub const hand_size = 4
+pub const run_length = 6
+
+pub const new_pack: List<Card> = List.filled_by(pack_size, card => card)
+
+// A place that a card can be lifted from. In a pile, index 0 is the card on the floor.
+pub type Place = hand(index: Size) | pile(tile: Tile, index: Size)
+
+pub type Tableau {
+  // The next card to be drawn is the last.
+  pub readonly deck: List<Card>,
+  pub readonly hand: List<Card> = [],
+  pub readonly piles: [List<Card>; tile_count] = [[]; tile_count],
+  // The runs that have been rescued hang here, one after another.
+  pub readonly line: List<Card> = [],
+  // Each tile keeps the pulp of the cards that were lost on it.
+  pub readonly pulp: [List<Card>; tile_count] = [[]; tile_count],
+}
+  // No card is ever lost or copied.
+  claim every card: Card {
+    @deck.count_of(card)
+        + @hand.count_of(card)
+        + @line.count_of(card)
+        + @piles.sum(pile => pile.count_of(card))
+        + @pulp.sum(heap => heap.count_of(card))
+      == 1
+  }
+  claim @hand.size <= hand_size and @line.size % run_length == 0
+
+pub fn Tableau.new(take deck: List<Card>) -> Tableau {
+  proved require is_permutation(deck, new_pack)
+
+  prove every card: Card { new_pack.count_of(card) == 1 }
+  prove every card: Card { deck.count_of(card) == 1 } by {
+    permutation_count_of(deck, new_pack, card)
+  }
+
+  Tableau { deck }
+}
+
+pub fn Tableau.deal_to(edit self, tile: Tile) {
+  if @deck.pop() is some(card) { @piles[tile].push(card) }
+}
+
+pub fn Tableau.fill_hand(edit self) {
+  while @hand.size < hand_size {
+    card = @deck.pop() else break
+    @hand.push(card)
+  }
+}
+
+pub fn Tableau.place_of(self, card: Card) -> Place? {
+  claim match result {
+    some(:hand(index)) => @hand.get(index) == card
+    some(:pile(tile, index)) => @piles[tile].get(index) == card
+    none => not @hand.has(card) and every pile in @piles { not pile.has(card) }
+  }
+
+  if @hand.find(card) is some(index) { return :hand(index) }
+  for tile in 0..tile_count {
+    if @piles[tile].find(card) is some(index) { return :pile(tile, index) }
+  }
+
+  none
+}
+
+// What comes up when `card` is lifted: itself, and then whatever lies on it.
+pub fn Tableau.lifted_with(self, card: Card) -> List<Card> {
+  match @place_of(card) {
+    some(:hand(_)) => [card]
+    some(:pile(tile, index)) => @piles[tile][index..]
+    none => []
+  }
+}
+
+pub fn Tableau.lay(edit self, card: Card, to: Tile) {
+  match @place_of(card) else return {
+    :hand(index) => @piles[to].push(@hand.remove(index))
+    :pile(from, index) => {
+      lifted = @piles[from].split_off(index)
+      @piles[to].append(lifted)
+    }
+  }
+}
+
+// Moves the top of a pile to the line.
+pub fn Tableau.hang_run(edit self, tile: Tile) {
+  require @piles[tile].size >= run_length
+
+  @line.append(@piles[tile].split_off(@piles[tile].size - run_length))
+}
+
+// Drops a card out of its pile, which closes up.
+pub fn Tableau.dissolve(edit self, tile: Tile, index: Size) {
+  require index < @piles[tile].size
+
+  @pulp[tile].push(@piles[tile].remove(index))
+}
