@@ -1,0 +1,135 @@
+// The rules of play: the deal, the moves, and what the water does after each.
+import random
+import ./card { Card, Face, Wetness, pack_size, wetter }
+import ./floor { Floor, Tile, tile_count, tiles }
+import ./tableau { Tableau, hand_size, new_pack, run_length }
+
+const piles_dealt = 12
+const cards_in_a_dealt_pile = 3
+
+// Eight runs take 48 cards, which leaves four that can be lost.
+pub const runs_to_escape = 8
+
+pub type Move = draw | lay(card: Card, tile: Tile)
+
+pub table Refusal | reason: Str {
+  escaped         | "You're out already."
+  empty_deck      | "The deck is empty."
+  full_hand       | "Your hand is full. Lay a card before you draw."
+  out_of_reach    | "That card can't be lifted."
+  same_tile       | "It's there already."
+  open_water      | "Cards can't be laid on open water."
+  not_a_run       | "Only a run can go on another pile. A mixed pile needs a bare tile."
+  no_fit          | "That doesn't fit. Go down by one, in the other color."
+}
+
+pub type Game {
+  pub readonly floor: Floor,
+  pub readonly tableau: Tableau,
+  pub readonly wetness: [Wetness; pack_size] = [:dry; pack_size],
+}
+
+// The same number always gives the same floor and the same cards.
+pub fn Game.deal(number: Int) -> Game {
+  var rng = random.new(number)
+  floor = Floor.uneven(edit rng)
+  var deck = new_pack
+  rng.shuffle(edit deck)
+
+  var tableau = Tableau(deck)
+  for tile in rng.sample(tiles.filter(tile => tile != floor.leak()), piles_dealt) {
+    for _ in 0..cards_in_a_dealt_pile { tableau.deal_to(tile) }
+  }
+
+  tableau.fill_hand()
+  Game { floor, tableau }
+}
+
+pub fn Game.face(self, card: Card) -> Face { Face.of(card, @wetness[card]) }
+pub fn Game.pile(self, tile: Tile) -> [Card] { @tableau.piles[tile] }
+pub fn Game.runs_rescued(self) -> Int { @tableau.line.size / run_length }
+pub fn Game.has_escaped(self) -> Bool { @runs_rescued() >= runs_to_escape }
+
+pub fn Game.is_run(self, cards: [Card]) -> Bool {
+  claim result == every i in 1..cards.size { @face(cards[i]).fits_on(@face(cards[i - 1])) }
+
+  for i in 1..cards.size {
+    if not @face(cards[i]).fits_on(@face(cards[i - 1])) { return false }
+  }
+
+  true
+}
+
+// Why a move can't be made, or none if it can.
+pub fn Game.refusal(self, move: Move) -> Refusal? {
+  if @has_escaped() { return :escaped }
+  match move {
+    :draw if @tableau.deck.is_empty() => :empty_deck
+    :draw if @tableau.hand.size == hand_size => :full_hand
+    :draw => none
+    :lay(card, tile) => @refusal_to_lay(card, tile)
+  }
+}
+
+fn Game.refusal_to_lay(self, card: Card, tile: Tile) -> Refusal? {
+  lifted = @tableau.lifted_with(card)
+  if lifted.is_empty() { return :out_of_reach }
+  if @pile(tile).has(card) { return :same_tile }
+  top = @pile(tile).last() else return if @floor.is_flooded(tile) { :open_water } else { none }
+  if not @is_run(lifted) { return :not_a_run }
+  if @face(card).fits_on(@face(top)) { none } else { :no_fit }
+}
+
+pub fn Game.allows(self, move: Move) -> Bool { @refusal(move) is none }
+
+pub fn Game.play(edit self, move: Move) {
+  claim succeeds == (old self).allows(move)
+  claim if fails { identical(self, old self) }
+
+  // No card recovers, and none skips a stage.
+  claim every card: Card { Int(@wetness[card]) - Int(old @wetness[card]) is 0 | 1 }
+
+  if @refusal(move) is some(refusal) { fail refusal }
+  match move {
+    :draw => @tableau.fill_hand()
+    :lay(card, tile) => @tableau.lay(card, tile)
+  }
+
+  // A run that the move completes is snatched up before the water gets to it.
+  @rescue_runs()
+  @floor.spread()
+  @soak()
+  @clear_pulp()
+  @rescue_runs()
+}
+
+fn Game.rescue_runs(edit self) {
+  for tile in 0..tile_count {
+    while @pile(tile).size >= run_length and @is_run(@pile(tile)[@pile(tile).size - run_length..]) {
+      @tableau.hang_run(tile)
+    }
+  }
+}
+
+pub fn Game.lies_in_water(self, card: Card) -> Bool {
+  @floor.puddle.any(tile => @pile(tile).has(card))
+}
+
+fn Game.soak(edit self) {
+  claim every card: Card {
+    @wetness[card]
+      == if @lies_in_water(card) { wetter(old @wetness[card]) } else { old @wetness[card] }
+  }
+
+  for card in 0..pack_size {
+    if @lies_in_water(card) { @wetness[card] = wetter(@wetness[card]) }
+  }
+}
+
+fn Game.clear_pulp(edit self) {
+  for tile in 0..tile_count {
+    while @pile(tile).find_where(card => @wetness[card] == :pulp) is some(index) {
+      @tableau.dissolve(tile, index)
+    }
+  }
+}

@@ -1,0 +1,98 @@
+import ./staging { cards, named }
+
+// A level floor with the leak at A1, so the water goes on to B1, C1 and so on in reading order.
+// The piles go on the first tiles, and the hand is drawn from what's left.
+pub fn staged(piles: [Str], hand: Str = "") -> Game {
+  chosen = piles.flat_map(pile => cards(pile)) + cards(hand)
+  var tableau = Tableau(new_pack.filter(card => not chosen.has(card)) + chosen.reversed())
+  for tile, pile in piles {
+    for _ in cards(pile) { tableau.deal_to(tile) }
+  }
+
+  tableau.fill_hand()
+  Game { floor: Floor([1; tile_count], 0), tableau }
+}
+
+// Spends moves on carrying a card from the hand to and fro, far from the water.
+fn pass(edit game: Game, moves: Int) {
+  card = game.pile(18).first() else game.pile(19).first() else game.tableau.hand[0]
+  for _ in 0..moves {
+    game.play(:lay(card, if game.pile(18).is_empty() { 18 } else { 19 }))
+  }
+}
+
+test "a deal has twelve dry piles of three, a hand of four, and nothing on the leak" (number: u32) {
+  game = Game.deal(number)
+  expect game.tableau.piles.count(pile => pile.size == 3) == 12
+  expect game.tableau.hand.size == 4 and game.tableau.deck.size == 12
+  expect game.pile(game.floor.leak()).is_empty() and game.wetness.all(it => it == :dry)
+}
+
+test "each move that breaks a rule is refused for its own reason" {
+  game = staged(["", "9c 8h 7s", "9s", "2d Kc", "3c", "9d"])
+  expect game.allows(:lay(named("8h"), 2))
+  expect game.refusal(:lay(named("8h"), 5)) == :no_fit
+  expect game.refusal(:lay(named("8h"), 1)) == :same_tile
+  expect game.refusal(:lay(named("8h"), 0)) == :open_water
+  expect game.refusal(:lay(named("2d"), 4)) == :not_a_run
+  expect game.allows(:lay(named("2d"), 10))
+  expect game.refusal(:lay(named("As"), 10)) == :out_of_reach
+  expect game.refusal(:draw) == :full_hand
+}
+
+test "a pile goes damp, soaked and then to pulp, starting when its tile goes under" {
+  var game = staged(["", "9c 2h"])
+  var seen = List<Wetness>()
+  for _ in 0..6 {
+    pass(edit game, 1)
+    seen.push(game.wetness[named("2h")])
+  }
+
+  expect seen == [:dry, :dry, :damp, :soaked, :pulp, :pulp]
+  expect game.pile(1).is_empty() and game.tableau.pulp[1] == cards("9c 2h")
+}
+
+test "a pile that's lifted out gets no wetter, and no drier" {
+  var game = staged(["", "9c 2h"])
+  pass(edit game, 3)
+  game.play(:lay(named("9c"), 15))
+  pass(edit game, 10)
+  expect game.wetness[named("9c")] == :damp
+}
+
+test "a card that's laid on a pile in the water outlasts the soaked ones beneath it" {
+  var game = staged(["", "9c"], hand: "2d Kh")
+  pass(edit game, 4)
+  game.play(:lay(named("Kh"), 1))
+  expect game.pile(1) == cards("Kh") and game.wetness[named("Kh")] == :damp
+}
+
+test "the sixth card of a run rescues it, and the fifth doesn't" {
+  var game = staged(["", "", "", "Ks 9c 8h 7s 6d"], hand: "5c 4h")
+  game.play(:lay(named("5c"), 3))
+  expect game.runs_rescued() == 0
+  game.play(:lay(named("4h"), 3))
+  expect game.tableau.line == cards("9c 8h 7s 6d 5c 4h") and game.pile(3) == cards("Ks")
+}
+
+test "a run that's completed in the water is rescued before it would turn to pulp" {
+  var game = staged(["", "9c 2h 7s Kd 5c"], hand: "2d Qh")
+  pass(edit game, 4)
+  game.play(:lay(named("Qh"), 1))
+  expect game.runs_rescued() == 1 and game.wetness[named("Qh")] == :dry
+}
+
+test "the water can complete a run, by washing out its colors" {
+  var game = staged(["", "9c 8c 7c 6c 5c 4c"])
+  pass(edit game, 2)
+  expect game.runs_rescued() == 0
+  pass(edit game, 1)
+  expect game.runs_rescued() == 1
+}
+
+test "a draw is a move, however few cards it takes" {
+  var game = staged([])
+  pass(edit game, 1)
+  game.play(:draw)
+  expect game.tableau.hand.size == 4 and game.floor.creep == 2
+}
