@@ -72,15 +72,26 @@ pub fn Game.refusal(self, move: Move) -> Refusal? {
 }
 
 fn Game.refusal_to_lay(self, card: Card, tile: Tile) -> Refusal? {
-  lifted = @tableau.lifted_with(card)
-  if lifted.is_empty() { return :out_of_reach }
-  if @pile(tile).has(card) { return :same_tile }
+  place = @tableau.place_of(card) else return :out_of_reach
+  if place is :pile(from, _) and from == tile { return :same_tile }
   top = @pile(tile).last() else return if @floor.is_flooded(tile) { :open_water } else { none }
-  if not @is_run(lifted) { return :not_a_run }
+  if place is :pile(from, index) and not @is_run(@pile(from)[index..]) { return :not_a_run }
   if @face(card).fits_on(@face(top)) { none } else { :no_fit }
 }
 
 pub fn Game.allows(self, move: Move) -> Bool { @refusal(move) is none }
+
+pub fn Game.legal_moves(self) -> List<Move> {
+  var moves = List<Move>()
+  if @allows(:draw) { moves.push(:draw) }
+  for card in @tableau.hand + @tableau.piles.flat_map(pile => pile) {
+    for tile in tiles {
+      if @allows(:lay(card, tile)) { moves.push(:lay(card, tile)) }
+    }
+  }
+
+  moves
+}
 
 pub fn Game.play(edit self, move: Move) {
   claim succeeds == (old self).allows(move)

@@ -14,7 +14,7 @@ pub fn staged(piles: [Str], hand: Str = "") -> Game {
 }
 
 // Spends moves on carrying a card from the hand to and fro, far from the water.
-fn pass(edit game: Game, moves: Int) {
+pub fn pass(edit game: Game, moves: Int) {
   card = game.pile(18).first() else game.pile(19).first() else game.tableau.hand[0]
   for _ in 0..moves {
     game.play(:lay(card, if game.pile(18).is_empty() { 18 } else { 19 }))

@@ -1,0 +1,84 @@
+// How a game stands: whether it's over, and what it has scored.
+import ./card { Card, Wetness, pack_size }
+import ./floor { Tile, tile_count }
+import ./game { Game, Move }
+import ./tableau { hand_size, run_length }
+
+pub type Outcome = playing | escaped | stuck
+
+pub fn outcome(game: Game) -> Outcome {
+  claim (result == :escaped) == game.has_escaped()
+  claim (result == :stuck)
+    == (not game.has_escaped() and every move: Move { not game.allows(move) })
+
+  // Nobody is told that they're stuck while they could draw, or put a card down on dry floor.
+  claim if result == :stuck {
+    game.tableau.deck.is_empty() or game.tableau.hand.size == hand_size
+  }
+
+  claim if result == :stuck and not game.tableau.hand.is_empty() {
+    every tile: Tile {
+      game.floor.is_flooded(tile) or not game.pile(tile).is_empty()
+    }
+  }
+
+  if game.has_escaped() { return :escaped }
+  if game.allows(:draw) or can_lay(game) { return :playing }
+  prove every move: Move { not game.allows(move) } by { cases move }
+  prove every tile: Tile {
+    game.tableau.hand.is_empty() or not game.allows(:lay(game.tableau.hand[0], tile))
+  }
+
+  :stuck
+}
+
+fn can_lay(game: Game) -> Bool {
+  claim result == any card: Card { has_somewhere_to_go(game, card) }
+
+  for card in 0..pack_size {
+    if has_somewhere_to_go(game, card) { return true }
+  }
+
+  false
+}
+
+fn has_somewhere_to_go(game: Game, card: Card) -> Bool {
+  claim result == any tile: Tile { game.allows(:lay(card, tile)) }
+
+  for tile in 0..tile_count {
+    if game.allows(:lay(card, tile)) { return true }
+  }
+
+  false
+}
+
+// The cards that are neither rescued nor pulp.
+pub fn cards_left(game: Game) -> Int { pack_size - game.tableau.line.size - cards_lost(game) }
+
+pub fn cards_lost(game: Game) -> Int { game.tableau.pulp.sum(heap => heap.size) }
+
+// The most runs that there are still enough cards for, counting those on the line.
+pub fn runs_possible(game: Game) -> Int { game.runs_rescued() + cards_left(game) / run_length }
+
+pub const points_for_a_run = 40
+pub const points_for_a_dry_tile = 25
+
+pub table points_for_a_card(wetness: Wetness) -> Int {
+  :dry  => 10
+  :damp => 5
+  else  => 0
+}
+
+// What each rescued run is worth, in the order that they were rescued.
+pub fn run_scores(game: Game) -> List<Int> {
+  List.filled_by(game.runs_rescued(), index => {
+    run = game.tableau.line[index * run_length..(index + 1) * run_length]
+    points_for_a_run + run.sum(card => points_for_a_card(game.wetness[card]))
+  })
+}
+
+pub fn escape_bonus(game: Game) -> Int {
+  if game.has_escaped() { game.floor.dry_count() * points_for_a_dry_tile } else { 0 }
+}
+
+pub fn score(game: Game) -> Int { run_scores(game).sum() + escape_bonus(game) }
