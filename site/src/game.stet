@@ -28,6 +28,14 @@ pub type Game {
   pub readonly tableau: Tableau,
   pub readonly wetness: [Wetness; pack_size] = [:dry; pack_size],
 }
+  // Nothing hangs on the line but true runs, and they stay that way.
+  claim every i in 1..@tableau.line.size {
+    i % run_length == 0 or follows(@wetness, @tableau.line[i], @tableau.line[i - 1])
+  }
+
+spec fn follows(wetness: [Wetness; pack_size], upper: Card, under: Card) -> Bool {
+  Face.of(upper, wetness[upper]).fits_on(Face.of(under, wetness[under]))
+}
 
 // The same number always gives the same floor and the same cards.
 pub fn Game.deal(number: Int) -> Game {
@@ -100,6 +108,25 @@ pub fn Game.play(edit self, move: Move) {
   // No card recovers, and none skips a stage.
   claim every card: Card { Int(@wetness[card]) - Int(old @wetness[card]) is 0 | 1 }
 
+  // Every move lets in more water, and the puddle takes nothing but the lowest tile on its shore.
+  claim fails
+    or @floor.water() == old @floor.water() + 1
+    or every tile: Tile { @floor.is_flooded(tile) }
+  claim every tile: Tile {
+    @floor.is_flooded(tile) == (old @floor).is_flooded(tile) or (old @floor).next_tile() == tile
+  }
+
+  // The water never harms a card that's in the hand or on a dry tile.
+  claim every card in @tableau.hand { @wetness[card] == old @wetness[card] }
+  claim every tile: Tile {
+    @floor.is_flooded(tile) or every card in @pile(tile) { @wetness[card] == old @wetness[card] }
+  }
+
+  // No pulp is left in a pile.
+  claim fails or every tile: Tile {
+    every card in @pile(tile) { @wetness[card] != :pulp }
+  }
+
   if @refusal(move) is some(refusal) { fail refusal }
   match move {
     :draw => @tableau.fill_hand()
@@ -109,12 +136,18 @@ pub fn Game.play(edit self, move: Move) {
   // A run that the move completes is snatched up before the water gets to it.
   @rescue_runs()
   @floor.spread()
+  proof @tableau.is_in_one_place()
   @soak()
   @clear_pulp()
   @rescue_runs()
 }
 
 fn Game.rescue_runs(edit self) {
+  claim @tableau.hand == old @tableau.hand
+  claim every tile: Tile {
+    every card in @pile(tile) { (old self).pile(tile).has(card) }
+  }
+
   for tile in 0..tile_count {
     while @pile(tile).size >= run_length and @is_run(@pile(tile)[@pile(tile).size - run_length..]) {
       @tableau.hang_run(tile)
@@ -132,15 +165,30 @@ fn Game.soak(edit self) {
       == if @lies_in_water(card) { wetter(old @wetness[card]) } else { old @wetness[card] }
   }
 
+  proof @tableau.is_in_one_place()
+  var after = @wetness
   for card in 0..pack_size {
-    if @lies_in_water(card) { @wetness[card] = wetter(@wetness[card]) }
+    if @lies_in_water(card) { after[card] = wetter(@wetness[card]) }
   }
+
+  @wetness = after
 }
 
 fn Game.clear_pulp(edit self) {
+  claim @tableau.hand == old @tableau.hand
+  claim every tile: Tile {
+    every card in @pile(tile) { (old self).pile(tile).has(card) and @wetness[card] != :pulp }
+  }
+
   for tile in 0..tile_count {
-    while @pile(tile).find_where(card => @wetness[card] == :pulp) is some(index) {
-      @tableau.dissolve(tile, index)
+    invariant @tableau.hand == old @tableau.hand and @tableau.line == old @tableau.line
+    invariant @wetness == old @wetness and identical(@floor, old @floor)
+    invariant every other: Tile {
+      every card in @pile(other) {
+        (old self).pile(other).has(card) and (other >= tile or @wetness[card] != :pulp)
+      }
     }
+
+    @tableau.dissolve(tile, @wetness)
   }
 }

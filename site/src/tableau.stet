@@ -1,5 +1,5 @@
 // Where every card is. This file only moves cards about, and game.stet says when that's allowed.
-import ./card { Card, pack_size }
+import ./card { Card, Wetness, pack_size }
 import ./floor { Tile, tile_count }
 
 pub const hand_size = 4
@@ -94,9 +94,22 @@ pub fn Tableau.hang_run(edit self, tile: Tile) {
   @line.append(@piles[tile].split_off(@piles[tile].size - run_length))
 }
 
-// Drops a card out of its pile, which closes up.
-pub fn Tableau.dissolve(edit self, tile: Tile, index: Size) {
-  require index < @piles[tile].size
+// Drops the pulp out of a pile, which closes up.
+pub fn Tableau.dissolve(edit self, tile: Tile, wetness: [Wetness; pack_size]) {
+  lost = @piles[tile].filter(card => wetness[card] == :pulp)
+  @piles[tile].retain(card => wetness[card] != :pulp)
+  @pulp[tile].append(lost)
+}
 
-  @pulp[tile].push(@piles[tile].remove(index))
+// A card that's in a pile is nowhere else.
+pub proof fn Tableau.is_in_one_place(self) {
+  claim every tile: Tile {
+    every card in @piles[tile] { not @hand.has(card) }
+  }
+
+  claim every tile: Tile {
+    every other: Tile {
+      tile == other or every card in @piles[tile] { not @piles[other].has(card) }
+    }
+  }
 }

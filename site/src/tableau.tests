@@ -26,7 +26,9 @@ test "a card in the deck can't be lifted" {
 
 test "a pile closes up over a card that dissolves" {
   var tableau = dealt()
-  tableau.dissolve(0, 1)
+  var wetness = [Wetness.soaked; pack_size]
+  wetness[50] = :pulp
+  tableau.dissolve(0, wetness)
   expect tableau.piles[0] == [51, 49] and tableau.pulp[0] == [50]
 }
 
