@@ -1,0 +1,62 @@
+// Where everything goes on a canvas of any size. The wall is along the top, and the bench with the
+// deck and the hand is beside the floor on a wide canvas, or below it on a tall one.
+import ./floor { Tile, column_of, columns, row_of, rows }
+import ./geometry { Area, Point }
+
+// A card's height over its width.
+pub const card_shape = 1.4
+
+pub type Layout {
+  pub readonly width: F64,
+  pub readonly height: F64,
+  pub readonly wall: Area,
+  pub readonly floor: Area,
+  pub readonly bench: Area,
+}
+
+pub fn Layout.new(width: F64, height: F64) -> Layout {
+  is_wide = width > height
+  wall = Area { x: 0.0, y: 0.0, width, height: height * if is_wide { 0.17 } else { 0.125 } }
+  room = Area { x: 0.0, y: wall.height, width, height: height - wall.height }
+  floor = if is_wide {
+    Area { ..room, width: width - min(width * 0.19, room.height * 0.42) }
+  } else {
+    Area { ..room, height: room.height - min(height * 0.15, width * 0.25) }
+  }
+
+  bench = if is_wide {
+    Area { ..room, x: floor.width, width: width - floor.width }
+  } else {
+    Area { ..room, y: floor.bottom(), height: height - floor.bottom() }
+  }
+
+  Layout { width, height, wall, floor, bench }
+}
+
+pub fn Layout.is_wide(self) -> Bool { @width > @height }
+
+pub fn Layout.tile(self, tile: Tile) -> Area {
+  (width, height) = (@floor.width / F64(columns), @floor.height / F64(rows))
+  Area { x: width * F64(column_of(tile)), y: @floor.y + height * F64(row_of(tile)), width, height }
+}
+
+// The size of small things, such as grout and lettering. It's 1 on a laptop.
+pub fn Layout.unit(self) -> F64 { (@floor.width * @floor.height).sqrt() / 780.0 }
+
+pub fn Layout.door(self) -> Area {
+  height = @wall.height * 0.92
+  width = height * 0.66
+  middle = if @is_wide() { @bench.center().x } else { @width - width * 0.7 }
+  Area { x: middle - width / 2.0, y: @wall.height - height, width, height }
+}
+
+// The crack in the pipe, above the tile that it drips on.
+pub fn Layout.crack(self, leak: Tile) -> Point {
+  Point { x: @tile(leak).center().x, y: @wall.height * 0.89 }
+}
+
+// A point on the washing line, which sags between its two ends.
+pub fn Layout.along_line(self, share: F64) -> Point {
+  length = min(@floor.width, @door().x - 6.0)
+  Point { x: length * share, y: @wall.height * (0.08 + 0.4 * share * (1.0 - share)) }
+}

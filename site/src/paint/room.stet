@@ -1,0 +1,135 @@
+// The parts of the picture that stay still: the wall, the pipe, the tiles and the bench.
+import browser
+import ../floor { Floor, Tile, column_of, highest, row_of, tile_at, tiles }
+import ../geometry { Area, Point, mix }
+import ../layout { Layout }
+import ./pen { Pen, draw_line, fill_box, fill_disc, glow, outline_box, scatter, shade_box, write }
+
+pub fn paint(pen: Pen, layout: Layout, floor: Floor) {
+  fill_box(pen, layout.floor, "#1b1512")
+  for tile in tiles { paint_tile(pen, layout, floor, tile) }
+  glow(pen, layout.floor.center(), layout.floor.width * 0.6, "255 214 150", 0.1)
+  paint_bench(pen, layout)
+  paint_wall(pen, layout)
+  paint_pipe(pen, layout, floor.leak())
+  paint_line(pen, layout)
+}
+
+// A higher tile is paler and thicker, and shades the lower ones beside it.
+fn paint_tile(pen: Pen, layout: Layout, floor: Floor, tile: Tile) {
+  unit = layout.unit()
+  height = floor.heights[tile]
+  share = F64(height) / F64(highest)
+  hue = mix(12.0, 30.0, share)
+  lightness = mix(17.0, 54.0, share)
+  slab = layout.tile(tile).inset(1.5 * unit)
+  top = Area { ..slab, height: slab.height - mix(2.0, 15.0, share) * unit }
+
+  fill_box(pen, slab, "hsl({hue} 32% {lightness * 0.52}%)", radius: 7.0 * unit)
+  shades = ["hsl({hue} 34% {lightness + 2.0}%)", "hsl({hue} 36% {lightness - 2.0}%)"]
+  shade_box(pen, top, [shades[0], shades[1]], radius: 7.0 * unit)
+  outline_box(pen, top.inset(unit), "rgb(255 230 190 / 0.1)", unit, radius: 6.0 * unit)
+  paint_wear(pen, top, tile, unit)
+  paint_shadows(pen, top, floor, tile, unit)
+
+  size = max(13.0 * unit, 10.0)
+  corner = Point { x: top.x + size * 1.2, y: top.bottom() - size * 0.8 }
+  write(pen, "▴{height}", corner, size, if height > 6 { "#33200f" } else { "#f0dcc0" })
+}
+
+fn paint_wear(pen: Pen, top: Area, tile: Tile, unit: F64) {
+  for speck in 0..60 {
+    center = top.inset(4.0 * unit).at(scatter(tile, speck), scatter(tile + 20, speck))
+    color = if speck % 2 == 0 { "rgb(0 0 0 / 0.08)" } else { "rgb(255 235 200 / 0.06)" }
+    fill_disc(pen, center, mix(0.5, 2.2, scatter(tile + 40, speck)) * unit, color)
+  }
+
+  if scatter(tile, 99) < 0.3 {
+    start = mix(0.1, 0.7, scatter(tile, 98))
+    crack = List.filled_by(5, i => top.at(start + scatter(tile, i) * 0.05 * F64(i), 0.09 * F64(i)))
+    draw_line(pen, crack, "rgb(20 10 5 / 0.35)", unit)
+  }
+}
+
+fn paint_shadows(pen: Pen, top: Area, floor: Floor, tile: Tile, unit: F64) {
+  (column, row) = (column_of(tile), row_of(tile))
+  from_behind = step_up(floor, tile, tile_at(column, row - 1)) * 5.0 * unit
+  shade_box(pen, Area { ..top, height: from_behind }, ["rgb(10 5 0 / 0.45)", "rgb(10 5 0 / 0)"])
+  from_left = step_up(floor, tile, tile_at(column - 1, row)) * 3.0 * unit
+  for layer in 1..=4 {
+    fill_box(pen, Area { ..top, width: from_left * F64(layer) / 4.0 }, "rgb(10 5 0 / 0.08)")
+  }
+}
+
+// How much higher a neighbor is. Where there's none, it's the wall.
+fn step_up(floor: Floor, tile: Tile, neighbor: Tile?) -> F64 {
+  other = neighbor else return 5.0
+  F64(max(floor.heights[other] - floor.heights[tile], 0))
+}
+
+fn paint_bench(pen: Pen, layout: Layout) {
+  bench = layout.bench
+  fill_box(pen, bench, "#17100b")
+  for i in 0..3 {
+    share = F64(i) / 3.0
+    plank = if layout.is_wide() {
+      Area { ..bench, x: bench.at(share, 0.0).x, width: bench.width / 3.0 }
+    } else {
+      Area { ..bench, y: bench.at(0.0, share).y, height: bench.height / 3.0 }
+    }
+
+    fill_box(pen, plank.inset(0.7), "hsl(26 30% {mix(16.0, 20.0, scatter(i, 5))}%)", radius: 2.0)
+    for grain in 0..9 {
+      (side, start) = (scatter(i, grain), scatter(grain, i) * 0.6)
+      ends = if layout.is_wide() {
+        [plank.at(side, start), plank.at(side, start + 0.4)]
+      } else {
+        [plank.at(start, side), plank.at(start + 0.4, side)]
+      }
+
+      draw_line(pen, ends, "rgb(0 0 0 / 0.13)", 1.0)
+    }
+  }
+}
+
+fn paint_wall(pen: Pen, layout: Layout) {
+  fill_box(pen, layout.wall, "#0f1b1c")
+  height = layout.wall.height / 5.0
+  width = height * 2.6
+  for course in 0..5 {
+    for i in 0..(layout.width / width).to_int_clamped(0, 200) + 2 {
+      x = (F64(i) - F64(course % 2) / 2.0) * width
+      brick = Area { x, y: F64(course) * height, width, height }
+      lightness = mix(14.0, 19.0, scatter(course, i))
+      fill_box(pen, brick.inset(1.0), "hsl(178 24% {lightness}%)", radius: 2.0)
+    }
+  }
+
+  shade_box(pen, layout.wall, ["rgb(0 0 0 / 0.4)", "rgb(0 0 0 / 0)", "rgb(0 0 0 / 0.25)"])
+}
+
+fn paint_pipe(pen: Pen, layout: Layout, leak: Tile) {
+  crack = layout.crack(leak)
+  bore = layout.wall.height * 0.1
+  copper: [Str; 4] = ["#7a4526", "#e0a06a", "#a05f34", "#47260f"]
+  length = layout.along_line(1.0).x
+  shade_box(pen, Area { x: 0.0, y: crack.y - bore / 2.0, width: length, height: bore }, copper)
+  for x in [bore, crack.x - bore, crack.x + bore, length] {
+    shade_box(
+      pen,
+      Area.around(Point { x, y: crack.y }, bore * 0.8, bore * 1.5),
+      copper,
+      radius: 2.0,
+    )
+  }
+
+  glow(pen, crack, bore * 1.6, "80 200 180", 0.65)
+  split = Area.around(crack, bore * 0.5, bore)
+  zigzag = [split.at(0.6, 0.1), split.at(0.1, 0.4), split.at(0.9, 0.6), split.at(0.4, 1.0)]
+  draw_line(pen, zigzag, "#0c1a1c", bore * 0.16)
+}
+
+fn paint_line(pen: Pen, layout: Layout) {
+  draw_line(pen, List.filled_by(33, i => layout.along_line(F64(i) / 32.0)), "#c9b791", 1.5)
+  fill_disc(pen, layout.along_line(1.0), 3.0, "#8b8f8c")
+}

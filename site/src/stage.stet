@@ -1,0 +1,45 @@
+// The canvases that the game is drawn on.
+import browser
+import ./layout { Layout }
+import ./paint/pen { Pen }
+import ./paint/room
+import ./session
+
+var layout = Layout(1280.0, 680.0)
+var pixel_ratio = 1.0
+
+pub view Stage() {
+  <div class="stage" on.mount={watch_size(element)}>
+    <canvas id="room" aria-hidden="true" on.mount={await keep_room_painted(element)}></canvas>
+  </div>
+}
+
+fn watch_size(stage: HTMLElement) {
+  ResizeObserver(_ => {
+    @layout = Layout(F64(max(stage.client_width, 200)), F64(max(stage.client_height, 200)))
+    @pixel_ratio = window.device_pixel_ratio
+  }).observe(stage)
+}
+
+fn keep_room_painted(canvas: HTMLCanvasElement) {
+  loop {
+    painted = (@layout, @pixel_ratio, session.game.floor.heights)
+    room.paint(fresh_pen(canvas) else return, @layout, session.game.floor)
+    await until (@layout, @pixel_ratio, session.game.floor.heights) != painted
+  }
+}
+
+// Wipes a canvas, and gives a pen that draws on it sharply in the layout's pixels.
+fn fresh_pen(canvas: HTMLCanvasElement) -> Pen? {
+  width = (@layout.width * @pixel_ratio).round().to_int_clamped(1, 8192)
+  height = (@layout.height * @pixel_ratio).round().to_int_clamped(1, 8192)
+  if canvas.width != width or canvas.height != height {
+    canvas.width = width
+    canvas.height = height
+  }
+
+  pen = try canvas.get_context("2d")
+  pen.set_transform(F64(width) / @layout.width, 0, 0, F64(height) / @layout.height, 0, 0)
+  pen.clear_rect(0, 0, @layout.width, @layout.height)
+  pen
+}
