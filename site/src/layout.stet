@@ -1,6 +1,7 @@
 // Where everything goes on a canvas of any size. The wall is along the top, and the bench with the
 // deck and the hand is beside the floor on a wide canvas, or below it on a tall one.
 import ./floor { Tile, column_of, columns, row_of, rows }
+import ./game { runs_to_escape }
 import ./geometry { Area, Point }
 
 // A card's height over its width.
@@ -59,4 +60,60 @@ pub fn Layout.crack(self, leak: Tile) -> Point {
 pub fn Layout.along_line(self, share: F64) -> Point {
   length = min(@floor.width, @door().x - 6.0)
   Point { x: length * share, y: @wall.height * (0.08 + 0.4 * share * (1.0 - share)) }
+}
+
+pub fn Layout.peg(self, run: Int) -> Point { @along_line((F64(run) + 0.5) / F64(runs_to_escape)) }
+
+// Piles fan out along whichever way a tile has more room.
+fn Layout.fans_across(self) -> Bool { @tile(0).width > @tile(0).height * 0.85 }
+
+pub fn Layout.card_width(self) -> F64 {
+  tile = @tile(0)
+  if @fans_across() {
+    min(tile.width * 0.44, tile.height * 0.53)
+  } else {
+    min(tile.width * 0.66, tile.height * 0.38)
+  }
+}
+
+// How far each card of a pile is from the one beneath it. A tall pile closes up to fit its tile.
+pub fn Layout.fan_step(self, count: Int) -> Point {
+  (tile, width) = (@tile(0), @card_width())
+  gaps = F64(max(count - 1, 1))
+  if @fans_across() {
+    Point { x: min(width * 0.4, (tile.width * 0.95 - width) / gaps) }
+  } else {
+    Point { y: min(width * 0.42, (tile.height * 0.97 - width * card_shape) / gaps) }
+  }
+}
+
+pub fn Layout.pile_slot(self, tile: Tile, index: Int, count: Int) -> Area {
+  from_middle = F64(index) - F64(count - 1) / 2.0
+  center = @tile(tile).at(0.5, if @fans_across() { 0.46 } else { 0.5 })
+  card_area(center + @fan_step(count) * from_middle, @card_width())
+}
+
+fn Layout.bench_card_width(self) -> F64 {
+  if @is_wide() { @bench.width * 0.37 } else { min(@bench.width * 0.15, @bench.height * 0.58) }
+}
+
+pub fn Layout.deck(self) -> Area {
+  center = if @is_wide() { @bench.at(0.5, 0.19) } else { @bench.at(0.125, 0.5) }
+  card_area(center, @bench_card_width())
+}
+
+pub fn Layout.hand_slot(self, index: Int) -> Area {
+  width = @bench_card_width()
+  center = if @is_wide() {
+    @bench.at(0.5, 0.57)
+      + Point { x: F64(index % 2) - 0.5, y: F64(index / 2) * 1.34 } * (width * 1.16)
+  } else {
+    @bench.at(0.37 + 0.172 * F64(index), 0.5)
+  }
+
+  card_area(center, width)
+}
+
+pub fn card_area(center: Point, width: F64) -> Area {
+  Area.around(center, width, width * card_shape)
 }

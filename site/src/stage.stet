@@ -1,8 +1,9 @@
 // The canvases that the game is drawn on.
 import browser
 import ./layout { Layout }
-import ./paint/pen { Pen }
+import ./paint/shapes { Pen }
 import ./paint/room
+import ./paint/scene
 import ./session
 
 var layout = Layout(1280.0, 680.0)
@@ -11,6 +12,7 @@ var pixel_ratio = 1.0
 pub view Stage() {
   <div class="stage" on.mount={watch_size(element)}>
     <canvas id="room" aria-hidden="true" on.mount={await keep_room_painted(element)}></canvas>
+    <canvas id="scene" aria-hidden="true" on.mount={await animate(element)}></canvas>
   </div>
 }
 
@@ -26,6 +28,13 @@ fn keep_room_painted(canvas: HTMLCanvasElement) {
     painted = (@layout, @pixel_ratio, session.game.floor.heights)
     room.paint(fresh_pen(canvas) else return, @layout, session.game.floor)
     await until (@layout, @pixel_ratio, session.game.floor.heights) != painted
+  }
+}
+
+fn animate(canvas: HTMLCanvasElement) {
+  loop {
+    _ = await Window.next_frame()
+    scene.paint(fresh_pen(canvas) else return, @layout, session.game)
   }
 }
 

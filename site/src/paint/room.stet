@@ -3,7 +3,9 @@ import browser
 import ../floor { Floor, Tile, column_of, highest, row_of, tile_at, tiles }
 import ../geometry { Area, Point, mix }
 import ../layout { Layout }
-import ./pen { Pen, draw_line, fill_box, fill_disc, glow, outline_box, scatter, shade_box, write }
+import ./shapes {
+  Pen, draw_line, fill_box, fill_disc, glow, outline_box, scatter, shade_box, write,
+}
 
 pub fn paint(pen: Pen, layout: Layout, floor: Floor) {
   fill_box(pen, layout.floor, "#1b1512")

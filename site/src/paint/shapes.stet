@@ -5,7 +5,7 @@ import ../geometry { Area, Point }
 
 pub type Pen = CanvasRenderingContext2D
 
-pub const serif = `Georgia, "Liberation Serif", serif`
+pub const serif = `Cambria, "Times New Roman", "Liberation Serif", serif`
 pub const sans = `system-ui, "Liberation Sans", sans-serif`
 
 pub fn trace_box(pen: Pen, area: Area, radius: F64) {

@@ -1,0 +1,26 @@
+// One frame of everything that lies on the room.
+import browser
+import ../game { Game }
+import ../layout { Layout }
+import ../poses { Pose, poses }
+import ./cards
+import ./shapes { Pen }
+
+pub fn paint(pen: Pen, layout: Layout, game: Game) {
+  for pose in poses(game, layout) { paint_card(pen, pose, game) }
+}
+
+fn paint_card(pen: Pen, pose: Pose, game: Game) {
+  pen.save()
+  pen.translate(pose.area.center().x, pose.area.center().y)
+  pen.rotate(pose.angle)
+  pen.scale(pose.area.width / 100.0, pose.area.width / 100.0)
+  if game.wetness[pose.card] != :pulp { cards.paint_shadow(pen, 0.0) }
+  if pose.is_face_up {
+    cards.paint_face(pen, pose.card, game.wetness[pose.card])
+  } else {
+    cards.paint_back(pen)
+  }
+
+  pen.restore()
+}
