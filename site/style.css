@@ -55,3 +55,52 @@ h1 span {
   width: 100%;
   height: 100%;
 }
+
+#scene {
+  touch-action: none;
+  user-select: none;
+  -webkit-tap-highlight-color: transparent;
+}
+
+.tally {
+  display: flex;
+  gap: 1.4rem;
+  margin: 0;
+  white-space: nowrap;
+}
+
+.tally div {
+  display: flex;
+  align-items: baseline;
+  gap: 0.45rem;
+}
+
+.tally dt {
+  color: #9db3b3;
+  font-size: 0.75rem;
+  letter-spacing: 0.06em;
+  text-transform: uppercase;
+}
+
+.tally dd {
+  margin: 0;
+  color: var(--lamp);
+  font-size: 1.15rem;
+  font-variant-numeric: tabular-nums;
+  font-weight: 700;
+}
+
+/* The footer's height is fixed, so that the floor doesn't shift under a finger as the words change. */
+.game > footer {
+  display: flex;
+  align-items: center;
+  gap: 1.5rem;
+  height: 3.25rem;
+  padding: 0 1rem;
+}
+
+.game > footer p {
+  flex: 1;
+  margin: 0;
+  line-height: 1.25;
+}

@@ -1,10 +1,25 @@
+import ./game { runs_to_escape }
+import ./outcome { cards_lost, score }
+import ./session
 import ./stage { Stage }
 
 view Page() {
   <main class="game dark">
     <header>
       <h1>"Patience " <span>"on a Wet Floor"</span></h1>
+      <Tally/>
     </header>
     <Stage/>
+    <footer>
+      <p role="status">{session.notice}</p>
+    </footer>
   </main>
+}
+
+view Tally() {
+  <dl class="tally">
+    <div><dt>"Score"</dt><dd>{score(session.game)}</dd></div>
+    <div><dt>"Runs"</dt><dd>"{session.game.runs_rescued()} of {runs_to_escape}"</dd></div>
+    <div><dt>"Pulped"</dt><dd>{cards_lost(session.game)}</dd></div>
+  </dl>
 }

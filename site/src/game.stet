@@ -1,7 +1,7 @@
 // The rules of play: the deal, the moves, and what the water does after each.
 import random
 import ./card { Card, Face, Wetness, pack_size, wetter }
-import ./floor { Floor, Tile, tile_count, tiles }
+import ./floor { Floor, Tile, moves_per_tile, tile_count, tiles }
 import ./tableau { Tableau, hand_size, new_pack, run_length }
 
 const piles_dealt = 12
@@ -155,8 +155,13 @@ fn Game.rescue_runs(edit self) {
   }
 }
 
-pub fn Game.lies_in_water(self, card: Card) -> Bool {
-  @floor.puddle.any(tile => @pile(tile).has(card))
+fn Game.lies_in_water(self, card: Card) -> Bool { @floor.puddle.any(tile => @pile(tile).has(card)) }
+
+// Whether the next move will pulp a card that's left where it is.
+pub fn Game.is_doomed(self, card: Card) -> Bool {
+  :pile(tile, _) = (@tableau.place_of(card) else return false) else return false
+  goes_under = @floor.next_tile() == tile and @floor.creep == moves_per_tile - 1
+  @wetness[card] == :soaked and (@floor.is_flooded(tile) or goes_under)
 }
 
 fn Game.soak(edit self) {

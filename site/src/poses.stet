@@ -7,7 +7,13 @@ import ./layout { Layout, card_area, card_shape }
 import ./tableau { run_length }
 
 // `angle` is in radians, clockwise.
-pub data Pose { card: Card, area: Area, angle: F64 = 0.0, is_face_up: Bool = true }
+pub data Pose {
+  card: Card,
+  area: Area,
+  angle: F64 = 0.0,
+  is_face_up: Bool = true,
+  is_lifted: Bool = false,
+}
 
 // Every card's pose, from the back of the picture to the front.
 pub fn poses(game: Game, layout: Layout) -> List<Pose> {
@@ -37,6 +43,16 @@ pub fn poses(game: Game, layout: Layout) -> List<Pose> {
   for index, card in game.tableau.hand { all.push(Pose { card, area: layout.hand_slot(index) }) }
   for index, card in game.tableau.line { all.push(hanging(card, index, layout)) }
   all
+}
+
+// Raises the cards that the player holds above the rest, and moves them as far as they're dragged.
+pub fn with_lifted(resting: [Pose], lifted: [Card], carried_by: Point) -> List<Pose> {
+  raised = resting.filter(pose => lifted.has(pose.card)).map(pose => {
+    center = pose.area.center() + carried_by - Point { y: pose.area.width * 0.12 }
+    Pose { ..pose, area: card_area(center, pose.area.width * 1.06), is_lifted: true }
+  })
+
+  resting.filter(pose => not lifted.has(pose.card)) + raised
 }
 
 // A rescued run hangs from its peg like a fan.

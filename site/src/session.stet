@@ -1,4 +1,48 @@
-// The game that's being played.
-import ./game { Game }
+// The game that's being played, and the cards that the player has picked up.
+import ./card { Card }
+import ./floor { Tile }
+import ./game { Game, Move }
+import ./narration
+import ./spots { Target }
 
 pub var game = Game.deal(1)
+pub var notice: Text = narration.opening
+
+// Lifting a card isn't a move. It stays in its place in the game until it's laid.
+pub var held: Card? = none
+pub live lifted: List<Card> = if @held is some(card) { @game.tableau.lifted_with(card) } else { [] }
+
+pub fn lift(card: Card) {
+  @held = card
+  @notice = narration.holding(@game, card)
+}
+
+pub fn put_back() {
+  if @held.take() is not none { @notice = "Put back. That wasn't a move." }
+}
+
+pub fn play(move: Move) {
+  @held = none
+  before = copy @game
+  @game.play(move) catch refusal {
+    @notice = refusal.reason
+    return
+  }
+
+  @notice = narration.news(before, @game)
+}
+
+pub fn lay_on(tile: Tile) {
+  card = @held else return
+  if @game.pile(tile).has(card) { put_back() } else { play(:lay(card, tile)) }
+}
+
+// A click draws, picks a card up, or puts down the one that's held.
+pub fn choose(target: Target) {
+  if target.spot is :deck { return play(:draw) }
+  if @held is some(card) and target.spot is :tile(tile) and not @game.pile(tile).has(card) {
+    return lay_on(tile)
+  }
+
+  if target.card is some(card) and @held != card { lift(card) } else { put_back() }
+}

@@ -4,6 +4,8 @@ import ./layout { Layout }
 import ./paint/shapes { Pen }
 import ./paint/room
 import ./paint/scene
+import ./pointer
+import ./poses { poses, with_lifted }
 import ./session
 
 var layout = Layout(1280.0, 680.0)
@@ -12,7 +14,15 @@ var pixel_ratio = 1.0
 pub view Stage() {
   <div class="stage" on.mount={watch_size(element)}>
     <canvas id="room" aria-hidden="true" on.mount={await keep_room_painted(element)}></canvas>
-    <canvas id="scene" aria-hidden="true" on.mount={await animate(element)}></canvas>
+    <canvas
+      id="scene"
+      aria-hidden="true"
+      on.mount={await animate(element)}
+      on.pointerdown={pointer.press(event, @layout)}
+      on.pointermove={pointer.move(event)}
+      on.pointerup={pointer.release(event, @layout)}
+      on.pointercancel={pointer.cancel(event)}
+    ></canvas>
   </div>
 }
 
@@ -34,7 +44,12 @@ fn keep_room_painted(canvas: HTMLCanvasElement) {
 fn animate(canvas: HTMLCanvasElement) {
   loop {
     _ = await Window.next_frame()
-    scene.paint(fresh_pen(canvas) else return, @layout, session.game)
+    resting = poses(session.game, @layout)
+    scene.paint(
+      fresh_pen(canvas) else return,
+      session.game,
+      with_lifted(resting, session.lifted, pointer.carried_by),
+    )
   }
 }
 

@@ -1,13 +1,12 @@
 // One frame of everything that lies on the room.
 import browser
 import ../game { Game }
-import ../layout { Layout }
-import ../poses { Pose, poses }
+import ../poses { Pose }
 import ./cards
 import ./shapes { Pen }
 
-pub fn paint(pen: Pen, layout: Layout, game: Game) {
-  for pose in poses(game, layout) { paint_card(pen, pose, game) }
+pub fn paint(pen: Pen, game: Game, poses: [Pose]) {
+  for pose in poses { paint_card(pen, pose, game) }
 }
 
 fn paint_card(pen: Pen, pose: Pose, game: Game) {
@@ -15,7 +14,10 @@ fn paint_card(pen: Pen, pose: Pose, game: Game) {
   pen.translate(pose.area.center().x, pose.area.center().y)
   pen.rotate(pose.angle)
   pen.scale(pose.area.width / 100.0, pose.area.width / 100.0)
-  if game.wetness[pose.card] != :pulp { cards.paint_shadow(pen, 0.0) }
+  if game.wetness[pose.card] != :pulp {
+    cards.paint_shadow(pen, if pose.is_lifted { 1.0 } else { 0.0 })
+  }
+
   if pose.is_face_up {
     cards.paint_face(pen, pose.card, game.wetness[pose.card])
   } else {

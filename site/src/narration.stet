@@ -1,0 +1,52 @@
+// What the status line says.
+import ./card { Card, Wetness }
+import ./floor { tile_name, tiles }
+import ./game { Game }
+import ./outcome { cards_lost, run_scores }
+import ./tableau { new_pack }
+
+pub const opening =
+  "Build runs of six, going down in alternating colors. Rescue eight to open the door."
+
+pub fn holding(game: Game, card: Card) -> Text {
+  others = game.tableau.lifted_with(card).size - 1
+  name = game.face(card).name()
+  if others == 0 { "Holding the {name}." } else { "Holding the {name} and {others} more." }
+}
+
+// What a move has brought about, with the most pressing news last.
+pub fn news(before: Game, after: Game) -> Text {
+  var sentences = List<Text>()
+  for points in run_scores(after)[before.runs_rescued()..] {
+    sentences.push("Run rescued, for {points} points.")
+  }
+
+  for tile in after.floor.puddle[before.floor.puddle.size..] {
+    sentences.push("{tile_name(tile)} is under water.")
+  }
+
+  dampened = newly(:damp, before, after)
+  if dampened > 0 {
+    sentences.push("{dampened.with_noun("card", "cards")} went damp.")
+  }
+
+  pulped = cards_lost(after) - cards_lost(before)
+  if pulped > 0 {
+    sentences.push("{pulped.with_noun("card", "cards")} turned to pulp.")
+  }
+
+  if not after.has_escaped() {
+    doomed = new_pack.count(card => after.is_doomed(card))
+    if doomed > 0 {
+      sentences.push("Last chance for {doomed.with_noun("soaked card", "soaked cards")}!")
+    } else if after.floor.forecast(1).first() is some(next) {
+      sentences.push("{tile_name(next.tile)} floods in {next.moves.with_noun("move", "moves")}.")
+    }
+  }
+
+  sentences.join(" ")
+}
+
+fn newly(wetness: Wetness, before: Game, after: Game) -> Int {
+  new_pack.count(card => after.wetness[card] == wetness and before.wetness[card] != wetness)
+}

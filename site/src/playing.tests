@@ -1,0 +1,63 @@
+// Helpers for the page tests, which play on the canvas as a person would.
+import test_tabs { BrowserTab, css, open_blank_tab, role, wait }
+import ./floor { Tile, tile_name, tiles }
+import ./geometry { Point }
+import ./layout { Layout }
+
+pub const scene: Text = css("#scene")
+
+// The first deal has its leak at D1, and the water goes on to C1, C2 and B2. From the floor up:
+//
+//         A          B          C          D          E
+//   1  3c 4h 9h   9s 2d 4c   3d 2h 6h
+//   2  4d As Jc              10d Kc 8c             5h 7h 10s
+//   3                        Qh Kh 5c   Ks 10h 8d  10c Qs 5d
+//   4                        7d 3h Kd   5s Qd Ad   Ah 6d 3s
+//
+// The hand is Js 4s 8s 7c.
+pub fn open_game() -> BrowserTab {
+  tab = open_blank_tab()
+  tab.set_frame_rate(5)
+  tab.visit("/")
+  wait(400ms)
+  tab
+}
+
+pub fn layout_of(tab: BrowserTab) -> Layout {
+  canvas = tab.bounding_box(scene)
+  Layout(canvas.width.round(), canvas.height.round())
+}
+
+pub fn tile_named(name: Str) -> Tile {
+  tiles.first_where(tile => tile_name(tile) == name) else panic("There's no such tile.")
+}
+
+// The middle of a tile, which is on the top card of a small pile.
+pub fn middle(tab: BrowserTab, name: Str) -> Point {
+  layout_of(tab).tile(tile_named(name)).center()
+}
+
+// The corner that shows of a card in a pile of `count`.
+pub fn corner(tab: BrowserTab, name: Str, index: Int, count: Int) -> Point {
+  layout_of(tab).pile_slot(tile_named(name), index, count).at(0.1, 0.07)
+}
+
+pub fn in_hand(tab: BrowserTab, index: Int) -> Point { layout_of(tab).hand_slot(index).center() }
+
+pub fn point(tab: BrowserTab, at: Point) { tab.point_at(scene, at.x, at.y) }
+
+pub fn click(tab: BrowserTab, at: Point) {
+  point(tab, at)
+  tab.pointer_down()
+  tab.pointer_up()
+}
+
+pub fn drag(tab: BrowserTab, from: Point, to: Point) {
+  point(tab, from)
+  tab.pointer_down()
+  point(tab, to)
+  tab.pointer_up()
+}
+
+pub fn notice(tab: BrowserTab) -> Text { tab.texts(css("footer [role=status]")).join("") }
+pub fn tally(tab: BrowserTab) -> List<Text> { tab.texts(css(".tally dd")) }

@@ -1,0 +1,65 @@
+// Turns a mouse or a finger on the canvas into clicks and drags.
+import ./geometry { Point }
+import ./layout { Layout }
+import ./session
+import ./spots { Target, target_under, tile_under }
+
+// A press that moves less than this is still a click.
+const drag_threshold = 7.0
+
+data Press { pointer_id: Int, target: Target?, start: Point, at: Point, is_drag: Bool = false }
+
+var current: Press? = none
+
+pub live carried_by = if @current is some(press) and press.is_drag {
+  press.at - press.start
+} else {
+  Point {}
+}
+
+fn point_of(event: PointerEvent) -> Point { Point { x: event.x, y: event.y } }
+
+pub fn press(event: PointerEvent, layout: Layout) {
+  is_second_finger = @current is some(first) and first.pointer_id != event.id
+  if event.button != 0 or is_second_finger { return }
+  at = point_of(event)
+  @current = Press {
+    pointer_id: event.id,
+    target: target_under(at, session.game, layout),
+    start: at,
+    at,
+  }
+}
+
+pub fn move(event: PointerEvent) {
+  if edit @current is some(press) and press.pointer_id == event.id {
+    press.at = point_of(event)
+    if not press.is_drag
+        and (press.at - press.start).length() > drag_threshold
+        and press.target?.card is some(card) {
+      press.is_drag = true
+      session.lift(card)
+    }
+  }
+}
+
+pub fn release(event: PointerEvent, layout: Layout) {
+  press = finish(event) else return
+  at = point_of(event)
+  if press.is_drag {
+    if tile_under(at, layout) is some(tile) { session.lay_on(tile) } else { session.put_back() }
+  } else if press.target is some(target) {
+    // There's no undo, so sliding off a spot before letting go calls the click off.
+    if target_under(at, session.game, layout)?.spot == target.spot { session.choose(target) }
+  } else {
+    session.put_back()
+  }
+}
+
+pub fn cancel(event: PointerEvent) {
+  if finish(event) is some(press) and press.is_drag { session.put_back() }
+}
+
+fn finish(event: PointerEvent) -> Press? {
+  if @current?.pointer_id == event.id { @current.take() } else { none }
+}

@@ -1,0 +1,86 @@
+import test_tabs
+import ./playing {
+  click, corner, drag, in_hand, layout_of, middle, notice, open_game, point, scene, tally,
+}
+
+with test_tabs
+
+test "a run is built by clicks and drags, and rescued at its sixth card" {
+  tab = open_game()
+  click(tab, in_hand(tab, 3))
+  expect notice(tab) == "Holding the 7 of clubs."
+  click(tab, middle(tab, "D3"))
+  expect notice(tab) == "C1 floods in 2 moves."
+  drag(tab, middle(tab, "C1"), middle(tab, "D3"))
+  drag(tab, middle(tab, "C3"), middle(tab, "D3"))
+  expect notice(tab) == "C1 is under water. 2 cards went damp. C2 floods in 3 moves."
+  drag(tab, corner(tab, "A1", 2, 3), middle(tab, "E2"))
+  expect notice(tab) == "Last chance for 2 soaked cards!"
+  expect tally(tab) == ["0", "0 of 8", "0"]
+
+  // The two soaked cards finish 8d 7c 6h 5c.
+  drag(tab, corner(tab, "C1", 0, 2), middle(tab, "D3"))
+  expect notice(tab) == "Run rescued, for 80 points. C2 floods in 1 move."
+  expect tally(tab) == ["80", "1 of 8", "0"]
+}
+
+test "a buried card is lifted with those on it, and a second click puts them back" {
+  tab = open_game()
+  click(tab, corner(tab, "B1", 1, 3))
+  expect notice(tab) == "Holding the 2 of diamonds and 1 more."
+  click(tab, corner(tab, "B1", 0, 3))
+  expect notice(tab) == "Holding the 9 of spades and 2 more."
+  click(tab, corner(tab, "B1", 0, 3))
+  expect notice(tab) == "Put back. That wasn't a move."
+}
+
+test "mistakes are explained, and let no water in" {
+  tab = open_game()
+  drag(tab, in_hand(tab, 3), middle(tab, "C2"))
+  expect notice(tab) == "That doesn't fit. Go down by one, in the other color."
+  drag(tab, in_hand(tab, 3), middle(tab, "D1"))
+  expect notice(tab) == "Cards can't be laid on open water."
+  drag(tab, corner(tab, "A1", 1, 3), middle(tab, "C3"))
+  expect notice(tab) == "Only a run can go on another pile. A mixed pile needs a bare tile."
+  click(tab, layout_of(tab).deck().center())
+  expect notice(tab) == "Your hand is full. Lay a card before you draw."
+  drag(tab, in_hand(tab, 3), layout_of(tab).wall.center())
+  expect notice(tab) == "Put back. That wasn't a move."
+  drag(tab, in_hand(tab, 3), middle(tab, "D3"))
+  expect notice(tab) == "C1 floods in 2 moves."
+}
+
+test "sliding off the deck calls off the draw, and a double click draws once" {
+  tab = open_game()
+  deck = layout_of(tab).deck().center()
+  drag(tab, in_hand(tab, 3), middle(tab, "D3"))
+  drag(tab, deck, middle(tab, "A4"))
+  expect notice(tab) == "C1 floods in 2 moves."
+  click(tab, deck)
+  expect notice(tab) == "C1 floods in 1 move."
+  click(tab, deck)
+  expect notice(tab) == "Your hand is full. Lay a card before you draw."
+}
+
+test "a drag that's interrupted makes no move" {
+  tab = open_game()
+  (from, to) = (in_hand(tab, 3), middle(tab, "D3"))
+  tab.finger_down(scene, from.x, from.y)
+  tab.finger_move(scene, to.x, to.y)
+  expect notice(tab) == "Holding the 7 of clubs."
+  tab.cancel_touch()
+  expect notice(tab) == "Put back. That wasn't a move."
+}
+
+test "a second finger doesn't take over a drag" {
+  tab = open_game()
+  (from, to, stray) = (in_hand(tab, 3), middle(tab, "D3"), middle(tab, "A4"))
+  tab.finger_down(scene, from.x, from.y)
+  tab.finger_move(scene, to.x, to.y)
+  tab.finger_down(scene, stray.x, stray.y, finger: 2)
+  tab.finger_up(finger: 2)
+  expect notice(tab) == "Holding the 7 of clubs."
+  tab.finger_up()
+  click(tab, corner(tab, "D3", 3, 4))
+  expect notice(tab) == "Holding the 7 of clubs."
+}
