@@ -89,7 +89,7 @@ pub fn Layout.fan_step(self, count: Int) -> Point {
 
 pub fn Layout.pile_slot(self, tile: Tile, index: Int, count: Int) -> Area {
   from_middle = F64(index) - F64(count - 1) / 2.0
-  center = @tile(tile).at(0.5, if @fans_across() { 0.46 } else { 0.5 })
+  center = @tile(tile).at(0.5, if @fans_across() { 0.44 } else { 0.5 })
   card_area(center + @fan_step(count) * from_middle, @card_width())
 }
 

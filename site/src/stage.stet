@@ -43,13 +43,9 @@ fn keep_room_painted(canvas: HTMLCanvasElement) {
 
 fn animate(canvas: HTMLCanvasElement) {
   loop {
-    _ = await Window.next_frame()
-    resting = poses(session.game, @layout)
-    scene.paint(
-      fresh_pen(canvas) else return,
-      session.game,
-      with_lifted(resting, session.lifted, pointer.carried_by),
-    )
+    now = await Window.next_frame()
+    all = with_lifted(poses(session.game, @layout), session.lifted, pointer.carried_by)
+    scene.paint(fresh_pen(canvas) else return, @layout, session.game, all, now / 1000.0)
   }
 }
 

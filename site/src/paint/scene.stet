@@ -1,12 +1,18 @@
 // One frame of everything that lies on the room.
 import browser
 import ../game { Game }
+import ../layout { Layout }
 import ../poses { Pose }
 import ./cards
 import ./shapes { Pen }
+import ./warnings
+import ./water
 
-pub fn paint(pen: Pen, game: Game, poses: [Pose]) {
+pub fn paint(pen: Pen, layout: Layout, game: Game, poses: [Pose], time: F64) {
+  water.paint(pen, layout, game.floor, F64(game.floor.water()), time)
+  water.paint_drip(pen, layout, game.floor, time)
   for pose in poses { paint_card(pen, pose, game) }
+  warnings.paint(pen, layout, game)
 }
 
 fn paint_card(pen: Pen, pose: Pose, game: Game) {
