@@ -128,10 +128,7 @@ pub fn Game.play(edit self, move: Move) {
   }
 
   if @refusal(move) is some(refusal) { fail refusal }
-  match move {
-    :draw => @tableau.fill_hand()
-    :lay(card, tile) => @tableau.lay(card, tile)
-  }
+  @shift_cards(move)
 
   // A run that the move completes is snatched up before the water gets to it.
   @rescue_runs()
@@ -140,6 +137,20 @@ pub fn Game.play(edit self, move: Move) {
   @soak()
   @clear_pulp()
   @rescue_runs()
+}
+
+// The game when a move's cards have been put down, but before anything has come of it.
+pub fn Game.halfway_through(self, move: Move) -> Game {
+  var game = self
+  if @allows(move) { game.shift_cards(move) }
+  game
+}
+
+fn Game.shift_cards(edit self, move: Move) {
+  match move {
+    :draw => @tableau.fill_hand()
+    :lay(card, tile) => @tableau.lay(card, tile)
+  }
 }
 
 fn Game.rescue_runs(edit self) {
@@ -155,7 +166,9 @@ fn Game.rescue_runs(edit self) {
   }
 }
 
-fn Game.lies_in_water(self, card: Card) -> Bool { @floor.puddle.any(tile => @pile(tile).has(card)) }
+pub fn Game.lies_in_water(self, card: Card) -> Bool {
+  @floor.puddle.any(tile => @pile(tile).has(card))
+}
 
 // Whether the next move will pulp a card that's left where it is.
 pub fn Game.is_doomed(self, card: Card) -> Bool {

@@ -12,6 +12,18 @@ pub var notice: Text = narration.opening
 pub var held: Card? = none
 pub live lifted: List<Card> = if @held is some(card) { @game.tableau.lifted_with(card) } else { [] }
 
+// The canvas shows a move's cards landing before it shows what the water does to them.
+var interlude: Game? = none
+pub live shown = @interlude else @game
+
+action show_briefly(game: Game) {
+  restart if running
+
+  @interlude = game
+  await sleep(260ms)
+  @interlude = none
+}
+
 pub fn lift(card: Card) {
   @held = card
   @notice = narration.holding(@game, card)
@@ -29,6 +41,7 @@ pub fn play(move: Move) {
     return
   }
 
+  show_briefly(before.halfway_through(move))
   @notice = narration.news(before, @game)
 }
 

@@ -1,6 +1,7 @@
 // The canvases that the game is drawn on.
 import browser
 import ./layout { Layout }
+import ./motion { Motion }
 import ./paint/shapes { Pen }
 import ./paint/room
 import ./paint/scene
@@ -10,6 +11,8 @@ import ./session
 
 var layout = Layout(1280.0, 680.0)
 var pixel_ratio = 1.0
+
+live targets = with_lifted(poses(session.shown, @layout), session.lifted, pointer.carried_by)
 
 pub view Stage() {
   <div class="stage" on.mount={watch_size(element)}>
@@ -42,10 +45,29 @@ fn keep_room_painted(canvas: HTMLCanvasElement) {
 }
 
 fn animate(canvas: HTMLCanvasElement) {
+  var last_frame = await Window.next_frame()
+  var motion = Motion(session.shown, @layout, @targets)
   loop {
     now = await Window.next_frame()
-    all = with_lifted(poses(session.game, @layout), session.lifted, pointer.carried_by)
-    scene.paint(fresh_pen(canvas) else return, @layout, session.game, all, now / 1000.0)
+
+    // For someone who has asked for less motion, the picture jumps straight to where it would rest.
+    is_still = Window.matches_media("(prefers-reduced-motion: reduce)")
+    motion.advance(
+      session.shown,
+      @targets,
+      if is_still { 60.0 } else { (now - last_frame) / 1000.0 },
+    )
+    last_frame = now
+
+    pen = fresh_pen(canvas) else return
+    scene.paint(
+      pen,
+      @layout,
+      session.shown,
+      motion,
+      @targets,
+      if is_still { 0.0 } else { now / 1000.0 },
+    )
   }
 }
 
