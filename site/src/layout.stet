@@ -7,6 +7,9 @@ import ./geometry { Area, Point }
 // A card's height over its width.
 pub const card_shape = 1.4
 
+// How much of a covered card shows, as a share of its width.
+const fan_gap = 0.38
+
 pub type Layout {
   pub readonly width: F64,
   pub readonly height: F64,
@@ -65,32 +68,35 @@ pub fn Layout.along_line(self, share: F64) -> Point {
 pub fn Layout.peg(self, run: Int) -> Point { @along_line((F64(run) + 0.5) / F64(runs_to_escape)) }
 
 // Piles fan out along whichever way a tile has more room.
-fn Layout.fans_across(self) -> Bool { @tile(0).width > @tile(0).height * 0.85 }
+pub fn Layout.fans_across(self) -> Bool { @tile(0).width > @tile(0).height * 0.85 }
 
 pub fn Layout.card_width(self) -> F64 {
   tile = @tile(0)
   if @fans_across() {
     min(tile.width * 0.44, tile.height * 0.53)
   } else {
-    min(tile.width * 0.66, tile.height * 0.38)
+    min(tile.width * 0.6, tile.height * 0.38)
   }
 }
 
-// How far each card of a pile is from the one beneath it. A tall pile closes up to fit its tile.
-pub fn Layout.fan_step(self, count: Int) -> Point {
-  (tile, width) = (@tile(0), @card_width())
-  gaps = F64(max(count - 1, 1))
-  if @fans_across() {
-    Point { x: min(width * 0.4, (tile.width * 0.95 - width) / gaps) }
-  } else {
-    Point { y: min(width * 0.42, (tile.height * 0.97 - width * card_shape) / gaps) }
-  }
+// The direction in which a pile fans out.
+pub fn Layout.fan_direction(self) -> Point {
+  if @fans_across() { Point { x: 1.0 } } else { Point { y: 1.0 } }
 }
 
+// A tall pile's cards shrink to fit their tile, so that every corner can still be read.
 pub fn Layout.pile_slot(self, tile: Tile, index: Int, count: Int) -> Area {
-  from_middle = F64(index) - F64(count - 1) / 2.0
-  center = @tile(tile).at(0.5, if @fans_across() { 0.44 } else { 0.5 })
-  card_area(center + @fan_step(count) * from_middle, @card_width())
+  area = @tile(tile)
+  spread = fan_gap * F64(count - 1)
+  widest = if @fans_across() {
+    area.width / (1.0 + spread)
+  } else {
+    area.height / (card_shape + spread)
+  }
+
+  width = min(@card_width(), widest * 0.96)
+  center = area.at(0.5, if @fans_across() { 0.44 } else { 0.5 })
+  card_area(center + @fan_direction() * ((fan_gap * F64(index) - spread / 2.0) * width), width)
 }
 
 fn Layout.bench_card_width(self) -> F64 {

@@ -105,7 +105,7 @@ pub fn Motion.painting_order(self, poses: [Pose]) -> List<Card> {
   in_order = poses.sorted_by(pose => {
     sprite = @sprites[pose.card]
     distance = (sprite.area.center() - pose.area.center()).length()
-    pose.is_lifted or (sprite.wait <= 0.0 and distance > pose.area.width * 0.6)
+    not pose.is_lifted and sprite.wait <= 0.0 and distance > pose.area.width * 0.6
   })
 
   in_order.map(pose => pose.card)

@@ -19,7 +19,9 @@ pub fn open_game() -> BrowserTab {
   tab = open_blank_tab()
   tab.set_frame_rate(5)
   tab.visit("/")
-  wait(400ms)
+
+  // By then the cards have been dealt.
+  wait(1600ms)
   tab
 }
 

@@ -10,6 +10,7 @@ const drag_threshold = 7.0
 data Press { pointer_id: Int, target: Target?, start: Point, at: Point, is_drag: Bool = false }
 
 var current: Press? = none
+pub var position = Point {}
 
 pub live carried_by = if @current is some(press) and press.is_drag {
   press.at - press.start
@@ -32,6 +33,7 @@ pub fn press(event: PointerEvent, layout: Layout) {
 }
 
 pub fn move(event: PointerEvent) {
+  @position = point_of(event)
   if edit @current is some(press) and press.pointer_id == event.id {
     press.at = point_of(event)
     if not press.is_drag

@@ -36,10 +36,10 @@ pub fn target_under(point: Point, game: Game, layout: Layout) -> Target? {
 
 // Each card owns a strip right across its tile, so that a finger needn't land on the card itself.
 fn card_under(point: Point, pile: [Card], tile: Tile, layout: Layout) -> Card? {
-  step = layout.fan_step(pile.size)
+  along = layout.fan_direction()
   for index in reverse 1..pile.size {
     offset = point - layout.pile_slot(tile, index, pile.size).at(0.0, 0.0)
-    if offset.x * step.x + offset.y * step.y >= 0.0 { return pile[index] }
+    if offset.x * along.x + offset.y * along.y >= 0.0 { return pile[index] }
   }
 
   pile.first()

@@ -4,15 +4,31 @@ import ./layout { Layout }
 import ./motion { Motion }
 import ./paint/shapes { Pen }
 import ./paint/room
-import ./paint/scene
+import ./paint/scene { Scene }
 import ./pointer
 import ./poses { poses, with_lifted }
+import ./prospects { Prospect, prospects }
 import ./session
+import ./spots { tile_under }
 
 var layout = Layout(1280.0, 680.0)
 var pixel_ratio = 1.0
 
-live targets = with_lifted(poses(session.shown, @layout), session.lifted, pointer.carried_by)
+live resting = poses(session.shown, @layout)
+
+live open_tiles: List<Prospect> = if session.held is some(card) {
+  prospects(session.game, card)
+} else {
+  []
+}
+
+live picture = Scene {
+  layout: @layout,
+  game: session.shown,
+  poses: with_lifted(@resting, session.lifted, pointer.carried_by),
+  prospects: @open_tiles,
+  aimed: tile_under(pointer.position, @layout),
+}
 
 pub view Stage() {
   <div class="stage" on.mount={watch_size(element)}>
@@ -46,7 +62,7 @@ fn keep_room_painted(canvas: HTMLCanvasElement) {
 
 fn animate(canvas: HTMLCanvasElement) {
   var last_frame = await Window.next_frame()
-  var motion = Motion(session.shown, @layout, @targets)
+  var motion = Motion(session.shown, @layout, @picture.poses)
   loop {
     now = await Window.next_frame()
 
@@ -54,20 +70,13 @@ fn animate(canvas: HTMLCanvasElement) {
     is_still = Window.matches_media("(prefers-reduced-motion: reduce)")
     motion.advance(
       session.shown,
-      @targets,
+      @picture.poses,
       if is_still { 60.0 } else { (now - last_frame) / 1000.0 },
     )
     last_frame = now
 
     pen = fresh_pen(canvas) else return
-    scene.paint(
-      pen,
-      @layout,
-      session.shown,
-      motion,
-      @targets,
-      if is_still { 0.0 } else { now / 1000.0 },
-    )
+    @picture.paint(pen, motion, if is_still { 0.0 } else { now / 1000.0 })
   }
 }
 

@@ -47,6 +47,10 @@ pub fn paint_shadow(pen: Pen, lift: F64) {
   }
 }
 
+pub fn paint_halo(pen: Pen, lift: F64) {
+  fill_box(pen, sheet.inset(-4.5 * lift), "#ffd27a", radius: corner_radius + 4.0)
+}
+
 pub fn paint_back(pen: Pen) {
   fill_box(pen, sheet, "#eadfc6", radius: corner_radius)
   fill_box(pen, sheet.inset(6.0), "#1d4f5e", radius: 4.0)
@@ -75,7 +79,7 @@ pub fn paint_face(pen: Pen, card: Card, wetness: Wetness) {
 
 // The marks are along both the left edge and the top, since a pile may fan out either way.
 const index_spot = Point { x: -31.0, y: -50.0 }
-const mark_spots: [Point; 2] = [Point { x: -32.0, y: -19.0 }, Point { x: 31.0, y: -52.0 }]
+const mark_spots: [Point; 2] = [Point { x: -32.0, y: -17.0 }, Point { x: 31.0, y: -52.0 }]
 const emblem_spot = Point { x: 16.0, y: 32.0 }
 
 fn paint_dry(pen: Pen, face: Face) {

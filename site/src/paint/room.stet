@@ -1,6 +1,6 @@
 // The parts of the picture that stay still: the wall, the pipe, the tiles and the bench.
 import browser
-import ../floor { Floor, Tile, column_of, highest, row_of, tile_at, tiles }
+import ../floor { Floor, Tile, column_of, highest, row_of, tile_at, tile_name, tiles }
 import ../geometry { Area, Point, mix }
 import ../layout { Layout }
 import ./shapes {
@@ -25,7 +25,7 @@ fn paint_tile(pen: Pen, layout: Layout, floor: Floor, tile: Tile) {
   hue = mix(12.0, 30.0, share)
   lightness = mix(17.0, 54.0, share)
   slab = layout.tile(tile).inset(1.5 * unit)
-  top = Area { ..slab, height: slab.height - mix(2.0, 15.0, share) * unit }
+  top = Area { ..slab, height: slab.height - mix(1.0, 12.0, share) * unit }
 
   fill_box(pen, slab, "hsl({hue} 32% {lightness * 0.52}%)", radius: 7.0 * unit)
   shades = ["hsl({hue} 34% {lightness + 2.0}%)", "hsl({hue} 36% {lightness - 2.0}%)"]
@@ -33,10 +33,20 @@ fn paint_tile(pen: Pen, layout: Layout, floor: Floor, tile: Tile) {
   outline_box(pen, top.inset(unit), "rgb(255 230 190 / 0.1)", unit, radius: 6.0 * unit)
   paint_wear(pen, top, tile, unit)
   paint_shadows(pen, top, floor, tile, unit)
+  paint_label(pen, layout, top, tile, height)
+}
 
-  size = max(13.0 * unit, 10.0)
-  corner = Point { x: top.x + size * 1.2, y: top.bottom() - size * 0.8 }
-  write(pen, "▴{height}", corner, size, if height > 6 { "#33200f" } else { "#f0dcc0" })
+// The label goes in whichever margin the cards leave free.
+fn paint_label(pen: Pen, layout: Layout, top: Area, tile: Tile, height: Int) {
+  size = max(12.0 * layout.unit(), 8.5)
+  ink = if height > 6 { "#33200f" } else { "#f0dcc0" }
+  corner = Point { x: top.x + size, y: top.bottom() - size * 0.75 }
+  if layout.fans_across() {
+    write(pen, "{tile_name(tile)} ▴{height}", corner + Point { x: size * 1.3 }, size, ink)
+  } else {
+    write(pen, tile_name(tile), Point { ..corner, y: top.y + size }, size, ink)
+    write(pen, "▴{height}", corner, size, ink)
+  }
 }
 
 fn paint_wear(pen: Pen, top: Area, tile: Tile, unit: F64) {

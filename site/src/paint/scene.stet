@@ -2,32 +2,56 @@
 import browser
 import math { pi }
 import ../card { Card, Wetness }
+import ../floor { Tile }
 import ../game { Game }
 import ../geometry { Point, mix }
 import ../layout { Layout }
 import ../motion { Effect, Motion, Sprite }
 import ../poses { Pose }
+import ../prospects { Prospect }
 import ./cards
+import ./fittings
 import ./shapes { Pen, glow, set_font }
+import ./targets
 import ./warnings
 import ./water
 
+// What a frame is of, apart from how far things have got in moving.
+pub data Scene {
+  layout: Layout,
+  game: Game,
+  poses: List<Pose>,
+  prospects: List<Prospect>,
+  aimed: Tile?,
+}
+
 // `time` is in seconds, and only drives things that go round and round.
-pub fn paint(pen: Pen, layout: Layout, game: Game, motion: Motion, poses: [Pose], time: F64) {
-  water.paint(pen, layout, game.floor, motion.water, time)
-  water.paint_drip(pen, layout, game.floor, time)
+pub fn Scene.paint(self, pen: Pen, motion: Motion, time: F64) {
+  water.paint(pen, @layout, @game.floor, motion.water, time)
   for effect in motion.effects {
-    if effect.flourish is :ink(is_red) { paint_ink(pen, effect, is_red, layout) }
+    if effect.flourish is :ink(is_red) { paint_ink(pen, effect, is_red, @layout) }
   }
 
-  for card in motion.painting_order(poses) {
-    sway = if game.lies_in_water(card) { (time * 1.3 + F64(card)).sin() * 0.025 } else { 0.0 }
+  water.paint_drip(pen, @layout, @game.floor, time)
+  fittings.paint_door(pen, @layout, @game.runs_rescued(), motion.door)
+  fittings.paint_bench(pen, @layout, @game)
+  targets.paint(pen, @layout, @prospects, @aimed)
+
+  @paint_cards(pen, motion, time, are_lifted: false)
+  fittings.paint_pegs(pen, @layout)
+  fittings.paint_draw_label(pen, @layout, @game)
+  if not @game.has_escaped() { warnings.paint(pen, @layout, @game) }
+  @paint_cards(pen, motion, time, are_lifted: true)
+  targets.paint_captions(pen, @layout, @prospects)
+  for effect in motion.effects {
+    if effect.flourish is :points(points) { paint_points(pen, effect, points, @layout) }
+  }
+}
+
+fn Scene.paint_cards(self, pen: Pen, motion: Motion, time: F64, are_lifted: Bool) {
+  for card in motion.painting_order(@poses.filter(pose => pose.is_lifted == are_lifted)) {
+    sway = if @game.lies_in_water(card) { (time * 1.3 + F64(card)).sin() * 0.025 } else { 0.0 }
     paint_sprite(pen, card, motion.sprites[card], sway)
-  }
-
-  warnings.paint(pen, layout, game)
-  for effect in motion.effects {
-    if effect.flourish is :points(points) { paint_points(pen, effect, points, layout) }
   }
 }
 
@@ -38,6 +62,7 @@ fn paint_sprite(pen: Pen, card: Card, sprite: Sprite, sway: F64) {
   pen.rotate(sprite.angle + sway)
   pen.scale(scale * max((sprite.turn * pi).cos().abs(), 0.02), scale)
   if sprite.wetness <= 2.0 { cards.paint_shadow(pen, sprite.lift) }
+  if sprite.lift > 0.1 { cards.paint_halo(pen, sprite.lift) }
   if sprite.turn < 0.5 { cards.paint_back(pen) } else { paint_washing(pen, card, sprite.wetness) }
   pen.restore()
 }

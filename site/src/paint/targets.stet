@@ -1,0 +1,47 @@
+// Lights up the tiles that will take the cards that the player holds.
+import browser
+import ../floor { Tile }
+import ../geometry { Area }
+import ../layout { Layout }
+import ../prospects { Consequence, Prospect }
+import ./shapes { Pen, fill_box, outline_box, write }
+
+table tint(consequence: Consequence) -> Str {
+  :rests      => "255 244 214"
+  :fits       => "150 240 140"
+  :rescues(_) => "255 210 90"
+  :pulps(_)   => "255 130 100"
+}
+
+// `aimed` is the tile that the pointer is over.
+pub fn paint(pen: Pen, layout: Layout, prospects: [Prospect], aimed: Tile?) {
+  unit = layout.unit()
+  for prospect in prospects {
+    area = layout.tile(prospect.tile).inset(4.0 * unit)
+    rgb = tint(prospect.consequence)
+    is_bare = prospect.consequence == :rests
+    opacity = (if is_bare { 0.05 } else { 0.18 }) + (if aimed == prospect.tile { 0.2 } else { 0.0 })
+    fill_box(pen, area, "rgb({rgb} / {opacity})", radius: 8.0 * unit)
+    pen.save()
+    if is_bare { pen.set_line_dash([7.0 * unit, 8.0 * unit]) }
+    outline_box(
+      pen,
+      area,
+      "rgb({rgb} / {if is_bare { 0.55 } else { 1.0 }})",
+      3.0 * unit,
+      radius: 8.0 * unit,
+    )
+    pen.restore()
+  }
+}
+
+pub fn paint_captions(pen: Pen, layout: Layout, prospects: [Prospect]) {
+  size = max(15.0 * layout.unit(), 11.0)
+  for prospect in prospects {
+    caption = prospect.consequence.caption() else continue
+    tile = layout.tile(prospect.tile)
+    label = Area.around(tile.at(0.5, 1.0 - size * 0.9 / tile.height), size * 6.2, size * 1.6)
+    fill_box(pen, label, "rgb({tint(prospect.consequence)})", radius: size)
+    write(pen, caption, label.center(), size, "#2a1606")
+  }
+}

@@ -1,0 +1,38 @@
+import test_tabs { BrowserTab, wait }
+import ./floor { tile_name }
+import ./game { pass, staged }
+import ./playing { click, in_hand, layout_of, open_game, scene }
+import ./staging { named }
+
+test "each tile that takes a card says what would come of it" {
+  var game = staged(["", "2c 2s", "Kd", "9c 8h 7s 6d 5c", "5s"], hand: "2d 4h")
+  pass(edit game, 4)
+  all = prospects(game, named("4h"))
+  expect all[..4].map(it => it.tile) == [1, 3, 4, 5]
+  expect all[..4].map(it => it.consequence) == [:pulps(2), :rescues(100), :fits, :rests]
+}
+
+test "a run that the water completes elsewhere isn't credited to the tile" {
+  var game = staged(["", "9c 8c 7c 6c 5c 4c"], hand: "2d Kh")
+  pass(edit game, 2)
+  expect prospects(game, named("Kh")).all(it => it.consequence == :rests)
+}
+
+fn tiles_lit(tab: BrowserTab) -> List<Text> {
+  wait(400ms)
+  layout = layout_of(tab)
+  lit = tiles.filter(tile => {
+    probe = layout.tile(tile).at(0.06, 0.4)
+    color = tab.color_at(scene, probe.x, probe.y)
+    color.a > 0 and color.g > color.b
+  })
+
+  lit.map(tile => tile_name(tile))
+}
+
+test "holding a black 7 lights up the red 8 and the bare, dry tiles" with test_tabs {
+  tab = open_game()
+  expect tiles_lit(tab) == []
+  click(tab, in_hand(tab, 3))
+  expect tiles_lit(tab) == ["E1", "B2", "D2", "A3", "B3", "D3", "A4", "B4"]
+}
