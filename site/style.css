@@ -104,3 +104,50 @@ h1 span {
   margin: 0;
   line-height: 1.25;
 }
+
+.game nav {
+  display: flex;
+  gap: 0.15rem;
+}
+
+@media (max-width: 62rem) {
+  .game nav span {
+    position: absolute;
+    clip-path: inset(50%);
+    width: 1px;
+    overflow: hidden;
+  }
+}
+
+@media (max-width: 46rem) {
+  .game > header {
+    flex-wrap: wrap;
+    gap: 0;
+    padding: 0.2rem 0.4rem 0.3rem 0.75rem;
+  }
+
+  h1 {
+    font-size: clamp(0.95rem, 4.6vw, 1.3rem);
+  }
+
+  .game nav button {
+    padding-inline: 0.6rem;
+  }
+
+  .tally {
+    order: 1;
+    justify-content: space-between;
+    gap: 0.5rem;
+    width: 100%;
+    padding-right: 0.4rem;
+  }
+
+  .tally dd {
+    font-size: 1rem;
+  }
+
+  .game > footer {
+    padding: 0 0.75rem;
+    font-size: 0.85rem;
+  }
+}

@@ -1,3 +1,4 @@
+import icons { Icon }
 import ./game { runs_to_escape }
 import ./outcome { cards_lost, score }
 import ./session
@@ -8,6 +9,11 @@ view Page() {
     <header>
       <h1>"Patience " <span>"on a Wet Floor"</span></h1>
       <Tally/>
+      <nav aria-label="Game">
+        <button class="ghost" on.click={session.hint()}>
+          <Icon name={icons.lightbulb}/><span>"Hint"</span>
+        </button>
+      </nav>
     </header>
     <Stage/>
     <footer>

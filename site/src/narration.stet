@@ -1,7 +1,7 @@
 // What the status line says.
 import ./card { Card, Wetness }
 import ./floor { tile_name, tiles }
-import ./game { Game }
+import ./game { Game, Move }
 import ./outcome { cards_lost, run_scores }
 import ./tableau { new_pack }
 
@@ -12,6 +12,13 @@ pub fn holding(game: Game, card: Card) -> Text {
   others = game.tableau.lifted_with(card).size - 1
   name = game.face(card).name()
   if others == 0 { "Holding the {name}." } else { "Holding the {name} and {others} more." }
+}
+
+pub fn hint(game: Game, move: Move) -> Text {
+  match move {
+    :draw => "Try drawing from the deck."
+    :lay(card, tile) => "Try laying the {game.face(card).name()} on {tile_name(tile)}."
+  }
 }
 
 // What a move has brought about, with the most pressing news last.

@@ -1,4 +1,5 @@
 // The game that's being played, and the cards that the player has picked up.
+import ./advisor { advice }
 import ./card { Card }
 import ./floor { Tile }
 import ./game { Game, Move }
@@ -11,6 +12,15 @@ pub var notice: Text = narration.opening
 // Lifting a card isn't a move. It stays in its place in the game until it's laid.
 pub var held: Card? = none
 pub live lifted: List<Card> = if @held is some(card) { @game.tableau.lifted_with(card) } else { [] }
+
+// The move that was last suggested, for as long as its card is held.
+var suggestion: Move? = none
+
+pub live suggested_tile: Tile? = if @suggestion is some(:lay(card, tile)) and @held == card {
+  tile
+} else {
+  none
+}
 
 // The canvas shows a move's cards landing before it shows what the water does to them.
 var interlude: Game? = none
@@ -35,6 +45,7 @@ pub fn put_back() {
 
 pub fn play(move: Move) {
   @held = none
+  @suggestion = none
   before = copy @game
   @game.play(move) catch refusal {
     @notice = refusal.reason
@@ -58,4 +69,11 @@ pub fn choose(target: Target) {
   }
 
   if target.card is some(card) and @held != card { lift(card) } else { put_back() }
+}
+
+pub fn hint() {
+  move = advice(@game) else return
+  @suggestion = move
+  @held = if move is :lay(card, _) { card } else { none }
+  @notice = narration.hint(@game, move)
 }

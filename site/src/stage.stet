@@ -27,6 +27,7 @@ live picture = Scene {
   game: session.shown,
   poses: with_lifted(@resting, session.lifted, pointer.carried_by),
   prospects: @open_tiles,
+  suggested: session.suggested_tile,
   aimed: tile_under(pointer.position, @layout),
 }
 

@@ -22,6 +22,7 @@ pub data Scene {
   game: Game,
   poses: List<Pose>,
   prospects: List<Prospect>,
+  suggested: Tile?,
   aimed: Tile?,
 }
 
@@ -43,6 +44,7 @@ pub fn Scene.paint(self, pen: Pen, motion: Motion, time: F64) {
   if not @game.has_escaped() { warnings.paint(pen, @layout, @game) }
   @paint_cards(pen, motion, time, are_lifted: true)
   targets.paint_captions(pen, @layout, @prospects)
+  if @suggested is some(tile) { targets.paint_arrow(pen, @layout, tile, time) }
   for effect in motion.effects {
     if effect.flourish is :points(points) { paint_points(pen, effect, points, @layout) }
   }

@@ -1,9 +1,10 @@
 // Lights up the tiles that will take the cards that the player holds.
 import browser
 import ../floor { Tile }
-import ../geometry { Area }
+import ../geometry { Area, Point }
 import ../layout { Layout }
 import ../prospects { Consequence, Prospect }
+import ./cards { fill_shape }
 import ./shapes { Pen, fill_box, outline_box, write }
 
 table tint(consequence: Consequence) -> Str {
@@ -44,4 +45,14 @@ pub fn paint_captions(pen: Pen, layout: Layout, prospects: [Prospect]) {
     fill_box(pen, label, "rgb({tint(prospect.consequence)})", radius: size)
     write(pen, caption, label.center(), size, "#2a1606")
   }
+}
+
+const arrow_shape = "M-4-10H4V0H9L0 10L-9 0H-4Z"
+
+// Points at the tile that a hint suggests.
+pub fn paint_arrow(pen: Pen, layout: Layout, tile: Tile, time: F64) {
+  size = layout.card_width() * 0.6
+  center = layout.tile(tile).at(0.5, 0.1) + Point { y: (time * 5.0).sin() * size * 0.12 }
+  fill_shape(pen, arrow_shape, center, size * 1.2, "#2a1606")
+  fill_shape(pen, arrow_shape, center, size, "#ffd27a")
 }

@@ -1,0 +1,75 @@
+// Suggests a move, by trying the most promising few for a short way ahead.
+import ./card { Card }
+import ./floor { Tile, tiles }
+import ./game { Game, Move }
+import ./outcome { cards_lost, score }
+
+const moves_ahead = 3
+const lines_followed = 5
+
+data Line { first: Move, game: Game, worth: Int }
+
+// It's none only if there's no legal move.
+pub fn advice(game: Game) -> Move? {
+  var lines = best(game.legal_moves().map(move => line_after(game, move, move)))
+  for _ in 1..moves_ahead {
+    lines = best(lines.flat_map(line => continuations(line, game.tableau.deck)))
+  }
+
+  lines.first()?.first
+}
+
+// The advisor doesn't peek, so it makes no plans for a card that was `hidden` when it was asked.
+fn continuations(line: Line, hidden: [Card]) -> List<Line> {
+  moves = line.game.legal_moves().filter(move => not (move is :lay(card, _) and hidden.has(card)))
+  if moves.is_empty() { [line] } else { moves.map(move => line_after(line.game, move, line.first)) }
+}
+
+fn line_after(game: Game, move: Move, first: Move) -> Line {
+  var after = game
+  after.play(move) catch _ { panic("A legal move was refused.") }
+  Line { first, worth: worth(after), game: after }
+}
+
+// Lines of equal worth tend to be one idea tried on different tiles, so only the first is kept.
+fn best(take lines: List<Line>) -> List<Line> {
+  lines.sort_by(line => -line.worth)
+  var kept = List<Line>()
+  for line in take lines {
+    if kept.size < lines_followed and kept.last()?.worth != line.worth { kept.push(line) }
+  }
+
+  kept
+}
+
+// A rough measure of a position. The weights were found by trial.
+fn worth(game: Game) -> Int {
+  game.runs_rescued() * 840
+    + score(game)
+    - cards_lost(game) * 160
+    - game.tableau.deck.size * 25
+    - game.tableau.hand.size * 10
+    + tiles.sum(tile => pile_worth(game, tile))
+}
+
+fn pile_worth(game: Game, tile: Tile) -> Int {
+  pile = game.pile(tile)
+  if pile.is_empty() { return 0 }
+
+  var run = 1, total = 0
+  for i in 1..pile.size {
+    if game.is_run(pile[i - 1..=i]) {
+      run += 1
+      total += 40
+    } else {
+      run = 1
+    }
+  }
+
+  // A run counts double if it's on top, where it can be built on or moved.
+  total += (run - 1) * 40 + run * run * 5
+  total + pile.sum(card => {
+    wetness = Int(game.wetness[card])
+    wetness * 7 - if game.floor.is_flooded(tile) { 10 + wetness * wetness * 15 } else { 0 }
+  })
+}

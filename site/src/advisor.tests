@@ -1,0 +1,46 @@
+import test_tabs
+import ./game { pass, staged }
+import ./playing { click, middle, notice, open_game }
+import ./staging { named }
+
+// The moves that the advisor makes when it's left to play a whole deal.
+pub fn advised_moves(number: Int) -> List<Move> {
+  var game = Game.deal(number), moves = List<Move>()
+  while advice(game) is some(move) {
+    game.play(move)
+    moves.push(move)
+  }
+
+  moves
+}
+
+test "the advisor saves a pile that's about to be pulped" {
+  var game = staged(["", "2c 9s Kd"])
+  pass(edit game, 4)
+  game.play(advice(game) else panic("There's no advice."))
+  expect cards_lost(game) == 0
+}
+
+test "the advisor doesn't know what's next in the deck" {
+  // The fifth card that's named for the hand stays on top of the deck.
+  piles: [Str; 4] = ["", "", "", "9c 8h 7s 6d 5c"]
+  var lucky = staged(piles, hand: "Kc Ks Kh Kd 4h"), unlucky = staged(piles, hand: "Kc Ks Kh Kd 2h")
+  pass(edit lucky, 1)
+  pass(edit unlucky, 1)
+  expect lucky.tableau.deck.last() == named("4h")
+  expect advice(lucky) == advice(unlucky)
+}
+
+test "the first deal, which every new player gets, can be won" {
+  var game = Game.deal(1)
+  for move in advised_moves(1) { game.play(move) }
+  expect game.has_escaped()
+}
+
+test "a hint picks up its card, so that one click on its tile makes the move" with test_tabs {
+  tab = open_game()
+  tab.click("Hint")
+  expect notice(tab).starts_with("Try laying the ")
+  click(tab, middle(tab, notice(tab)[notice(tab).size - 3..notice(tab).size - 1]))
+  expect notice(tab) == "C1 floods in 2 moves."
+}
