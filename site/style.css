@@ -110,6 +110,29 @@ h1 span {
   gap: 0.15rem;
 }
 
+dialog h2 {
+  font-size: 1.6rem;
+}
+
+.new-game {
+  width: min(22rem, 100vw - 2rem);
+}
+
+.new-game .stack {
+  --gap: 0.5rem;
+}
+
+.new-game button {
+  width: 100%;
+}
+
+.new-game form {
+  display: grid;
+  grid-template-columns: 1fr auto;
+  align-items: end;
+  gap: 0.5rem;
+}
+
 @media (max-width: 62rem) {
   .game nav span {
     position: absolute;

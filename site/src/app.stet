@@ -1,8 +1,11 @@
 import icons { Icon }
 import ./game { runs_to_escape }
+import ./new_game { NewGame }
 import ./outcome { cards_lost, score }
 import ./session
 import ./stage { Stage }
+
+var is_choosing_deal = false
 
 view Page() {
   <main class="game dark">
@@ -13,12 +16,16 @@ view Page() {
         <button class="ghost" on.click={session.hint()}>
           <Icon name={icons.lightbulb}/><span>"Hint"</span>
         </button>
+        <button class="ghost" on.click={@is_choosing_deal = true}>
+          <Icon name={icons.shuffle}/><span>"New game"</span>
+        </button>
       </nav>
     </header>
     <Stage/>
     <footer>
       <p role="status">{session.notice}</p>
     </footer>
+    if @is_choosing_deal { <NewGame on.close={@is_choosing_deal = false}/> }
   </main>
 }
 

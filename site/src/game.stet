@@ -1,4 +1,5 @@
 // The rules of play: the deal, the moves, and what the water does after each.
+import json { Json }
 import random
 import ./card { Card, Face, Wetness, pack_size, wetter }
 import ./floor { Floor, Tile, moves_per_tile, tile_count, tiles }
@@ -11,6 +12,7 @@ const cards_in_a_dealt_pile = 3
 pub const runs_to_escape = 8
 
 pub type Move = draw | lay(card: Card, tile: Tile)
+pub Move is Json
 
 pub table Refusal | reason: Str {
   escaped         | "You're out already."

@@ -1,8 +1,8 @@
 // What the status line says.
 import ./card { Card, Wetness }
-import ./floor { tile_name, tiles }
+import ./floor { tile_name }
 import ./game { Game, Move }
-import ./outcome { cards_lost, run_scores }
+import ./outcome { cards_lost, outcome, run_scores }
 import ./tableau { new_pack }
 
 pub const opening =
@@ -42,16 +42,23 @@ pub fn news(before: Game, after: Game) -> Text {
     sentences.push("{pulped.with_noun("card", "cards")} turned to pulp.")
   }
 
-  if not after.has_escaped() {
-    doomed = new_pack.count(card => after.is_doomed(card))
-    if doomed > 0 {
-      sentences.push("Last chance for {doomed.with_noun("soaked card", "soaked cards")}!")
-    } else if after.floor.forecast(1).first() is some(next) {
-      sentences.push("{tile_name(next.tile)} floods in {next.moves.with_noun("move", "moves")}.")
-    }
+  if outlook(after) is some(sentence) { sentences.push(sentence) }
+  sentences.join(" ")
+}
+
+pub fn welcome_back(game: Game) -> Text {
+  "Here's the game as you left it. {outlook(game) else ""}".trim()
+}
+
+fn outlook(game: Game) -> Text? {
+  if outcome(game) != :playing { return none }
+  doomed = new_pack.count(card => game.is_doomed(card))
+  if doomed > 0 {
+    return "Last chance for {doomed.with_noun("soaked card", "soaked cards")}!"
   }
 
-  sentences.join(" ")
+  next = try game.floor.forecast(1).first()
+  "{tile_name(next.tile)} floods in {next.moves.with_noun("move", "moves")}."
 }
 
 fn newly(wetness: Wetness, before: Game, after: Game) -> Int {

@@ -18,6 +18,13 @@ pub live carried_by = if @current is some(press) and press.is_drag {
   Point {}
 }
 
+// A press that began on one deal mustn't end on the next.
+task forget_press {
+  restart on session.round
+
+  @current = none
+}
+
 fn point_of(event: PointerEvent) -> Point { Point { x: event.x, y: event.y } }
 
 pub fn press(event: PointerEvent, layout: Layout) {

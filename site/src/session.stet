@@ -1,13 +1,21 @@
 // The game that's being played, and the cards that the player has picked up.
+import storage
 import ./advisor { advice }
 import ./card { Card }
 import ./floor { Tile }
 import ./game { Game, Move }
 import ./narration
+import ./saves { DealNumber, Save }
 import ./spots { Target }
 
-pub var game = Game.deal(1)
+live stored = storage.slot("game", Save {}, on.outside_change: resume())
+
+pub var save = Save {}
+pub var game = Game.deal(@save.deal)
 pub var notice: Text = narration.opening
+
+// This goes up whenever the cards have to be dealt out afresh.
+pub var round = 0
 
 // Lifting a card isn't a move. It stays in its place in the game until it's laid.
 pub var held: Card? = none
@@ -34,6 +42,28 @@ action show_briefly(game: Game) {
   @interlude = none
 }
 
+task resume_at_first { resume() }
+
+// Takes up the saved game, which another tab may have moved on.
+fn resume() { load(@stored.value) }
+
+pub fn start(deal: DealNumber) {
+  load(Save { deal })
+  @stored.set(@save)
+}
+
+// A save whose moves break the rules starts its deal over.
+fn load(wanted: Save) {
+  replayed = wanted.replay()
+  @save = if replayed is none { Save { deal: wanted.deal } } else { wanted }
+  @game = replayed else Game.deal(wanted.deal)
+  @notice = if @save.moves.is_empty() { narration.opening } else { narration.welcome_back(@game) }
+  @held = none
+  @suggestion = none
+  @interlude = none
+  @round += 1
+}
+
 pub fn lift(card: Card) {
   @held = card
   @notice = narration.holding(@game, card)
@@ -52,6 +82,8 @@ pub fn play(move: Move) {
     return
   }
 
+  @save.moves.push(move)
+  @stored.set(@save)
   show_briefly(before.halfway_through(move))
   @notice = narration.news(before, @game)
 }
@@ -73,6 +105,11 @@ pub fn choose(target: Target) {
 
 pub fn hint() {
   move = advice(@game) else return
+  if @suggestion != move {
+    @save.hints += 1
+    @stored.set(@save)
+  }
+
   @suggestion = move
   @held = if move is :lay(card, _) { card } else { none }
   @notice = narration.hint(@game, move)

@@ -62,22 +62,25 @@ fn keep_room_painted(canvas: HTMLCanvasElement) {
 }
 
 fn animate(canvas: HTMLCanvasElement) {
+  loop { await animate_round(canvas) }
+}
+
+fn animate_round(canvas: HTMLCanvasElement) {
   var last_frame = await Window.next_frame()
+  round = session.round
   var motion = Motion(session.shown, @layout, @picture.poses)
   loop {
     now = await Window.next_frame()
+    if session.round != round { return }
 
     // For someone who has asked for less motion, the picture jumps straight to where it would rest.
     is_still = Window.matches_media("(prefers-reduced-motion: reduce)")
-    motion.advance(
-      session.shown,
-      @picture.poses,
-      if is_still { 60.0 } else { (now - last_frame) / 1000.0 },
-    )
+    seconds = if is_still { 60.0 } else { (now - last_frame) / 1000.0 }
     last_frame = now
-
-    pen = fresh_pen(canvas) else return
-    @picture.paint(pen, motion, if is_still { 0.0 } else { now / 1000.0 })
+    motion.advance(session.shown, @picture.poses, seconds)
+    if fresh_pen(canvas) is some(pen) {
+      @picture.paint(pen, motion, if is_still { 0.0 } else { now / 1000.0 })
+    }
   }
 }
 
