@@ -111,6 +111,7 @@ h1 span {
 }
 
 dialog h2 {
+  font-family: var(--font-heading);
   font-size: 1.6rem;
 }
 
@@ -131,6 +132,45 @@ dialog h2 {
   grid-template-columns: 1fr auto;
   align-items: end;
   gap: 0.5rem;
+}
+
+.ending {
+  width: min(29rem, 100vw - 2rem);
+}
+
+/* The room stays in view, with its line of rescued runs. */
+.ending::backdrop {
+  background: rgb(0 0 0 / 0.15);
+  backdrop-filter: none;
+}
+
+.ending h2 {
+  color: var(--lamp);
+  font-size: 2.2rem;
+}
+
+.ending .row {
+  --gap: 0.5rem;
+}
+
+.receipt div {
+  display: flex;
+  justify-content: space-between;
+  padding: 0.3rem 0;
+}
+
+.receipt dt,
+.receipt dd {
+  margin: 0;
+  color: inherit;
+  font-size: inherit;
+}
+
+.receipt .total {
+  border-top: 1px solid var(--border);
+  color: var(--lamp);
+  font-size: 1.3rem;
+  font-weight: 700;
 }
 
 @media (max-width: 62rem) {

@@ -1,4 +1,5 @@
 import icons { Icon }
+import ./ending { Ending }
 import ./game { runs_to_escape }
 import ./new_game { NewGame }
 import ./outcome { cards_lost, score }
@@ -26,6 +27,7 @@ view Page() {
       <p role="status">{session.notice}</p>
     </footer>
     if @is_choosing_deal { <NewGame on.close={@is_choosing_deal = false}/> }
+    <Ending/>
   </main>
 }
 
@@ -34,5 +36,6 @@ view Tally() {
     <div><dt>"Score"</dt><dd>{score(session.game)}</dd></div>
     <div><dt>"Runs"</dt><dd>"{session.game.runs_rescued()} of {runs_to_escape}"</dd></div>
     <div><dt>"Pulped"</dt><dd>{cards_lost(session.game)}</dd></div>
+    <div><dt>"Best"</dt><dd>{session.best}</dd></div>
   </dl>
 }

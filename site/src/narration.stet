@@ -1,8 +1,8 @@
 // What the status line says.
 import ./card { Card, Wetness }
 import ./floor { tile_name }
-import ./game { Game, Move }
-import ./outcome { cards_lost, outcome, run_scores }
+import ./game { Game, Move, runs_to_escape }
+import ./outcome { cards_lost, outcome, run_scores, runs_possible }
 import ./tableau { new_pack }
 
 pub const opening =
@@ -42,6 +42,10 @@ pub fn news(before: Game, after: Game) -> Text {
     sentences.push("{pulped.with_noun("card", "cards")} turned to pulp.")
   }
 
+  if runs_possible(after) < runs_to_escape and runs_possible(before) >= runs_to_escape {
+    sentences.push("Too few are left to open the door.")
+  }
+
   if outlook(after) is some(sentence) { sentences.push(sentence) }
   sentences.join(" ")
 }
@@ -51,7 +55,12 @@ pub fn welcome_back(game: Game) -> Text {
 }
 
 fn outlook(game: Game) -> Text? {
-  if outcome(game) != :playing { return none }
+  match outcome(game) {
+    :escaped => return "The door is open!"
+    :stuck => return "You're stuck, with no move or draw left."
+    :playing => {}
+  }
+
   doomed = new_pack.count(card => game.is_doomed(card))
   if doomed > 0 {
     return "Last chance for {doomed.with_noun("soaked card", "soaked cards")}!"

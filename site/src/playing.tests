@@ -1,8 +1,11 @@
 // Helpers for the page tests, which play on the canvas as a person would.
+import json
 import test_tabs { BrowserTab, css, open_blank_tab, role, wait }
 import ./floor { Tile, tile_name, tiles }
+import ./game { Game, Move }
 import ./geometry { Point }
 import ./layout { Layout }
+import ./saves { Save }
 
 pub const scene: Text = css("#scene")
 
@@ -63,3 +66,23 @@ pub fn drag(tab: BrowserTab, from: Point, to: Point) {
 
 pub fn notice(tab: BrowserTab) -> Text { tab.texts(css("footer [role=status]")).join("") }
 pub fn tally(tab: BrowserTab) -> List<Text> { tab.texts(css(".tally dd")) }
+
+// Opens the first deal with these moves already made.
+pub fn open_game_after(moves: [Move], hints: Size = 0) -> BrowserTab {
+  tab = open_game()
+  tab.store(:local, "game", json.encode(Save { moves, hints }))
+  wait(1600ms)
+  tab
+}
+
+// Makes a move of `game` with the pointer.
+pub fn make(tab: BrowserTab, game: Game, move: Move) {
+  layout = layout_of(tab)
+  :lay(card, to) = move else return click(tab, layout.deck().center())
+  from = match game.tableau.place_of(card) else panic("That card is out of reach.") {
+    :hand(index) => layout.hand_slot(index)
+    :pile(tile, index) => layout.pile_slot(tile, index, game.pile(tile).size)
+  }
+
+  drag(tab, from.at(0.1, 0.07), layout.tile(to).center())
+}

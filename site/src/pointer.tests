@@ -16,12 +16,12 @@ test "a run is built by clicks and drags, and rescued at its sixth card" {
   expect notice(tab) == "C1 is under water. 2 cards went damp. C2 floods in 3 moves."
   drag(tab, corner(tab, "A1", 2, 3), middle(tab, "E2"))
   expect notice(tab) == "Last chance for 2 soaked cards!"
-  expect tally(tab) == ["0", "0 of 8", "0"]
+  expect tally(tab) == ["0", "0 of 8", "0", "0"]
 
   // The two soaked cards finish 8d 7c 6h 5c.
   drag(tab, corner(tab, "C1", 0, 2), middle(tab, "D3"))
   expect notice(tab) == "Run rescued, for 80 points. C2 floods in 1 move."
-  expect tally(tab) == ["80", "1 of 8", "0"]
+  expect tally(tab) == ["80", "1 of 8", "0", "80"]
 }
 
 test "a buried card is lifted with those on it, and a second click puts them back" {

@@ -5,10 +5,15 @@ import ./card { Card }
 import ./floor { Tile }
 import ./game { Game, Move }
 import ./narration
+import ./outcome { score }
 import ./saves { DealNumber, Save }
 import ./spots { Target }
 
 live stored = storage.slot("game", Save {}, on.outside_change: resume())
+live stored_best = storage.slot("best", 0)
+
+// The highest score that was reached without a hint.
+pub live best: Int = @stored_best.value
 
 pub var save = Save {}
 pub var game = Game.deal(@save.deal)
@@ -65,6 +70,7 @@ fn load(wanted: Save) {
 }
 
 pub fn lift(card: Card) {
+  if @game.has_escaped() { return }
   @held = card
   @notice = narration.holding(@game, card)
 }
@@ -84,8 +90,14 @@ pub fn play(move: Move) {
 
   @save.moves.push(move)
   @stored.set(@save)
+  record_best()
   show_briefly(before.halfway_through(move))
   @notice = narration.news(before, @game)
+}
+
+fn record_best() {
+  points = score(@game)
+  if @save.hints == 0 and points > @best { @stored_best.change(it => it = max(it, points)) }
 }
 
 pub fn lay_on(tile: Tile) {

@@ -20,7 +20,7 @@ pub fn paint_door(pen: Pen, layout: Layout, runs: Int, swing: F64) {
   fill_box(pen, frame, "#0a1011", radius: edge)
   if swing > 0.0 {
     shade_box(pen, doorway, ["#fffbe6", "#ffd27a"])
-    glow(pen, doorway.center(), layout.width * 0.6, "255 220 140", 0.5 * swing)
+    glow(pen, doorway.center(), layout.width * 0.4, "255 220 140", 0.5 * swing)
   }
 
   leaf = Area { ..doorway, width: doorway.width * mix(1.0, 0.16, swing) }

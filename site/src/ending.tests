@@ -1,0 +1,84 @@
+import json
+import random
+import test_tabs { BrowserTab, css, role, wait }
+import ./advisor { advised_moves }
+import ./game { Game, Move }
+import ./playing { make, notice, open_game_after, tally }
+import ./saves { Save }
+
+with test_tabs
+
+fn game_after(moves: [Move]) -> Game { Save { moves }.replay() else panic("A move was refused.") }
+
+// Plays the last of the moves by hand, after seeing that the game was still on before it.
+fn finish(moves: [Move], hints: Size = 0) -> BrowserTab {
+  earlier = moves[..moves.size - 1]
+  tab = open_game_after(earlier, hints: hints)
+  wait(400ms)
+  expect not tab.is_visible(role(:dialog))
+  make(tab, game_after(earlier), moves[moves.size - 1])
+  wait(2s)
+  tab
+}
+
+// Careless games of the first deal, up to where there's nothing more to score.
+fn careless_moves(until: Outcome) -> List<Move> {
+  for seed in 0..200 {
+    var game = Game.deal(1), moves = List<Move>(), rng = random.new(seed)
+    while cards_left(game) >= 6 {
+      move = rng.choice(game.legal_moves()) else break
+      game.play(move)
+      moves.push(move)
+    }
+
+    if outcome(game) == until { return moves }
+  }
+
+  panic("No game ended that way.")
+}
+
+test "the eighth run opens the door, and the result adds up" {
+  moves = advised_moves(1)
+  game = game_after(moves)
+  looks = game.tableau.line.map(card => game.wetness[card])
+  for_runs = 8 * 40 + 10 * looks.count(it => it == :dry) + 5 * looks.count(it => it == :damp)
+  dry_tiles = 19 - moves.size / 3
+  total = for_runs + 25 * dry_tiles
+
+  tab = finish(moves)
+  expect notice(tab).ends_with("The door is open!") and tab.is_visible("You're out!")
+  expect tab.texts(css(".receipt div")) == [
+    "8 of 8 runs rescued {for_runs}",
+    "{dry_tiles} tiles still dry {25 * dry_tiles}",
+    "Score {total}",
+  ]
+  tab.click("Copy result")
+  expect tab.copied() == "Patience on a Wet Floor, deal 1: 8 of 8 runs, {total} points."
+  tab.click("New deal")
+  expect tally(tab) == ["0", "0 of 8", "0", "{total}"] and not tab.is_visible(role(:dialog))
+}
+
+test "a game with hints sets no best score" {
+  tab = finish(advised_moves(1), hints: 2)
+  expect tab.has_text(role(:dialog), "You took 2 hints") and tally(tab)[3] == "0"
+}
+
+test "the player is told that they're stuck after the last legal move, and can try again" {
+  moves = careless_moves(:stuck)
+  tab = finish(moves)
+  expect tab.is_visible("Stuck")
+  expect tally(tab)[2] == "{game_after(moves).wetness.count(it => it == :pulp)}"
+  tab.click("Try again")
+  expect notice(tab).starts_with("Build runs of six") and not tab.is_visible(role(:dialog))
+}
+
+test "a player who's short of cards isn't called stuck, and may play on" {
+  moves = careless_moves(:playing)
+  tab = finish(moves)
+  expect tab.is_visible("Out of cards") and not notice(tab).contains("stuck")
+  tab.click("Close")
+  game = game_after(moves)
+  next = game.legal_moves()[0]
+  make(tab, game, next)
+  expect tab.stored(:local, "game") == json.encode(Save { moves: moves + [next] })
+}
