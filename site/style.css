@@ -62,6 +62,22 @@ h1 span {
   -webkit-tap-highlight-color: transparent;
 }
 
+.spot {
+  position: absolute;
+  min-width: 0;
+  min-height: 0;
+  padding: 0;
+  border-radius: 0.5rem;
+  background: none;
+  pointer-events: none;
+}
+
+.spot:focus-visible {
+  outline: 3px solid #fff;
+  outline-offset: -3px;
+  box-shadow: 0 0 0 2px var(--cellar);
+}
+
 .tally {
   display: flex;
   gap: 1.4rem;

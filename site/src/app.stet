@@ -1,4 +1,5 @@
 import icons { Icon }
+import ./commands
 import ./ending { Ending }
 import ./game { runs_to_escape }
 import ./new_game { NewGame }
@@ -6,29 +7,33 @@ import ./outcome { cards_lost, score }
 import ./session
 import ./stage { Stage }
 
-var is_choosing_deal = false
-
 view Page() {
-  <main class="game dark">
+  <main class="game dark" on.keydown={commands.hear(event)}>
     <header>
       <h1>"Patience " <span>"on a Wet Floor"</span></h1>
       <Tally/>
-      <nav aria-label="Game">
-        <button class="ghost" on.click={session.hint()}>
-          <Icon name={icons.lightbulb}/><span>"Hint"</span>
-        </button>
-        <button class="ghost" on.click={@is_choosing_deal = true}>
-          <Icon name={icons.shuffle}/><span>"New game"</span>
-        </button>
-      </nav>
+      <Toolbar/>
     </header>
     <Stage/>
     <footer>
       <p role="status">{session.notice}</p>
     </footer>
-    if @is_choosing_deal { <NewGame on.close={@is_choosing_deal = false}/> }
-    <Ending/>
+    match commands.panel {
+      some(:new_game) => <NewGame on.close={commands.close_panel()}/>
+      none => <Ending/>
+    }
   </main>
+}
+
+view Toolbar() {
+  <nav aria-label="Game">
+    <button class="ghost" on.click={commands.run(:hint)}>
+      <Icon name={icons.lightbulb}/><span>"Hint"</span>
+    </button>
+    <button class="ghost" on.click={commands.run(:new_game)}>
+      <Icon name={icons.shuffle}/><span>"New game"</span>
+    </button>
+  </nav>
 }
 
 view Tally() {

@@ -13,7 +13,7 @@ live standing = outcome(session.game)
 live is_settled =
   @standing != :playing or runs_possible(session.game) == session.game.runs_rescued()
 
-pub var is_open = false
+var is_open = false
 
 // The wait lets the last cards land and the door swing.
 task open_when_settled {

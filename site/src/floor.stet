@@ -112,6 +112,9 @@ pub fn Floor.spread(edit self) {
   }
 }
 
+// The player is warned of this many tiles.
+pub const tiles_forecast = 3
+
 // A tile goes under at the end of this many more moves.
 pub data Warning { tile: Tile, moves: Int }
 

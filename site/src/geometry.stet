@@ -3,7 +3,8 @@
 pub data Point { x: F64 = 0.0, y: F64 = 0.0 }
 pub Point is vector
 
-pub fn Point.length(self) -> F64 { (@x * @x + @y * @y).sqrt() }
+pub fn Point.dot(self, other: Point) -> F64 { @x * other.x + @y * other.y }
+pub fn Point.length(self) -> F64 { @dot(self).sqrt() }
 
 pub data Area { x: F64, y: F64, width: F64, height: F64 }
 

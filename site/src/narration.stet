@@ -1,8 +1,9 @@
-// What the status line says.
+// What the status line says, and what a screen reader calls each spot.
 import ./card { Card, Wetness }
-import ./floor { tile_name }
+import ./floor { Tile, tile_name, tiles_forecast }
 import ./game { Game, Move, runs_to_escape }
 import ./outcome { cards_lost, outcome, run_scores, runs_possible }
+import ./spots { Spot }
 import ./tableau { new_pack }
 
 pub const opening =
@@ -72,4 +73,23 @@ fn outlook(game: Game) -> Text? {
 
 fn newly(wetness: Wetness, before: Game, after: Game) -> Int {
   new_pack.count(card => after.wetness[card] == wetness and before.wetness[card] != wetness)
+}
+
+pub fn describe(game: Game, spot: Spot) -> Text {
+  match spot {
+    :deck => "Deck: {game.tableau.deck.size.with_noun("card", "cards")}"
+    :hand(index) => "Hand {index + 1}: {game.tableau.hand.get(index).map(card => game.face(card).name()) else "empty"}"
+    :tile(tile) => {
+      cards = game.pile(tile).reversed().map(card => game.face(card).name()).join(", on ")
+      "{tile_name(tile)}, {footing(game, tile)}: {if cards.is_empty() { "bare" } else { cards }}"
+    }
+  }
+}
+
+fn footing(game: Game, tile: Tile) -> Text {
+  if game.floor.is_flooded(tile) { return "under water" }
+  height = "height {game.floor.heights[tile]}"
+  warning =
+    game.floor.forecast(tiles_forecast).first_where(it => it.tile == tile) else return height
+  "{height}, floods in {warning.moves.with_noun("move", "moves")}"
 }

@@ -12,11 +12,14 @@ data Press { pointer_id: Int, target: Target?, start: Point, at: Point, is_drag:
 var current: Press? = none
 pub var position = Point {}
 
-pub live carried_by = if @current is some(press) and press.is_drag {
+pub live carried_by = if @current is some(press) and is_carrying(press) {
   press.at - press.start
 } else {
   Point {}
 }
+
+// A key may have put the dragged card back, or lifted another, since the drag began.
+fn is_carrying(press: Press) -> Bool { press.is_drag and press.target?.card == session.held }
 
 // A press that began on one deal mustn't end on the next.
 task forget_press {
@@ -56,6 +59,7 @@ pub fn release(event: PointerEvent, layout: Layout) {
   press = finish(event) else return
   at = point_of(event)
   if press.is_drag {
+    if not is_carrying(press) { return }
     if tile_under(at, layout) is some(tile) { session.lay_on(tile) } else { session.put_back() }
   } else if press.target is some(target) {
     // There's no undo, so sliding off a spot before letting go calls the click off.
@@ -66,7 +70,7 @@ pub fn release(event: PointerEvent, layout: Layout) {
 }
 
 pub fn cancel(event: PointerEvent) {
-  if finish(event) is some(press) and press.is_drag { session.put_back() }
+  if finish(event) is some(press) and is_carrying(press) { session.put_back() }
 }
 
 fn finish(event: PointerEvent) -> Press? {

@@ -4,8 +4,13 @@ import ./floor { Tile, tiles }
 import ./game { Game }
 import ./geometry { Area, Point }
 import ./layout { Layout }
+import ./tableau { hand_size }
 
 pub type Spot = deck | hand(index: Size) | tile(Tile)
+
+pub const all_spots: List<Spot> = tiles.map(tile => Spot.tile(tile))
+  + [Spot.deck]
+  + List.filled_by(hand_size, index => Spot.hand(index))
 
 pub fn area_of(spot: Spot, layout: Layout) -> Area {
   match spot {
@@ -13,6 +18,20 @@ pub fn area_of(spot: Spot, layout: Layout) -> Area {
     :hand(index) => layout.hand_slot(index)
     :tile(tile) => layout.tile(tile)
   }
+}
+
+// The nearest spot in a direction, favoring those that are in line. At an edge, it's `from`.
+pub fn spot_toward(from: Spot, direction: Point, layout: Layout) -> Spot {
+  start = area_of(from, layout).center()
+  var nearest = from, least = F64.max_value()
+  for spot in all_spots {
+    offset = area_of(spot, layout).center() - start
+    ahead = offset.dot(direction)
+    cost = ahead + (offset - direction * ahead).length() * 3.0
+    if ahead > layout.deck().width * 0.7 and cost < least { (nearest, least) = (spot, cost) }
+  }
+
+  nearest
 }
 
 // A spot, and the card there if it has any.
@@ -36,10 +55,9 @@ pub fn target_under(point: Point, game: Game, layout: Layout) -> Target? {
 
 // Each card owns a strip right across its tile, so that a finger needn't land on the card itself.
 fn card_under(point: Point, pile: [Card], tile: Tile, layout: Layout) -> Card? {
-  along = layout.fan_direction()
   for index in reverse 1..pile.size {
     offset = point - layout.pile_slot(tile, index, pile.size).at(0.0, 0.0)
-    if offset.x * along.x + offset.y * along.y >= 0.0 { return pile[index] }
+    if offset.dot(layout.fan_direction()) >= 0.0 { return pile[index] }
   }
 
   pile.first()

@@ -1,5 +1,6 @@
 // The canvases that the game is drawn on.
 import browser
+import ./keyboard { SpotButtons }
 import ./layout { Layout }
 import ./motion { Motion }
 import ./paint/shapes { Pen }
@@ -11,7 +12,7 @@ import ./prospects { Prospect, prospects }
 import ./session
 import ./spots { tile_under }
 
-var layout = Layout(1280.0, 680.0)
+pub var layout = Layout(1280.0, 680.0)
 var pixel_ratio = 1.0
 
 live resting = poses(session.shown, @layout)
@@ -43,6 +44,7 @@ pub view Stage() {
       on.pointerup={pointer.release(event, @layout)}
       on.pointercancel={pointer.cancel(event)}
     ></canvas>
+    <SpotButtons layout={@layout}/>
   </div>
 }
 

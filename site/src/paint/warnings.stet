@@ -1,13 +1,11 @@
 // The badges that say where the water goes next, and which cards it's about to ruin.
 import browser
-import ../floor { Tile, tiles }
+import ../floor { Tile, tiles, tiles_forecast }
 import ../game { Game }
 import ../geometry { Point }
 import ../layout { Layout }
 import ./cards { drop_shape, fill_shape }
 import ./shapes { Pen, fill_disc, write }
-
-const tiles_forecast = 3
 
 pub fn paint(pen: Pen, layout: Layout, game: Game) {
   size = max(32.0 * layout.unit(), 23.0)

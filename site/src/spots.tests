@@ -1,0 +1,28 @@
+import ./poses { poses }
+
+const screens = [
+  (1280.0, 700.0), (390.0, 640.0), (320.0, 440.0), (840.0, 280.0), (820.0, 1050.0), (700.0, 690.0),
+]
+
+test "the arrow keys reach every spot" {
+  size = each(0..6)
+  layout = Layout(screens[size].0, screens[size].1)
+  var reached: List<Spot> = [:tile(0)]
+  for at in 0..all_spots.size {
+    for (x, y) in [(1.0, 0.0), (-1.0, 0.0), (0.0, 1.0), (0.0, -1.0)] {
+      next = spot_toward(reached[at], Point { x, y }, layout)
+      if not reached.has(next) { reached.push(next) }
+    }
+  }
+
+  expect reached.size == 25
+}
+
+test "pointing at a card's corner finds that card" {
+  size = each(0..6)
+  layout = Layout(screens[size].0, screens[size].1)
+  game = Game.deal(size)
+  for pose in poses(game, layout).filter(pose => pose.is_face_up) {
+    expect target_under(pose.area.at(0.2, 0.15), game, layout)?.card == pose.card
+  }
+}
