@@ -22,6 +22,7 @@ body {
   max-width: max(190dvh, 60rem);
   margin: 0 auto;
   padding: 0;
+  background: var(--cellar);
   color: var(--paper);
 }
 
@@ -189,7 +190,77 @@ dialog h2 {
   font-weight: 700;
 }
 
-@media (max-width: 62rem) {
+.legend {
+  display: flex;
+  gap: 1.1rem;
+  margin: 0;
+  padding: 0;
+  color: #9db3b3;
+  font-size: 0.8rem;
+  line-height: 1.2;
+  list-style: none;
+}
+
+.legend li {
+  display: flex;
+  align-items: center;
+  gap: 0.45rem;
+  margin: 0;
+}
+
+.legend canvas {
+  width: 1.7rem;
+  height: auto;
+}
+
+.legend b {
+  display: block;
+  color: var(--paper);
+  text-transform: capitalize;
+}
+
+.help {
+  width: min(38rem, 100vw - 1.5rem);
+}
+
+.help h2 {
+  outline: none;
+}
+
+.help p,
+.help ul {
+  color: #cfdad8;
+}
+
+.help p b,
+.help ul b {
+  color: var(--lamp);
+}
+
+.help ul li + li {
+  margin-top: 0.45rem;
+}
+
+.help .legend {
+  justify-content: space-evenly;
+  gap: 0.25rem;
+  margin-block: 1.1rem;
+  text-align: center;
+}
+
+.help .legend li {
+  flex-direction: column;
+}
+
+.help .legend canvas {
+  width: min(4.6rem, 15vw);
+}
+
+@media (max-width: 72rem) {
+  footer .legend {
+    display: none;
+  }
+
   .game nav span {
     position: absolute;
     clip-path: inset(50%);
@@ -228,5 +299,32 @@ dialog h2 {
   .game > footer {
     padding: 0 0.75rem;
     font-size: 0.85rem;
+  }
+}
+
+@media (max-height: 30rem) and (orientation: landscape) {
+  .game {
+    max-width: none;
+  }
+
+  .game > header {
+    flex-wrap: nowrap;
+    gap: 0.75rem;
+    padding-block: 0;
+  }
+
+  h1 {
+    font-size: 1rem;
+  }
+
+  .tally {
+    order: 0;
+    gap: 0.8rem;
+    width: auto;
+  }
+
+  .game > footer {
+    height: 2.2rem;
+    font-size: 0.8rem;
   }
 }

@@ -2,6 +2,7 @@ import icons { Icon }
 import ./commands
 import ./ending { Ending }
 import ./game { runs_to_escape }
+import ./help { Help, Legend }
 import ./new_game { NewGame }
 import ./outcome { cards_lost, score }
 import ./session
@@ -17,9 +18,11 @@ view Page() {
     <Stage/>
     <footer>
       <p role="status">{session.notice}</p>
+      <Legend/>
     </footer>
     match commands.panel {
       some(:new_game) => <NewGame on.close={commands.close_panel()}/>
+      some(:help) => <Help on.close={commands.close_panel()}/>
       none => <Ending/>
     }
   </main>
@@ -27,13 +30,14 @@ view Page() {
 
 view Toolbar() {
   <nav aria-label="Game">
-    <button class="ghost" on.click={commands.run(:hint)}>
-      <Icon name={icons.lightbulb}/><span>"Hint"</span>
-    </button>
-    <button class="ghost" on.click={commands.run(:new_game)}>
-      <Icon name={icons.shuffle}/><span>"New game"</span>
-    </button>
+    <Tool runs={:hint} label="Hint"><Icon name={icons.lightbulb}/></Tool>
+    <Tool runs={:new_game} label="New game"><Icon name={icons.shuffle}/></Tool>
+    <Tool runs={:help} label="How to play"><Icon name={icons.book_open}/></Tool>
   </nav>
+}
+
+view Tool(runs: commands.Action, label: Str, children: view()) {
+  <button class="ghost" on.click={commands.run(runs)}>children() <span>{label}</span></button>
 }
 
 view Tally() {

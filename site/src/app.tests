@@ -1,11 +1,11 @@
-import test_tabs { css, open_tab, wait }
+import test_tabs { css, role }
 import ./floor { tiles }
 import ./game { Game }
 import ./layout { Layout }
+import ./playing { open_game }
 
 test "a higher tile is painted paler" with test_tabs {
-  tab = open_tab("/")
-  wait(100ms)
+  tab = open_game()
   stage = tab.bounding_box(css("#room"))
   layout = Layout(stage.width, stage.height)
   heights = Game.deal(1).floor.heights
@@ -16,5 +16,25 @@ test "a higher tile is painted paler" with test_tabs {
 
   for a in tiles {
     for b in tiles { expect heights[a] < heights[b] + 2 or reds[a] > reds[b] }
+  }
+}
+
+test "the rules open from the toolbar, and give the real scoring" with test_tabs {
+  tab = open_game()
+  tab.click("How to play")
+  expect tab.has_text(
+    role(:dialog),
+    "A run scores 40, plus 10 for each dry card and 5 for each damp one",
+  )
+  tab.click("Back to the cards")
+  expect not tab.is_visible(role(:dialog))
+}
+
+test "the page fits a small phone, either way up" with test_tabs {
+  tab = open_game()
+  for (width, height) in [(320, 568), (740, 360)] {
+    tab.resize(width, height)
+    footer = tab.bounding_box(css("main > footer"))
+    expect not tab.overflows_horizontally(css("html")) and footer.y + footer.height <= F64(height)
   }
 }

@@ -5,8 +5,8 @@ import ./keyboard
 import ./session
 import ./stage
 
-pub type Action = draw | lift_from_hand(Size) | put_back | hint | new_game
-pub type Panel = new_game
+pub type Action = draw | lift_from_hand(Size) | put_back | hint | new_game | help
+pub type Panel = new_game | help
 
 // The dialog that the player has asked for.
 pub var panel: Panel? = none
@@ -22,6 +22,7 @@ pub const commands: List<Command<Action>> = [
   Command { id: :put_back, label: "Put the cards back", keys: "escape" },
   Command { id: :hint, label: "Hint", keys: "h" },
   Command { id: :new_game, label: "New game", keys: "n" },
+  Command { id: :help, label: "How to play", keys: "?" },
 ]
 
 var listener = shortcuts.Listener()
@@ -33,6 +34,7 @@ pub fn run(chosen: Action) {
     :put_back => session.put_back()
     :hint => session.hint()
     :new_game => @panel = :new_game
+    :help => @panel = :help
   }
 }
 
