@@ -63,6 +63,18 @@ h1 span {
   -webkit-tap-highlight-color: transparent;
 }
 
+.cursor-pointing {
+  cursor: pointer;
+}
+
+.cursor-open_hand {
+  cursor: grab;
+}
+
+.cursor-closed_hand {
+  cursor: grabbing;
+}
+
 .spot {
   position: absolute;
   min-width: 0;
@@ -141,6 +153,7 @@ dialog h2 {
 }
 
 .new-game button {
+  align-self: end;
   width: 100%;
 }
 
@@ -166,8 +179,10 @@ dialog h2 {
   font-size: 2.2rem;
 }
 
-.ending .row {
-  --gap: 0.5rem;
+.ending .choices {
+  display: grid;
+  grid-template-columns: 1fr 1fr;
+  gap: 0.5rem;
 }
 
 .receipt div {

@@ -43,7 +43,7 @@ pub view Ending() {
       <h2>{headline(@standing)}</h2>
       <p>{@explanation}</p>
       <Receipt/>
-      <div class="row">
+      <div class="choices">
         <button class="primary" on.click={start_random_deal()}>"New deal"</button>
         <button on.click={session.start(session.save.deal)}>"Try again"</button>
         <CopyButton/>

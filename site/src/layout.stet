@@ -111,7 +111,7 @@ pub fn Layout.deck(self) -> Area {
 pub fn Layout.hand_slot(self, index: Int) -> Area {
   width = @bench_card_width()
   center = if @is_wide() {
-    @bench.at(0.5, 0.57)
+    @bench.at(0.5, 0.53)
       + Point { x: F64(index % 2) - 0.5, y: F64(index / 2) * 1.34 } * (width * 1.16)
   } else {
     @bench.at(0.37 + 0.172 * F64(index), 0.5)

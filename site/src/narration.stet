@@ -9,16 +9,18 @@ import ./tableau { new_pack }
 pub const opening =
   "Build runs of six, going down in alternating colors. Rescue eight to open the door."
 
-pub fn holding(game: Game, card: Card) -> Text {
+pub fn holding(game: Game, card: Card) -> Text { "Holding {handful(game, card)}." }
+
+fn handful(game: Game, card: Card) -> Text {
   others = game.tableau.lifted_with(card).size - 1
   name = game.face(card).name()
-  if others == 0 { "Holding the {name}." } else { "Holding the {name} and {others} more." }
+  if others == 0 { "the {name}" } else { "the {name} and {others} more" }
 }
 
 pub fn hint(game: Game, move: Move) -> Text {
   match move {
     :draw => "Try drawing from the deck."
-    :lay(card, tile) => "Try laying the {game.face(card).name()} on {tile_name(tile)}."
+    :lay(card, tile) => "Try laying {handful(game, card)} on {tile_name(tile)}."
   }
 }
 

@@ -76,3 +76,12 @@ pub fn cancel(event: PointerEvent) {
 fn finish(event: PointerEvent) -> Press? {
   if @current?.pointer_id == event.id { @current.take() } else { none }
 }
+
+pub type Cursor = plain | pointing | open_hand | closed_hand
+
+pub fn cursor_at(layout: Layout) -> Cursor {
+  if @current is some(press) and is_carrying(press) { return :closed_hand }
+  target = target_under(@position, session.game, layout) else return :plain
+  if target.spot is :deck or session.held is not none { return :pointing }
+  if target.card is none { :plain } else { :open_hand }
+}

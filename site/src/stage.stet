@@ -32,11 +32,14 @@ live picture = Scene {
   aimed: tile_under(pointer.position, @layout),
 }
 
+live cursor = pointer.cursor_at(@layout)
+
 pub view Stage() {
   <div class="stage" on.mount={watch_size(element)}>
     <canvas id="room" aria-hidden="true" on.mount={await keep_room_painted(element)}></canvas>
     <canvas
       id="scene"
+      class="cursor-{@cursor.name}"
       aria-hidden="true"
       on.mount={await animate(element)}
       on.pointerdown={pointer.press(event, @layout)}

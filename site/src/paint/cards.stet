@@ -4,7 +4,7 @@ import math { tau }
 import ../card { Card, Face, Suit, Wetness }
 import ../geometry { Area, Point, mix }
 import ./shapes {
-  Pen, draw_line, fill_box, fill_disc, glow, outline_box, scatter, serif, set_font, shade_box,
+  Pen, draw_line, fill_box, glow, outline_box, scatter, serif, set_font, shade_box,
   stroke,
 }
 
@@ -139,11 +139,20 @@ fn paint_waves(pen: Pen, center: Point, size: F64) {
   pen.restore()
 }
 
+// Pulp is a raft of ragged scraps.
 fn paint_pulp(pen: Pen, card: Card) {
-  for lump in 0..14 {
-    center = sheet.inset(22.0).at(scatter(card, lump), scatter(lump, card + 60) * 0.7 + 0.15)
-    color = if lump % 3 == 0 { "rgb(205 216 205 / 0.5)" } else { "rgb(140 172 172 / 0.45)" }
-    fill_disc(pen, center, mix(13.0, 2.0, F64(lump) / 14.0), color)
+  for scrap in 0..12 {
+    center = sheet.inset(22.0).at(scatter(card, scrap), scatter(scrap, card + 60) * 0.7 + 0.15)
+    size = mix(20.0, 4.0, F64(scrap) / 12.0)
+    pen.begin_path()
+    for corner in 0..9 {
+      angle = F64(corner) / 9.0 * tau
+      reach = size * mix(0.45, 1.1, scatter(card + corner, scrap))
+      pen.line_to(center.x + angle.cos() * reach, center.y + angle.sin() * reach)
+    }
+
+    pen.fill_style = if scrap % 3 == 0 { "rgb(205 220 212 / 0.55)" } else { "rgb(140 180 186 / 0.5)" }
+    pen.fill()
   }
 }
 

@@ -65,13 +65,8 @@ pub fn paint_bench(pen: Pen, layout: Layout, game: Game) {
   ink = "#d9c3a0"
   if layout.is_wide() {
     write(pen, "{left} left", deck.at(0.5, 1.0) + Point { y: size * 1.4 }, size, ink)
-    write(
-      pen,
-      "Your hand",
-      Point { x: deck.center().x, y: layout.hand_slot(0).y - size * 1.2 },
-      size,
-      ink,
-    )
+    under_hand = Point { x: deck.center().x, y: layout.hand_slot(hand_size - 1).bottom() }
+    write(pen, "Your hand", under_hand + Point { y: size * 1.3 }, size, ink)
   } else {
     beside = deck.at(1.0, 0.5) + Point { x: size * 1.6 }
     write(pen, "{left}", beside - Point { y: size * 0.6 }, size * 1.2, ink)

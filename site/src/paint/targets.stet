@@ -47,12 +47,12 @@ pub fn paint_captions(pen: Pen, layout: Layout, prospects: [Prospect]) {
   }
 }
 
-const arrow_shape = "M-4-10H4V0H9L0 10L-9 0H-4Z"
+const arrow_shape = "M-10-4V4H0V9L10 0L0-9V-4Z"
 
-// Points at the tile that a hint suggests.
+// Points at the tile that a hint suggests, from low down so that it hides no card's corner.
 pub fn paint_arrow(pen: Pen, layout: Layout, tile: Tile, time: F64) {
   size = layout.card_width() * 0.6
-  center = layout.tile(tile).at(0.5, 0.1) + Point { y: (time * 5.0).sin() * size * 0.12 }
+  center = layout.tile(tile).at(0.0, 0.62) + Point { x: size * (0.45 + (time * 5.0).sin() * 0.12) }
   fill_shape(pen, arrow_shape, center, size * 1.2, "#2a1606")
   fill_shape(pen, arrow_shape, center, size, "#ffd27a")
 }
