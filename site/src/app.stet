@@ -6,6 +6,7 @@ import ./help { Help, Legend }
 import ./new_game { NewGame }
 import ./outcome { cards_lost, score }
 import ./session
+import ./sound
 import ./stage { Stage }
 
 view Page() {
@@ -33,6 +34,9 @@ view Toolbar() {
     <Tool runs={:hint} label="Hint"><Icon name={icons.lightbulb}/></Tool>
     <Tool runs={:new_game} label="New game"><Icon name={icons.shuffle}/></Tool>
     <Tool runs={:help} label="How to play"><Icon name={icons.book_open}/></Tool>
+    <Tool runs={:toggle_sound} label={if sound.is_muted { "Unmute" } else { "Mute" }}>
+      <Icon name={if sound.is_muted { icons.volume_x } else { icons.volume_2 }}/>
+    </Tool>
   </nav>
 }
 

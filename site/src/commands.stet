@@ -3,9 +3,10 @@ import widgets/shortcuts { Command }
 import ./geometry { Point }
 import ./keyboard
 import ./session
+import ./sound
 import ./stage
 
-pub type Action = draw | lift_from_hand(Size) | put_back | hint | new_game | help
+pub type Action = draw | lift_from_hand(Size) | put_back | hint | new_game | help | toggle_sound
 pub type Panel = new_game | help
 
 // The dialog that the player has asked for.
@@ -22,6 +23,7 @@ pub const commands: List<Command<Action>> = [
   Command { id: :put_back, label: "Put the cards back", keys: "escape" },
   Command { id: :hint, label: "Hint", keys: "h" },
   Command { id: :new_game, label: "New game", keys: "n" },
+  Command { id: :toggle_sound, label: "Sound on or off", keys: "m" },
   Command { id: :help, label: "How to play", keys: "?" },
 ]
 
@@ -35,6 +37,7 @@ pub fn run(chosen: Action) {
     :hint => session.hint()
     :new_game => @panel = :new_game
     :help => @panel = :help
+    :toggle_sound => sound.toggle()
   }
 }
 

@@ -10,10 +10,10 @@ import ./paint/cards
 const seven_of_hearts = 19
 
 table effect_of(wetness: Wetness) -> Str {
-  :dry => "Other color"
-  :damp => "Either color"
+  :dry    => "Other color"
+  :damp   => "Either color"
   :soaked => "Any rank"
-  :pulp => "Lost"
+  :pulp   => "Lost"
 }
 
 // One card at each of its four stages.
@@ -21,7 +21,12 @@ pub view Legend() {
   <ol class="legend" aria-label="How a card gets wetter">
     for wetness in Wetness.all {
       <li>
-        <canvas width="156" height="216" aria-hidden="true" on.mount={paint_sample(element, wetness)}></canvas>
+        <canvas
+          width="156"
+          height="216"
+          aria-hidden="true"
+          on.mount={paint_sample(element, wetness)}
+        ></canvas>
         <span><b>{wetness.name}</b> " " {effect_of(wetness)}</span>
       </li>
     }
@@ -48,7 +53,9 @@ pub view Help(on.close) {
         <b>"Lift"</b>
         " any card, with those on top of it, by dragging or clicking. A run can go on a card that it fits. Anything can go on a bare tile that isn't flooded."
       </li>
-      <li><b>"Draw"</b> " to fill your hand to four. That's one move, however many cards you take."</li>
+      <li>
+        <b>"Draw"</b> " to fill your hand to four. That's one move, however many cards you take."
+      </li>
       <li>
         <b>"The water"</b>
         " spreads with every move, and takes three to cover the lowest tile that it touches. The drops count down the moves until each tile floods."
@@ -64,7 +71,9 @@ pub view Help(on.close) {
     </ul>
     <details>
       <summary>"Keys"</summary>
-      <p>"The arrows move about. Enter lifts a pile's top card, takes one more each time, and lays them."</p>
+      <p>
+        "The arrows move about. Enter lifts a pile's top card, takes one more each time, and lays them."
+      </p>
       <shortcuts.Sheet commands={commands.commands}/>
     </details>
     <button class="primary" on.click={on.close()}>"Back to the cards"</button>

@@ -7,6 +7,7 @@ import ./game { Game, Move }
 import ./narration
 import ./outcome { score }
 import ./saves { DealNumber, Save }
+import ./sound
 import ./spots { Target }
 
 live stored = storage.slot("game", Save {}, on.outside_change: resume())
@@ -91,6 +92,7 @@ pub fn play(move: Move) {
   @save.moves.push(move)
   @stored.set(@save)
   record_best()
+  sound.play_move(before, @game)
   show_briefly(before.halfway_through(move))
   @notice = narration.news(before, @game)
 }

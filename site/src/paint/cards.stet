@@ -4,8 +4,7 @@ import math { tau }
 import ../card { Card, Face, Suit, Wetness }
 import ../geometry { Area, Point, mix }
 import ./shapes {
-  Pen, draw_line, fill_box, glow, outline_box, scatter, serif, set_font, shade_box,
-  stroke,
+  Pen, draw_line, fill_box, glow, outline_box, scatter, serif, set_font, shade_box, stroke,
 }
 
 const sheet = Area { x: -50.0, y: -70.0, width: 100.0, height: 140.0 }
@@ -151,7 +150,12 @@ fn paint_pulp(pen: Pen, card: Card) {
       pen.line_to(center.x + angle.cos() * reach, center.y + angle.sin() * reach)
     }
 
-    pen.fill_style = if scrap % 3 == 0 { "rgb(205 220 212 / 0.55)" } else { "rgb(140 180 186 / 0.5)" }
+    pen.fill_style = if scrap % 3 == 0 {
+      "rgb(205 220 212 / 0.55)"
+    } else {
+      "rgb(140 180 186 / 0.5)"
+    }
+
     pen.fill()
   }
 }
