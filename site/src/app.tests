@@ -38,3 +38,10 @@ test "the page fits a small phone, either way up" with test_tabs {
     expect not tab.overflows_horizontally(css("html")) and footer.y + footer.height <= F64(height)
   }
 }
+
+test "random clicks and keys never break the page" with test_tabs {
+  set_time_limit(120s)
+  tab = open_game()
+  tab.run_random_steps(40)
+  expect tab.count(css("#scene")) == 1
+}

@@ -1,0 +1,150 @@
+// Plays the real game beside a slow, plain one that's written from the rules in README.md. The two
+// share nothing but the opening position.
+import random
+import ./advisor { advice }
+import ./game { Game, Move }
+import ./outcome { outcome, score }
+
+data Paper { id: Int, wettings: Int = 0 }
+
+data Model {
+  heights: List<Int>,
+  is_wet: List<Bool>,
+  piles: List<List<Paper>>,
+  hand: List<Paper>,
+  deck: List<Paper>,
+  moves: Int = 0,
+  runs: Int = 0,
+  points: Int = 0,
+}
+
+fn papers(game: Game, cards: [Int]) -> List<Paper> {
+  cards.map(id => Paper { id, wettings: Int(game.wetness[id]) })
+}
+
+fn follows(upper: Paper, under: Paper) -> Bool {
+  if upper.wettings == 2 or under.wettings == 2 { return true }
+  colors_differ = upper.id / 13 % 2 != under.id / 13 % 2
+  under.id % 13 - upper.id % 13 == 1 and (colors_differ or upper.wettings + under.wettings > 0)
+}
+
+fn in_sequence(cards: [Paper]) -> Bool {
+  cards.size < 2 or (follows(cards[1], cards[0]) and in_sequence(cards[1..]))
+}
+
+fn Model.takes(self, tile: Int, cards: [Paper]) -> Bool {
+  top = @piles[tile].last() else return not @is_wet[tile]
+  follows(cards[0], top) and in_sequence(cards)
+}
+
+fn Model.legal_moves(self) -> Set<Move> {
+  var moves = Set<Move>()
+  if @runs == 8 { return moves }
+  if @hand.size < 4 and @deck.size > 0 { moves.add(:draw) }
+  for to in 0..20 {
+    for card in @hand {
+      if @takes(to, [card]) { moves.add(:lay(card.id, to)) }
+    }
+
+    for from, pile in @piles {
+      for i, card in pile {
+        if from != to and @takes(to, pile[i..]) { moves.add(:lay(card.id, to)) }
+      }
+    }
+  }
+
+  moves
+}
+
+fn Model.lift(edit self, id: Int) -> List<Paper> {
+  for edit pile in @piles {
+    if pile.find_where(card => card.id == id) is some(i) { return pile.split_off(i) }
+  }
+
+  @hand.retain(card => card.id != id)
+  [Paper { id }]
+}
+
+fn Model.play(edit self, move: Move) {
+  if move is :lay(id, to) {
+    lifted = @lift(id)
+    @piles[to].append(lifted)
+  } else {
+    while @hand.size < 4 { @hand.push(@deck.pop() else break) }
+  }
+
+  @rescue()
+  @moves += 1
+  if @moves % 3 == 0 { @flood() }
+  for tile in 0..20 {
+    if not @is_wet[tile] { continue }
+    for edit card in @piles[tile] { card.wettings += 1 }
+    @piles[tile].retain(card => card.wettings < 3)
+  }
+
+  @rescue()
+  if @runs == 8 { @points += 25 * @is_wet.count(is_wet => not is_wet) }
+}
+
+fn Model.flood(edit self) {
+  for height in 0..=9 {
+    for tile in 0..20 {
+      touches = (tile >= 5 and @is_wet[tile - 5])
+        or (tile < 15 and @is_wet[tile + 5])
+        or (tile % 5 > 0 and @is_wet[tile - 1])
+        or (tile % 5 < 4 and @is_wet[tile + 1])
+      if touches and not @is_wet[tile] and @heights[tile] == height {
+        @is_wet[tile] = true
+        return
+      }
+    }
+  }
+}
+
+fn Model.rescue(edit self) {
+  for edit pile in @piles {
+    while pile.size >= 6 and in_sequence(pile[pile.size - 6..]) {
+      @runs += 1
+      @points += 100 - 5 * pile.split_off(pile.size - 6).sum(card => card.wettings)
+    }
+  }
+}
+
+fn snapshot(game: Game, moves: Int) -> Model {
+  Model {
+    heights: List.filled_by(20, tile => game.floor.heights[tile]),
+    is_wet: List.filled_by(20, tile => game.floor.puddle.has(tile)),
+    piles: game.tableau.piles.map(pile => papers(game, pile.map(card => Int(card)))),
+    hand: papers(game, game.tableau.hand.map(card => Int(card))),
+    deck: papers(game, game.tableau.deck.map(card => Int(card))),
+    moves,
+    runs: game.runs_rescued(),
+    points: score(game),
+  }
+}
+
+fn compare(number: Int, choose: fn(Game) -> Move?) {
+  var game = Game.deal(number)
+  var model = snapshot(game, 0)
+  loop {
+    legal = model.legal_moves()
+    expect game.legal_moves().size == legal.size and game.legal_moves().all(move => legal.has(move))
+    expect (outcome(game) == :stuck) == (legal.size == 0 and model.runs < 8)
+    move = choose(game) else break
+    game.play(move)
+    model.play(move)
+    expect snapshot(game, model.moves) == model
+  }
+}
+
+test "a careless player's game matches the model" (number: u32) {
+  set_time_limit(120s)
+  var rng = random.new(number)
+  compare(number, game => {
+    moves = game.legal_moves()
+    building = moves.filter(move => move is :lay(_, tile) and not game.pile(tile).is_empty())
+    rng.choice(if building.is_empty() or rng.chance(0.4) { moves } else { building })
+  })
+}
+
+test "a winning game matches the model" { compare(each(1, 2, 3), game => advice(game)) }
