@@ -1,0 +1,55 @@
+// Reads the picture back from the canvas.
+import test_tabs { BrowserTab, TestColor, wait }
+import ../floor { tile_name, tiles }
+import ../playing { drag, in_hand, layout_of, middle, open_game, scene, tile_named }
+
+with test_tabs
+
+fn color(tab: BrowserTab, at: Point) -> TestColor { tab.color_at(scene, at.x, at.y) }
+
+// What the large emblem on top of a pile of three looks like, beside its middle.
+fn look_of(tab: BrowserTab, name: Str) -> Str {
+  TestColor { r, g, b, .. } =
+    color(tab, layout_of(tab).pile_slot(tile_named(name), 2, 3).at(0.66, 0.7))
+  if r > 150 and g < 80 { return "red" }
+  if max(r, max(g, b)) < 60 { return "black" }
+  if (g - b).abs() < 18 and g > r { "gray" } else { "blue" }
+}
+
+// Moves a card to and fro on the high ground.
+fn let_water_in(tab: BrowserTab, from: Point, to: Str) {
+  drag(tab, from, middle(tab, to))
+  wait(1400ms)
+}
+
+test "a card shows its suit's color until it's damp, and turns blue when it's soaked" {
+  tab = open_game()
+  expect [look_of(tab, "C1"), look_of(tab, "B1")] == ["red", "black"]
+  let_water_in(tab, in_hand(tab, 0), "A4")
+  let_water_in(tab, middle(tab, "A4"), "A3")
+  expect look_of(tab, "C1") == "red"
+  let_water_in(tab, middle(tab, "A3"), "A4")
+  expect [look_of(tab, "C1"), look_of(tab, "B1")] == ["gray", "black"]
+  let_water_in(tab, middle(tab, "A4"), "A3")
+  expect look_of(tab, "C1") == "blue"
+}
+
+test "the next three tiles to flood have a drop, and the very next has the bright one" {
+  tab = open_game()
+  layout = layout_of(tab)
+  drops = tiles.filter_map(tile => {
+    tip = color(tab, layout.tile(tile).at(1.0, 1.0) - Point { x: 16.5, y: 32.0 } * layout.unit())
+    if tip.a == 255 and tip.b > tip.r { (tile_name(tile), tip.b > 200) } else { none }
+  })
+
+  expect drops == [("C1", true), ("B2", false), ("C2", false)]
+}
+
+test "with reduced motion, the cards are in place at once" {
+  tab = open_game()
+  tab.set_reduced_motion(true)
+  tab.click("New game")
+  tab.click("This deal again")
+  wait(600ms)
+  expect look_of(tab, "E4") == "black"
+}
