@@ -12,6 +12,9 @@ import ./prospects { Prospect, prospects }
 import ./session
 import ./spots { tile_under }
 
+// While the player thinks, only the water moves, and it can do with fewer frames.
+const idle_frame_ms = 40.0
+
 pub var layout = Layout(1280.0, 680.0)
 var pixel_ratio = 1.0
 
@@ -72,6 +75,7 @@ fn animate(canvas: HTMLCanvasElement) {
 
 fn animate_round(canvas: HTMLCanvasElement) {
   var last_frame = await Window.next_frame()
+  var last_painted = 0.0
   round = session.round
   var motion = Motion(session.shown, @layout, @picture.poses)
   loop {
@@ -82,7 +86,10 @@ fn animate_round(canvas: HTMLCanvasElement) {
     is_still = Window.matches_media("(prefers-reduced-motion: reduce)")
     seconds = if is_still { 60.0 } else { (now - last_frame) / 1000.0 }
     last_frame = now
+    before = copy motion
     motion.advance(session.shown, @picture.poses, seconds)
+    if motion == before and now - last_painted < idle_frame_ms { continue }
+    last_painted = now
     if fresh_pen(canvas) is some(pen) {
       @picture.paint(pen, motion, if is_still { 0.0 } else { now / 1000.0 })
     }
