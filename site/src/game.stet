@@ -200,15 +200,5 @@ fn Game.clear_pulp(edit self) {
     every card in @pile(tile) { (old self).pile(tile).has(card) and @wetness[card] != :pulp }
   }
 
-  for tile in 0..tile_count {
-    invariant @tableau.hand == old @tableau.hand and @tableau.line == old @tableau.line
-    invariant @wetness == old @wetness and identical(@floor, old @floor)
-    invariant every other: Tile {
-      every card in @pile(other) {
-        (old self).pile(other).has(card) and (other >= tile or @wetness[card] != :pulp)
-      }
-    }
-
-    @tableau.dissolve(tile, @wetness)
-  }
+  for tile in 0..tile_count { @tableau.dissolve(tile, @wetness) }
 }

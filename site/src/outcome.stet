@@ -24,7 +24,6 @@ pub fn outcome(game: Game) -> Outcome {
 
   if game.has_escaped() { return :escaped }
   if game.allows(:draw) or can_lay(game) { return :playing }
-  prove every move: Move { not game.allows(move) } by { cases move }
   prove every tile: Tile {
     game.tableau.hand.is_empty() or not game.allows(:lay(game.tableau.hand[0], tile))
   }

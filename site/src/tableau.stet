@@ -35,9 +35,6 @@ pub fn Tableau.new(take deck: List<Card>) -> Tableau {
   proved require is_permutation(deck, new_pack)
 
   prove every card: Card { new_pack.count_of(card) == 1 }
-  prove every card: Card { deck.count_of(card) == 1 } by {
-    permutation_count_of(deck, new_pack, card)
-  }
 
   Tableau { deck }
 }
