@@ -68,6 +68,11 @@ test "the player is told that they're stuck after the last legal move, and can t
   tab = finish(moves)
   expect tab.is_visible("Stuck")
   expect tally(tab)[2] == "{game_after(moves).wetness.count(it => it == :pulp)}"
+  tab.click("Close")
+  tab.click("Hint")
+  expect notice(tab) == "There's no move left to suggest."
+  tab.reload()
+  wait(2s)
   tab.click("Try again")
   expect notice(tab).starts_with("Build runs of six") and not tab.is_visible(role(:dialog))
 }

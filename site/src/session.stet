@@ -118,7 +118,11 @@ pub fn choose(target: Target) {
 }
 
 pub fn hint() {
-  move = advice(@game) else return
+  move = advice(@game) else {
+    @notice = "There's no move left to suggest."
+    return
+  }
+
   if @suggestion != move {
     @save.hints += 1
     @stored.set(@save)

@@ -55,10 +55,14 @@ pub view Stage() {
 }
 
 fn watch_size(stage: HTMLElement) {
-  ResizeObserver(_ => {
-    @layout = Layout(F64(max(stage.client_width, 200)), F64(max(stage.client_height, 200)))
-    @pixel_ratio = window.device_pixel_ratio
-  }).observe(stage)
+  // The observer's first report comes after the deal has begun, from a deck in the wrong place.
+  measure(stage)
+  ResizeObserver(_ => measure(stage)).observe(stage)
+}
+
+fn measure(stage: HTMLElement) {
+  @layout = Layout(F64(max(stage.client_width, 200)), F64(max(stage.client_height, 200)))
+  @pixel_ratio = window.device_pixel_ratio
 }
 
 fn keep_room_painted(canvas: HTMLCanvasElement) {
