@@ -1,6 +1,8 @@
+import json
 import test_tabs
 import ./game { pass, staged }
 import ./playing { click, middle, notice, open_game }
+import ./saves { Save }
 import ./staging { named }
 
 // The moves that the advisor makes when it's left to play a whole deal.
@@ -43,4 +45,12 @@ test "a hint picks up its card, so that one click on its tile makes the move" wi
   expect notice(tab).starts_with("Try laying the ")
   click(tab, middle(tab, notice(tab)[notice(tab).size - 3..notice(tab).size - 1]))
   expect notice(tab) == "C1 floods in 2 moves."
+}
+
+test "a hint is counted once, however often it's shown" with test_tabs {
+  tab = open_game()
+  tab.click("Hint")
+  tab.press("escape")
+  tab.click("Hint")
+  expect tab.stored(:local, "game") == json.encode(Save { hints: 1 })
 }

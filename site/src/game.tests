@@ -96,3 +96,17 @@ test "a draw is a move, however few cards it takes" {
   game.play(:draw)
   expect game.tableau.hand.size == 4 and game.floor.creep == 2
 }
+
+test "a soaked card is doomed in the water, or on a tile that the next move floods" {
+  var game = staged(["", "9c"])
+  var warnings = List<Bool>()
+  pass(edit game, 4)
+  warnings.push(game.is_doomed(named("9c")))
+  game.play(:lay(named("9c"), 3))
+  for _ in 0..4 {
+    warnings.push(game.is_doomed(named("9c")))
+    pass(edit game, 1)
+  }
+
+  expect warnings == [true, false, false, false, true] and game.wetness[named("9c")] == :pulp
+}

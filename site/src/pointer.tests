@@ -84,3 +84,10 @@ test "a second finger doesn't take over a drag" {
   click(tab, corner(tab, "D3", 3, 4))
   expect notice(tab) == "Holding the 7 of clubs."
 }
+
+test "the right button lifts nothing" {
+  tab = open_game()
+  point(tab, in_hand(tab, 3))
+  tab.right_click(scene)
+  expect notice(tab).starts_with("Build runs of six")
+}

@@ -1,7 +1,10 @@
 // Reads the picture back from the canvas.
 import test_tabs { BrowserTab, TestColor, wait }
+import ../advisor { advised_moves }
 import ../floor { tile_name, tiles }
-import ../playing { drag, in_hand, layout_of, middle, open_game, scene, tile_named }
+import ../playing {
+  drag, in_hand, layout_of, middle, open_game, open_game_after, scene, tally, tile_named,
+}
 
 with test_tabs
 
@@ -14,6 +17,16 @@ fn look_of(tab: BrowserTab, name: Str) -> Str {
   if r > 150 and g < 80 { return "red" }
   if max(r, max(g, b)) < 60 { return "black" }
   if (g - b).abs() < 18 and g > r { "gray" } else { "blue" }
+}
+
+fn tiles_with_an_alarm(tab: BrowserTab) -> List<Text> {
+  layout = layout_of(tab)
+  alarmed = tiles.filter(tile => {
+    badge = color(tab, layout.tile(tile).at(1.0, 1.0) - Point { x: 9.0, y: 56.5 } * layout.unit())
+    badge.a == 255 and badge.r > 200 and badge.g < 80
+  })
+
+  alarmed.map(tile => tile_name(tile))
 }
 
 // Moves a card to and fro on the high ground.
@@ -32,6 +45,7 @@ test "a card shows its suit's color until it's damp, and turns blue when it's so
   expect [look_of(tab, "C1"), look_of(tab, "B1")] == ["gray", "black"]
   let_water_in(tab, middle(tab, "A4"), "A3")
   expect look_of(tab, "C1") == "blue"
+  expect tiles_with_an_alarm(tab) == ["C1"]
 }
 
 test "the next three tiles to flood have a drop, and the very next has the bright one" {
@@ -52,4 +66,17 @@ test "with reduced motion, the cards are in place at once" {
   tab.click("This deal again")
   wait(600ms)
   expect look_of(tab, "E4") == "black"
+}
+
+test "each rescued run fills a peg and draws a bolt" {
+  tab = open_game_after(advised_moves(1)[..24])
+  layout = layout_of(tab)
+  runs = tally(tab)[1][..1].to_int() else panic("The tally has no number of runs.")
+  expect 0 < runs < 8
+  for i in 0..8 {
+    under_peg = color(tab, layout.peg(i) + Point { y: layout.wall.height * 0.3 })
+    expect (under_peg.a == 255) == (i < runs)
+    mid_door = color(tab, layout.door().at(0.4, 0.046 + 0.954 * F64(i + 1) / 9.0))
+    expect (mid_door.r > 180) == (i < runs)
+  }
 }
