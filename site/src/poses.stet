@@ -57,7 +57,8 @@ pub fn with_lifted(resting: [Pose], lifted: [Card], carried_by: Point) -> List<P
 
 // A rescued run hangs from its peg like a fan.
 fn hanging(card: Card, index: Int, layout: Layout) -> Pose {
-  width = min(layout.wall.height * 0.34, (layout.peg(1).x - layout.peg(0).x) * 0.56)
+  room = (layout.peg(1).x - layout.peg(0).x) * if layout.is_wide() { 0.44 } else { 0.56 }
+  width = min(layout.wall.height * 0.34, room)
   from_middle = F64(index % run_length) - F64(run_length - 1) / 2.0
   angle = from_middle * if layout.is_wide() { -0.13 } else { -0.06 }
   down = Point { x: -angle.sin(), y: angle.cos() } * (width * card_shape * 0.52)

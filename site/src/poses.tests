@@ -10,6 +10,14 @@ test "every card is drawn once, and stays on its own tile and on the canvas" (
   width: Width,
   height: Height,
 ) {
+  expect_cards_in_bounds(number, moves, width, height)
+}
+
+test "the first rescued run doesn't hang off the side of a canvas that's nearly square" {
+  expect_cards_in_bounds(0, 224, 320, 259)
+}
+
+fn expect_cards_in_bounds(number: u16, moves: u8, width: Width, height: Height) {
   var game = Game.deal(number), rng = random.new(number)
   for _ in 0..moves % 50 { game.play(rng.choice(game.legal_moves()) else break) }
 
