@@ -130,7 +130,9 @@ h1 span {
 
 .game > footer p {
   flex: 1;
+  max-height: 100%;
   margin: 0;
+  overflow-y: auto;
   line-height: 1.25;
 }
 
@@ -271,7 +273,7 @@ dialog h2 {
   width: min(4.6rem, 15vw);
 }
 
-@media (max-width: 72rem) {
+@media (max-width: 75rem) {
   footer .legend {
     display: none;
   }
@@ -284,7 +286,7 @@ dialog h2 {
   }
 }
 
-@media (max-width: 46rem) {
+@media (max-width: 58rem) {
   .game > header {
     flex-wrap: wrap;
     gap: 0;
@@ -305,6 +307,15 @@ dialog h2 {
     gap: 0.5rem;
     width: 100%;
     padding-right: 0.4rem;
+  }
+
+  .tally div {
+    gap: 0.25rem;
+  }
+
+  .tally dt {
+    font-size: 0.62rem;
+    letter-spacing: 0.02em;
   }
 
   .tally dd {

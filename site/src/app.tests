@@ -1,8 +1,9 @@
 import test_tabs { css, role }
+import ./advisor { advised_moves }
 import ./floor { tiles }
 import ./game { Game }
 import ./layout { Layout }
-import ./playing { open_game }
+import ./playing { open_game, open_game_after }
 
 test "a higher tile is painted paler" with test_tabs {
   tab = open_game()
@@ -30,10 +31,15 @@ test "the rules open from the toolbar, and give the real scoring" with test_tabs
   expect not tab.is_visible(role(:dialog))
 }
 
-test "the page fits a small phone, either way up" with test_tabs {
-  tab = open_game()
-  for (width, height) in [(320, 568), (740, 360)] {
+test "the page fits screens of all sizes, with large numbers in its tally" with test_tabs {
+  tab = open_game_after(advised_moves(1)[..40])
+  tab.store(:local, "best", "1000")
+  for (width, height) in [
+    (320, 568), (667, 360), (740, 360), (768, 1024), (930, 700), (1160, 700),
+  ] {
     tab.resize(width, height)
+    expect not tab.overflows_horizontally(css("main > header"))
+    expect not tab.overflows_horizontally(css(".tally"))
     footer = tab.bounding_box(css("main > footer"))
     expect not tab.overflows_horizontally(css("html")) and footer.y + footer.height <= F64(height)
   }
