@@ -29,7 +29,14 @@ fn distance(a: Tile, b: Tile) -> Int {
   (column_of(a) - column_of(b)).abs() + (row_of(a) - row_of(b)).abs()
 }
 
-pub fn share_a_side(a: Tile, b: Tile) -> Bool { distance(a, b) == 1 }
+pub fn share_a_side(a: Tile, b: Tile) -> Bool {
+  // In rows of five, the later tile is below the earlier, or next to it unless it starts a row.
+  spec earlier = min(a, b)
+  spec later = max(a, b)
+  claim result == (later == earlier + 5 or (later == earlier + 1 and later % 5 != 0))
+
+  distance(a, b) == 1
+}
 
 pub type Floor {
   pub readonly heights: [Height; tile_count],
@@ -62,13 +69,22 @@ pub fn Floor.uneven(edit rng: random.Rng) -> Floor {
 }
 
 pub fn Floor.leak(self) -> Tile { @puddle[0] }
-pub fn Floor.is_flooded(self, tile: Tile) -> Bool { @puddle.has(tile) }
+
+pub fn Floor.is_flooded(self, tile: Tile) -> Bool {
+  claim result == any wet in @puddle { wet == tile }
+
+  @puddle.has(tile)
+}
+
 pub fn Floor.dry_count(self) -> Int { tiles.count(tile => not @is_flooded(tile)) }
 
 // How much water has come in. A tile holds `moves_per_tile` of it.
 pub fn Floor.water(self) -> Int { @puddle.size * moves_per_tile + @creep }
 
 pub fn Floor.is_shore(self, tile: Tile) -> Bool {
+  claim result
+    == (not @is_flooded(tile) and any wet: Tile { @is_flooded(wet) and share_a_side(wet, tile) })
+
   not @is_flooded(tile) and @puddle.any(wet => share_a_side(wet, tile))
 }
 
@@ -78,14 +94,30 @@ pub fn Floor.next_tile(self) -> Tile? {
     @is_shore(next) and every tile: Tile { not @is_shore(tile) or @heights[next] <= @heights[tile] }
   }
 
+  claim if result is some(next) {
+    every tile: Tile {
+      if @is_shore(tile) and @heights[tile] == @heights[next] { next <= tile }
+    }
+  }
+
   claim (result is none) == every tile: Tile { @is_flooded(tile) }
 
   tiles.filter(tile => @is_shore(tile)).min_by(tile => @heights[tile])
 }
 
+// Whether this is the floor one move after `before`. The water takes three moves to cover a tile.
+pub spec fn Floor.is_one_move_after(self, before: Floor) -> Bool {
+  @heights == before.heights and match before.next_tile() {
+    some(next) if before.creep == 2 => @puddle == before.puddle + [next] and @creep == 0
+    some(_) => @puddle == before.puddle and @creep == before.creep + 1
+    none => @puddle == before.puddle and @creep == before.creep
+  }
+}
+
 // Lets in one move's worth of water.
 pub fn Floor.spread(edit self) {
   claim @heights == old @heights
+  claim @is_one_move_after(old self)
 
   // The water always gains, until there's no floor left for it.
   claim @water() == old @water() + 1 or every tile: Tile { (old self).is_flooded(tile) }

@@ -111,6 +111,7 @@ pub fn Game.play(edit self, move: Move) {
   claim every card: Card { Int(@wetness[card]) - Int(old @wetness[card]) is 0 | 1 }
 
   // Every move lets in more water, and the puddle takes nothing but the lowest tile on its shore.
+  claim fails or @floor.is_one_move_after(old @floor)
   claim fails
     or @floor.water() == old @floor.water() + 1
     or every tile: Tile { @floor.is_flooded(tile) }

@@ -1,3 +1,4 @@
+import ./floor { share_a_side }
 import ./poses { poses }
 
 const screens = [
@@ -24,5 +25,18 @@ test "pointing at a card's corner finds that card" {
   game = Game.deal(size)
   for pose in poses(game, layout).filter(pose => pose.is_face_up) {
     expect target_under(pose.area.at(0.2, 0.15), game, layout)?.card == pose.card
+  }
+}
+
+test "two tiles are drawn side by side just when the water can pass between them" {
+  size = each(0..6)
+  layout = Layout(screens[size].0, screens[size].1)
+  for a in tiles {
+    for b in tiles {
+      (here, there) = (layout.tile(a), layout.tile(b))
+      offset = there.center() - here.center()
+      steps = offset.x.abs() / here.width + offset.y.abs() / here.height
+      expect share_a_side(a, b) == (0.5 < steps < 1.5)
+    }
   }
 }
