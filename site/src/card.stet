@@ -14,6 +14,8 @@ pub table Suit | is_red: Bool {
   diamonds     | true
 }
 
+claim every suit: Suit { suit.is_red == (suit is :hearts | :diamonds) }
+
 pub type Wetness = dry | damp | soaked | pulp
 
 // What one more wetting makes of a card.
@@ -27,6 +29,9 @@ pub table wetter(wetness: Wetness) -> Wetness {
 pub data Face { rank: Rank, suit: Suit, wetness: Wetness = :dry }
 
 pub fn Face.of(card: Card, wetness: Wetness) -> Face {
+  // The pack has thirteen ranks in each suit, so no two cards look alike.
+  claim Int(result.suit) * 13 + result.rank - 1 == card and result.wetness == wetness
+
   Face { rank: card % ranks_in_a_suit + 1, suit: Suit.all[card / ranks_in_a_suit], wetness }
 }
 

@@ -3,6 +3,7 @@ import json { Json }
 import random
 import ./card { Card, Face, Wetness, pack_size, wetter }
 import ./floor { Floor, Tile, moves_per_tile, tile_count, tiles }
+import ./rulebook { follows, is_legal }
 import ./tableau { Tableau, hand_size, new_pack, run_length }
 
 const piles_dealt = 12
@@ -34,10 +35,6 @@ pub type Game {
   claim every i in 1..@tableau.line.size {
     i % run_length == 0 or follows(@wetness, @tableau.line[i], @tableau.line[i - 1])
   }
-
-spec fn follows(wetness: [Wetness; pack_size], upper: Card, under: Card) -> Bool {
-  Face.of(upper, wetness[upper]).fits_on(Face.of(under, wetness[under]))
-}
 
 // The same number always gives the same floor and the same cards.
 pub fn Game.deal(number: Int) -> Game {
@@ -89,22 +86,43 @@ fn Game.refusal_to_lay(self, card: Card, tile: Tile) -> Refusal? {
   if @face(card).fits_on(@face(top)) { none } else { :no_fit }
 }
 
-pub fn Game.allows(self, move: Move) -> Bool { @refusal(move) is none }
+pub fn Game.allows(self, move: Move) -> Bool {
+  claim result == is_legal(self, move)
+
+  @refusal(move) is none
+}
 
 pub fn Game.legal_moves(self) -> List<Move> {
+  claim every move: Move { result.has(move) == is_legal(self, move) }
+
   var moves = List<Move>()
   if @allows(:draw) { moves.push(:draw) }
-  for card in @tableau.hand + @tableau.piles.flat_map(pile => pile) {
-    for tile in tiles {
+  in_reach = @tableau.hand + @tableau.piles.flat_map(pile => pile)
+  for done, card in in_reach {
+    invariant every move: Move {
+      moves.has(move)
+        == (@allows(move) and not (move is :lay(other, _) and not in_reach[..done].has(other)))
+    }
+
+    spec earlier = moves
+    for tile in 0..tile_count {
+      invariant every move: Move {
+        moves.has(move)
+          == (earlier.has(move)
+            or (@allows(move) and move is :lay(other, to) and other == card and to < tile))
+      }
+
       if @allows(:lay(card, tile)) { moves.push(:lay(card, tile)) }
     }
   }
+
+  prove every card: Card { in_reach.has(card) or @tableau.place_of(card) is none }
 
   moves
 }
 
 pub fn Game.play(edit self, move: Move) {
-  claim succeeds == (old self).allows(move)
+  claim succeeds == is_legal(old self, move)
   claim if fails { identical(self, old self) }
 
   // No card recovers, and none skips a stage.
@@ -191,6 +209,8 @@ fn Game.soak(edit self) {
   for card in 0..pack_size {
     if @lies_in_water(card) { after[card] = wetter(@wetness[card]) }
   }
+
+  prove every card in @tableau.line { after[card] == @wetness[card] }
 
   @wetness = after
 }

@@ -2,14 +2,14 @@
 import ./card { Card, Wetness, pack_size }
 import ./floor { Tile, tile_count }
 import ./game { Game, Move }
+import ./rulebook { is_stuck, is_won }
 import ./tableau { hand_size, run_length }
 
 pub type Outcome = playing | escaped | stuck
 
 pub fn outcome(game: Game) -> Outcome {
-  claim (result == :escaped) == game.has_escaped()
-  claim (result == :stuck)
-    == (not game.has_escaped() and every move: Move { not game.allows(move) })
+  claim (result == :escaped) == is_won(game)
+  claim (result == :stuck) == is_stuck(game)
 
   // Nobody is told that they're stuck while they could draw, or put a card down on dry floor.
   claim if result == :stuck {

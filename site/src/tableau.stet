@@ -101,7 +101,9 @@ pub fn Tableau.dissolve(edit self, tile: Tile, wetness: [Wetness; pack_size]) {
 // A card that's in a pile is nowhere else.
 pub proof fn Tableau.is_in_one_place(self) {
   claim every tile: Tile {
-    every card in @piles[tile] { not @hand.has(card) }
+    every card in @piles[tile] {
+      not @hand.has(card) and not @deck.has(card) and not @line.has(card)
+    }
   }
 
   claim every tile: Tile {
