@@ -3,7 +3,7 @@ import json { Json }
 import random
 import ./card { Card, Face, Wetness, pack_size, wetter }
 import ./floor { Floor, Tile, moves_per_tile, tile_count, tiles }
-import ./rulebook { follows, is_legal }
+import ./rulebook { follows, is_legal, places_in }
 import ./tableau { Tableau, hand_size, new_pack, run_length }
 
 const piles_dealt = 12
@@ -162,12 +162,19 @@ pub fn Game.play(edit self, move: Move) {
 
 // The game when a move's cards have been put down, but before anything has come of it.
 pub fn Game.halfway_through(self, move: Move) -> Game {
+  claim result.floor == @floor and result.wetness == @wetness
+  claim if is_legal(self, move) { places_in(result.tableau) == places_in(@tableau).after(move) }
+
   var game = self
   if @allows(move) { game.shift_cards(move) }
   game
 }
 
 fn Game.shift_cards(edit self, move: Move) {
+  proved require is_legal(self, move)
+  claim places_in(@tableau) == places_in(old @tableau).after(move)
+
+  proof @tableau.is_in_one_place()
   match move {
     :draw => @tableau.fill_hand()
     :lay(card, tile) => @tableau.lay(card, tile)

@@ -1,8 +1,9 @@
 // The rules in README.md, as the claims state them. None of this runs. It has its own numbers, and
 // reads a game's fields and not its methods, so that a slip in the code can't change both.
 import ./card { Card, Face, Wetness, pack_size }
-import ./floor { Tile }
+import ./floor { Tile, tile_count }
 import ./game { Game, Move }
+import ./tableau { Tableau }
 
 pub spec fn follows(wetness: [Wetness; pack_size], upper: Card, under: Card) -> Bool {
   Face.of(upper, wetness[upper]).fits_on(Face.of(under, wetness[under]))
@@ -39,3 +40,51 @@ pub spec fn is_legal(game: Game, move: Move) -> Bool {
 pub spec fn is_stuck(game: Game) -> Bool {
   not is_won(game) and every move: Move { not is_legal(game, move) }
 }
+
+// Where every card is, at one stage of a move. A pile is listed from the floor up.
+pub spec data Places {
+  deck: List<Card>,
+  hand: List<Card>,
+  piles: List<List<Card>>,
+  line: List<Card>,
+  pulp: List<List<Card>>,
+} where piles.size == tile_count and pulp.size == tile_count
+
+pub spec fn places_in(tableau: Tableau) -> Places {
+  Places {
+    deck: tableau.deck,
+    hand: tableau.hand,
+    piles: tableau.piles,
+    line: tableau.line,
+    pulp: tableau.pulp,
+  }
+}
+
+pub spec fn Places.after(self, move: Move) -> Places {
+  match move {
+    :draw => @after_drawing()
+    :lay(card, tile) => @after_laying(card, tile)
+  }
+}
+
+// A draw takes cards from the end of the deck, until the hand has four or the deck runs out.
+pub spec fn Places.after_drawing(self) -> Places {
+  left = max(@deck.size - max(4 - @hand.size, 0), 0)
+  Places { ..self, deck: @deck[..left], hand: @hand + @deck[left..].reversed() }
+}
+
+// The card goes on top of the tile's pile, with all that lay on it.
+pub spec fn Places.after_laying(self, card: Card, to: Tile) -> Places {
+  source = @piles.first_where(pile => pile.has(card)) else [card]
+  lifted = source[beneath(source, card).size..]
+  Places {
+    ..self,
+    hand: @hand.filter(other => other != card),
+    piles: range_list(0, tile_count).map(tile => {
+      if tile == to { @piles[tile] + lifted } else { beneath(@piles[tile], card) }
+    }),
+  }
+}
+
+// The part of a pile that's under `card`, or all of it if the card isn't there.
+spec fn beneath(pile: [Card], card: Card) -> [Card] { pile[..(pile.find(card) else pile.size)] }

@@ -1,6 +1,7 @@
 // Where every card is. This file only moves cards about, and game.stet says when that's allowed.
 import ./card { Card, Wetness, pack_size }
 import ./floor { Tile, tile_count }
+import ./rulebook { places_in }
 
 pub const hand_size = 4
 pub const run_length = 6
@@ -44,6 +45,8 @@ pub fn Tableau.deal_to(edit self, tile: Tile) {
 }
 
 pub fn Tableau.fill_hand(edit self) {
+  claim places_in(self) == places_in(old self).after_drawing()
+
   while @hand.size < hand_size {
     card = @deck.pop() else break
     @hand.push(card)
@@ -75,12 +78,41 @@ pub fn Tableau.lifted_with(self, card: Card) -> List<Card> {
 }
 
 pub fn Tableau.lay(edit self, card: Card, to: Tile) {
+  claim if (old self).place_of(card) is not none and not (old self).piles[to].has(card) {
+    places_in(self) == places_in(old self).after_laying(card, to)
+  }
+
+  proof @is_in_one_place()
+  spec before = self
   match @place_of(card) else return {
-    :hand(index) => @piles[to].push(@hand.remove(index))
+    :hand(index) => {
+      prove every tile: Tile { not @piles[tile].has(card) }
+      prove places_in(self).piles.first_where(pile => pile.has(card)) is none
+      prove @hand.count_of(card) <= 1
+      prove @hand == @hand[..index] + [card] + @hand[index + 1..]
+      prove not @hand[..index].has(card) and not @hand[index + 1..].has(card)
+      prove @hand.filter(other => other != card) == @hand[..index] + @hand[index + 1..] by {
+        filter_all(@hand[..index], other => other != card)
+        filter_all(@hand[index + 1..], other => other != card)
+      }
+
+      @piles[to].push(@hand.remove(index))
+    }
     :pile(from, index) => {
+      prove every tile: Tile { @piles[tile].has(card) == (tile == from) }
+      prove @piles[from].count_of(card) <= 1
+      prove @piles[from].find(card) == index
+      prove places_in(self).piles.first_where(pile => pile.has(card)) == @piles[from]
+      prove not @hand.has(card)
+      proof filter_all(@hand, other => other != card)
       lifted = @piles[from].split_off(index)
       @piles[to].append(lifted)
     }
+  }
+
+  prove every tile: Tile {
+    before.piles[to].has(card)
+      or @piles[tile] == places_in(before).after_laying(card, to).piles[tile]
   }
 }
 
