@@ -3,7 +3,7 @@ import json { Json }
 import random
 import ./card { Card, Face, Wetness, pack_size, wetter }
 import ./floor { Floor, Tile, moves_per_tile, tile_count, tiles }
-import ./rulebook { follows, is_legal, places_in }
+import ./rulebook { follows, is_legal, places_in, runs_from, without_runs }
 import ./tableau { Tableau, hand_size, new_pack, run_length }
 
 const piles_dealt = 12
@@ -125,6 +125,21 @@ pub fn Game.play(edit self, move: Move) {
   claim succeeds == is_legal(old self, move)
   claim if fails { identical(self, old self) }
 
+  // The cards are put down, and the runs that they complete are rescued. Then each card that lies
+  // in the water gets one stage wetter, and no other does.
+  spec exposed = places_in(old @tableau).after(move).after_rescues(old @wetness)
+  claim fails or every card: Card {
+    @wetness[card]
+      == if exposed.is_under(@floor.puddle, card) {
+        wetter(old @wetness[card])
+      } else {
+        old @wetness[card]
+      }
+  }
+
+  // Then the pulp drops out, and the runs that the water completed are rescued.
+  claim fails or places_in(@tableau) == exposed.after_pulp_drops(@wetness).after_rescues(@wetness)
+
   // No card recovers, and none skips a stage.
   claim every card: Card { Int(@wetness[card]) - Int(old @wetness[card]) is 0 | 1 }
 
@@ -182,15 +197,43 @@ fn Game.shift_cards(edit self, move: Move) {
 }
 
 fn Game.rescue_runs(edit self) {
+  claim places_in(@tableau) == places_in(old @tableau).after_rescues(@wetness)
   claim @tableau.hand == old @tableau.hand
   claim every tile: Tile {
     every card in @pile(tile) { (old self).pile(tile).has(card) }
   }
 
+  spec before = places_in(@tableau)
   for tile in 0..tile_count {
-    while @pile(tile).size >= run_length and @is_run(@pile(tile)[@pile(tile).size - run_length..]) {
-      @tableau.hang_run(tile)
+    invariant @tableau.deck == before.deck
+      and @tableau.hand == before.hand
+      and @tableau.pulp == before.pulp
+    invariant every done in 0..tile {
+      @tableau.piles[done] == without_runs(@wetness, before.piles[done])
     }
+
+    invariant every later in tile..tile_count { @tableau.piles[later] == before.piles[later] }
+    invariant @tableau.line
+      == before.line + before.piles[..tile].flat_map(pile => runs_from(@wetness, pile))
+
+    @rescue_runs_on(tile)
+  }
+}
+
+fn Game.rescue_runs_on(edit self, tile: Tile) {
+  claim @tableau.piles[tile] == without_runs(@wetness, old @tableau.piles[tile])
+  claim @tableau.line == old @tableau.line + runs_from(@wetness, old @tableau.piles[tile])
+  claim every other: Tile {
+    other == tile or @tableau.piles[other] == old @tableau.piles[other]
+  }
+
+  while @pile(tile).size >= run_length and @is_run(@pile(tile)[@pile(tile).size - run_length..]) {
+    invariant without_runs(@wetness, @tableau.piles[tile])
+      == without_runs(@wetness, old @tableau.piles[tile])
+    invariant @tableau.line + runs_from(@wetness, @tableau.piles[tile])
+      == old @tableau.line + runs_from(@wetness, old @tableau.piles[tile])
+
+    @tableau.hang_run(tile)
   }
 }
 
@@ -223,10 +266,23 @@ fn Game.soak(edit self) {
 }
 
 fn Game.clear_pulp(edit self) {
+  claim places_in(@tableau) == places_in(old @tableau).after_pulp_drops(@wetness)
   claim @tableau.hand == old @tableau.hand
   claim every tile: Tile {
     every card in @pile(tile) { (old self).pile(tile).has(card) and @wetness[card] != :pulp }
   }
 
-  for tile in 0..tile_count { @tableau.dissolve(tile, @wetness) }
+  spec before = @tableau
+  spec goal = places_in(@tableau).after_pulp_drops(@wetness)
+  for tile in 0..tile_count {
+    invariant every done in 0..tile {
+      @tableau.piles[done] == goal.piles[done] and @tableau.pulp[done] == goal.pulp[done]
+    }
+
+    invariant every later in tile..tile_count {
+      @tableau.piles[later] == before.piles[later] and @tableau.pulp[later] == before.pulp[later]
+    }
+
+    @tableau.dissolve(tile, @wetness)
+  }
 }

@@ -88,3 +88,43 @@ pub spec fn Places.after_laying(self, card: Card, to: Tile) -> Places {
 
 // The part of a pile that's under `card`, or all of it if the card isn't there.
 spec fn beneath(pile: [Card], card: Card) -> [Card] { pile[..(pile.find(card) else pile.size)] }
+
+pub spec fn is_topped_by_run(wetness: [Wetness; pack_size], pile: [Card]) -> Bool {
+  pile.size >= 6 and is_in_sequence(wetness, pile[pile.size - 6..])
+}
+
+// Every run that tops a pile goes to the line, and so does any that this uncovers.
+pub spec fn Places.after_rescues(self, wetness: [Wetness; pack_size]) -> Places {
+  Places {
+    ..self,
+    piles: @piles.map(pile => without_runs(wetness, pile)),
+    line: @line + @piles.flat_map(pile => runs_from(wetness, pile)),
+  }
+}
+
+pub spec fn without_runs(wetness: [Wetness; pack_size], pile: [Card]) -> [Card] {
+  claim result.size <= pile.size and result == pile[..result.size]
+  claim not is_topped_by_run(wetness, result)
+
+  if is_topped_by_run(wetness, pile) { without_runs(wetness, pile[..pile.size - 6]) } else { pile }
+}
+
+pub spec fn runs_from(wetness: [Wetness; pack_size], pile: [Card]) -> [Card] {
+  if not is_topped_by_run(wetness, pile) { return [] }
+  pile[pile.size - 6..] + runs_from(wetness, pile[..pile.size - 6])
+}
+
+pub spec fn Places.is_under(self, puddle: [Tile], card: Card) -> Bool {
+  any tile in puddle { @piles[tile].has(card) }
+}
+
+// Pulp drops out of its pile and stays on its tile, and the other cards keep their order.
+pub spec fn Places.after_pulp_drops(self, wetness: [Wetness; pack_size]) -> Places {
+  Places {
+    ..self,
+    piles: @piles.map(pile => pile.filter(card => wetness[card] != :pulp)),
+    pulp: range_list(0, tile_count).map(tile => {
+      @pulp[tile] + @piles[tile].filter(card => wetness[card] == :pulp)
+    }),
+  }
+}
