@@ -3,7 +3,7 @@ import json { Json }
 import random
 import ./card { Card, Face, Wetness, pack_size, wetter }
 import ./floor { Floor, Tile, moves_per_tile, tile_count, tiles }
-import ./rulebook { follows, is_legal, places_in, runs_from, without_runs }
+import ./rulebook { follows, is_legal, is_topped_by_run, places_in, runs_from, without_runs }
 import ./tableau { Tableau, hand_size, new_pack, run_length }
 
 const piles_dealt = 12
@@ -157,6 +157,29 @@ pub fn Game.play(edit self, move: Move) {
   claim every tile: Tile {
     @floor.is_flooded(tile) or every card in @pile(tile) { @wetness[card] == old @wetness[card] }
   }
+
+  // Nor does it harm one that's in the deck, or has been rescued already.
+  claim every card in old @tableau.deck { @wetness[card] == old @wetness[card] }
+  claim every card in old @tableau.line { @wetness[card] == old @wetness[card] }
+
+  // No card sits in the water and stays as it was.
+  claim fails or every tile in @floor.puddle {
+    every card in @pile(tile) { Int(@wetness[card]) == Int(old @wetness[card]) + 1 }
+  }
+
+  // Nothing but pulp is lost, and nothing comes back from the pulp or the line.
+  claim every tile: Tile {
+    lost = old @tableau.pulp[tile]
+    @tableau.pulp[tile].size >= lost.size
+      and @tableau.pulp[tile][..lost.size] == lost
+      and every card in @tableau.pulp[tile][lost.size..] { @wetness[card] == :pulp }
+  }
+
+  claim @tableau.line.size >= old @tableau.line.size
+    and @tableau.line[..old @tableau.line.size] == old @tableau.line
+
+  // No complete run is left on top of a pile.
+  claim fails or every tile: Tile { not is_topped_by_run(@wetness, @pile(tile)) }
 
   // No pulp is left in a pile.
   claim fails or every tile: Tile {
