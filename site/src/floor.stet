@@ -50,6 +50,8 @@ pub type Floor {
   claim every later in 1..@puddle.size {
     any earlier in 0..later { share_a_side(@puddle[earlier], @puddle[later]) }
   }
+  // No tile is flooded twice.
+  claim @puddle.size == tiles.count(tile => @puddle.has(tile))
 
 pub fn Floor.new(heights: [Height; tile_count], leak: Tile) -> Floor {
   Floor { heights, puddle: [leak] }
@@ -76,7 +78,11 @@ pub fn Floor.is_flooded(self, tile: Tile) -> Bool {
   @puddle.has(tile)
 }
 
-pub fn Floor.dry_count(self) -> Int { tiles.count(tile => not @is_flooded(tile)) }
+pub fn Floor.dry_count(self) -> Int {
+  claim result == 20 - @puddle.size
+
+  tiles.count(tile => not @is_flooded(tile))
+}
 
 // How much water has come in. A tile holds `moves_per_tile` of it.
 pub fn Floor.water(self) -> Int { @puddle.size * moves_per_tile + @creep }
@@ -139,7 +145,9 @@ pub fn Floor.spread(edit self) {
   if @creep + 1 < moves_per_tile {
     @creep += 1
   } else {
+    spec before = @puddle
     @puddle.push(next)
+    proof count_differs_at(tiles, next, tile => before.has(tile), tile => @puddle.has(tile))
     @creep = 0
   }
 }

@@ -3,7 +3,10 @@ import json { Json }
 import random
 import ./card { Card, Face, Wetness, pack_size, wetter }
 import ./floor { Floor, Tile, moves_per_tile, tile_count, tiles }
-import ./rulebook { follows, is_legal, is_topped_by_run, places_in, runs_from, without_runs }
+import ./rulebook {
+  follows, is_legal, is_topped_by_run, may_lay, places_in, points, points_follow_the_line,
+  runs_from, without_runs,
+}
 import ./tableau { Tableau, hand_size, new_pack, run_length }
 
 const piles_dealt = 12
@@ -69,6 +72,8 @@ pub fn Game.is_run(self, cards: [Card]) -> Bool {
 
 // Why a move can't be made, or none if it can.
 pub fn Game.refusal(self, move: Move) -> Refusal? {
+  claim (result is none) == is_legal(self, move)
+
   if @has_escaped() { return :escaped }
   match move {
     :draw if @tableau.deck.is_empty() => :empty_deck
@@ -79,6 +84,18 @@ pub fn Game.refusal(self, move: Move) -> Refusal? {
 }
 
 fn Game.refusal_to_lay(self, card: Card, tile: Tile) -> Refusal? {
+  claim (result is none) == may_lay(self, card, tile)
+
+  proof @tableau.is_in_one_place()
+  prove every from: Tile { @tableau.piles[from].count_of(card) <= 1 }
+  prove if @tableau.place_of(card) is some(:pile(from, index)) {
+    every other: Tile {
+      every i in 0..@tableau.piles[other].size {
+        (@tableau.piles[other][i] == card) == (other == from and i == index)
+      }
+    }
+  }
+
   place = @tableau.place_of(card) else return :out_of_reach
   if place is :pile(from, _) and from == tile { return :same_tile }
   top = @pile(tile).last() else return if @floor.is_flooded(tile) { :open_water } else { none }
@@ -181,21 +198,32 @@ pub fn Game.play(edit self, move: Move) {
   // No complete run is left on top of a pile.
   claim fails or every tile: Tile { not is_topped_by_run(@wetness, @pile(tile)) }
 
+  // The score never falls. It rises when a run is rescued, and at no other time.
+  claim if @tableau.line == old @tableau.line {
+    points(self) == points(old self)
+  } else {
+    points(self) >= points(old self) + 40
+  }
+
   // No pulp is left in a pile.
   claim fails or every tile: Tile {
     every card in @pile(tile) { @wetness[card] != :pulp }
   }
 
   if @refusal(move) is some(refusal) { fail refusal }
+  proof @tableau.is_in_one_place()
   @shift_cards(move)
 
   // A run that the move completes is snatched up before the water gets to it.
   @rescue_runs()
   @floor.spread()
   proof @tableau.is_in_one_place()
+  prove every card in old @tableau.deck { @tableau.deck.has(card) or @tableau.hand.has(card) }
+  prove every card in old @tableau.line { @tableau.line.has(card) }
   @soak()
   @clear_pulp()
   @rescue_runs()
+  proof points_follow_the_line(old self, self)
 }
 
 // The game when a move's cards have been put down, but before anything has come of it.
@@ -275,6 +303,13 @@ fn Game.soak(edit self) {
   claim every card: Card {
     @wetness[card]
       == if @lies_in_water(card) { wetter(old @wetness[card]) } else { old @wetness[card] }
+  }
+
+  claim every card in @tableau.deck { @wetness[card] == old @wetness[card] }
+  claim every card in @tableau.hand { @wetness[card] == old @wetness[card] }
+  claim every card in @tableau.line { @wetness[card] == old @wetness[card] }
+  claim every tile: Tile {
+    @floor.is_flooded(tile) or every card in @pile(tile) { @wetness[card] == old @wetness[card] }
   }
 
   proof @tableau.is_in_one_place()

@@ -2,7 +2,7 @@
 import ./card { Card, Wetness, pack_size }
 import ./floor { Tile, tile_count }
 import ./game { Game, Move }
-import ./rulebook { is_stuck, is_won }
+import ./rulebook { is_stuck, is_won, points, points_for_runs }
 import ./tableau { hand_size, run_length }
 
 pub type Outcome = playing | escaped | stuck
@@ -52,7 +52,12 @@ fn has_somewhere_to_go(game: Game, card: Card) -> Bool {
 }
 
 // The cards that are neither rescued nor pulp.
-pub fn cards_left(game: Game) -> Int { pack_size - game.tableau.line.size - cards_lost(game) }
+pub fn cards_left(game: Game) -> Int {
+  claim result
+    == game.tableau.deck.size + game.tableau.hand.size + game.tableau.piles.sum(pile => pile.size)
+
+  pack_size - game.tableau.line.size - cards_lost(game)
+}
 
 pub fn cards_lost(game: Game) -> Int { game.tableau.pulp.sum(heap => heap.size) }
 
@@ -70,6 +75,13 @@ pub table points_for_a_card(wetness: Wetness) -> Int {
 
 // What each rescued run is worth, in the order that they were rescued.
 pub fn run_scores(game: Game) -> List<Int> {
+  claim result.size * 6 == game.tableau.line.size
+  claim every i, score in result {
+    score == points_for_runs(game.wetness, game.tableau.line[i * 6..i * 6 + 6])
+  }
+
+  claim result.sum() == points_for_runs(game.wetness, game.tableau.line)
+
   List.filled_by(game.runs_rescued(), index => {
     run = game.tableau.line[index * run_length..(index + 1) * run_length]
     points_for_a_run + run.sum(card => points_for_a_card(game.wetness[card]))
@@ -80,4 +92,8 @@ pub fn escape_bonus(game: Game) -> Int {
   if game.has_escaped() { game.floor.dry_count() * points_for_a_dry_tile } else { 0 }
 }
 
-pub fn score(game: Game) -> Int { run_scores(game).sum() + escape_bonus(game) }
+pub fn score(game: Game) -> Int {
+  claim result == points(game)
+
+  run_scores(game).sum() + escape_bonus(game)
+}

@@ -23,7 +23,7 @@ spec fn can_take(game: Game, tile: Tile, cards: [Card]) -> Bool {
 }
 
 // A card is laid from the hand, or from another tile with all that lies on it.
-spec fn may_lay(game: Game, card: Card, to: Tile) -> Bool {
+pub spec fn may_lay(game: Game, card: Card, to: Tile) -> Bool {
   (game.tableau.hand.has(card) and can_take(game, to, [card])) or any from: Tile {
     pile = game.tableau.piles[from]
     from != to and any i in 0..pile.size { pile[i] == card and can_take(game, to, pile[i..]) }
@@ -127,4 +127,35 @@ pub spec fn Places.after_pulp_drops(self, wetness: [Wetness; pack_size]) -> Plac
       @pulp[tile] + @piles[tile].filter(card => wetness[card] == :pulp)
     }),
   }
+}
+
+// A run scores 40, plus 10 for each dry card and 5 for each damp one.
+pub spec fn points_for_runs(wetness: [Wetness; pack_size], cards: [Card]) -> Int {
+  40 * (cards.size / 6)
+    + 10 * cards.count(card => wetness[card] == :dry)
+    + 5 * cards.count(card => wetness[card] == :damp)
+}
+
+// A win adds 25 for each tile that isn't flooded.
+pub spec fn points(game: Game) -> Int {
+  bonus = if is_won(game) { 25 * (20 - game.floor.puddle.size) } else { 0 }
+  points_for_runs(game.wetness, game.tableau.line) + bonus
+}
+
+pub proof fn points_follow_the_line(before: Game, after: Game) {
+  spec earlier = before.tableau.line
+  spec later = after.tableau.line
+
+  require not is_won(before), earlier.size <= later.size, later[..earlier.size] == earlier
+  require every card in earlier { after.wetness[card] == before.wetness[card] }
+
+  claim if later == earlier {
+    points(after) == points(before)
+  } else {
+    points(after) >= points(before) + 40
+  }
+
+  prove later == earlier + later[earlier.size..]
+  count_same(earlier, card => after.wetness[card] == :dry, card => before.wetness[card] == :dry)
+  count_same(earlier, card => after.wetness[card] == :damp, card => before.wetness[card] == :damp)
 }

@@ -30,6 +30,12 @@ pub type Tableau {
         + @pulp.sum(heap => heap.count_of(card))
       == 1
   }
+  claim @deck.size
+      + @hand.size
+      + @line.size
+      + @piles.sum(pile => pile.size)
+      + @pulp.sum(heap => heap.size)
+    == pack_size
   claim @hand.size <= hand_size and @line.size % run_length == 0
 
 pub fn Tableau.new(take deck: List<Card>) -> Tableau {
