@@ -5,9 +5,15 @@ import ./game { runs_to_escape }
 import ./help { Help, Legend }
 import ./new_game { NewGame }
 import ./outcome { cards_lost, score }
+import ./saves { Playthrough }
 import ./session
 import ./sound
 import ./stage { Stage }
+
+// A game with moves already made comes only from storage, so no handler can load its own and call
+// that an undo. And each move goes through the function that saves it.
+claim never uses Playthrough.of except [session.resume]
+claim never uses Playthrough.play except [session.play]
 
 view Page() {
   <main class="game dark" on.keydown={commands.hear(event)}>

@@ -41,6 +41,9 @@ pub type Game {
 
 // The same number always gives the same floor and the same cards.
 pub fn Game.deal(number: Int) -> Game {
+  claim every card: Card { result.wetness[card] == :dry }
+  claim result.floor.puddle.size == 1 and result.floor.creep == 0
+
   var rng = random.new(number)
   floor = Floor.uneven(edit rng)
   var deck = new_pack
@@ -224,6 +227,15 @@ pub fn Game.play(edit self, move: Move) {
   @clear_pulp()
   @rescue_runs()
   proof points_follow_the_line(old self, self)
+}
+
+// The game that a move would leave, or none if it's refused.
+pub fn Game.after(self, move: Move) -> Game? {
+  claim (result is not none) == is_legal(self, move)
+
+  var game = self
+  game.play(move) catch _ { return none }
+  game
 }
 
 // The game when a move's cards have been put down, but before anything has come of it.

@@ -6,7 +6,8 @@ import ./floor { Tile }
 import ./game { Game, Move }
 import ./narration
 import ./outcome { score }
-import ./saves { DealNumber, Save }
+import ./progress
+import ./saves { DealNumber, Playthrough, Save }
 import ./sound
 import ./spots { Target }
 
@@ -16,8 +17,8 @@ live stored_best = storage.slot("best", 0)
 // The highest score that was reached without a hint.
 pub live best: Int = @stored_best.value
 
-pub var save = Save {}
-pub var game = Game.deal(@save.deal)
+pub live save: Save = progress.current.save
+pub live game: Game = progress.current.game
 pub var notice: Text = narration.opening
 
 // This goes up whenever the cards have to be dealt out afresh.
@@ -51,18 +52,20 @@ action show_briefly(game: Game) {
 task resume_at_first { resume() }
 
 // Takes up the saved game, which another tab may have moved on.
-fn resume() { load(@stored.value) }
+fn resume() {
+  claim before Playthrough.of(save) { save == old @stored.value }
 
-pub fn start(deal: DealNumber) {
-  load(Save { deal })
-  @stored.set(@save)
+  progress.load(@stored.value)
+  begin_round()
 }
 
-// A save whose moves break the rules starts its deal over.
-fn load(wanted: Save) {
-  replayed = wanted.replay()
-  @save = if replayed is none { Save { deal: wanted.deal } } else { wanted }
-  @game = replayed else Game.deal(wanted.deal)
+pub fn start(deal: DealNumber) {
+  progress.start(deal)
+  @stored.set(@save)
+  begin_round()
+}
+
+fn begin_round() {
   @notice = if @save.moves.is_empty() { narration.opening } else { narration.welcome_back(@game) }
   @held = none
   @suggestion = none
@@ -84,12 +87,11 @@ pub fn play(move: Move) {
   @held = none
   @suggestion = none
   before = copy @game
-  @game.play(move) catch refusal {
+  progress.play(move) catch refusal {
     @notice = refusal.reason
     return
   }
 
-  @save.moves.push(move)
   @stored.set(@save)
   record_best()
   sound.play_move(before, @game)
@@ -124,7 +126,7 @@ pub fn hint() {
   }
 
   if @suggestion != move {
-    @save.hints += 1
+    progress.count_hint()
     @stored.set(@save)
   }
 

@@ -22,7 +22,7 @@ pub type Tableau {
   pub readonly pulp: [List<Card>; tile_count] = [[]; tile_count],
 }
   // No card is ever lost or copied.
-  claim every card: Card {
+  claim every card in 0..pack_size {
     @deck.count_of(card)
         + @hand.count_of(card)
         + @line.count_of(card)

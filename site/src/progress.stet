@@ -1,0 +1,36 @@
+// The game on the page, which no other file can change. Keep ports out of this file, since a proof
+// forgets what a var holds at each call of one.
+import ./game { Move }
+import ./rulebook { is_legal }
+import ./saves { DealNumber, Playthrough, Save }
+
+pub var current = Playthrough(1)
+
+pub fn start(deal: DealNumber) {
+  claim @current == Playthrough(deal)
+
+  @current = Playthrough(deal)
+}
+
+pub fn load(save: Save) {
+  claim @current == Playthrough.of(save)
+
+  @current = Playthrough.of(save)
+}
+
+pub fn play(move: Move) {
+  claim succeeds == is_legal(old @current.game, move)
+  claim if fails {
+    @current == old @current
+  } else {
+    @current.game == (old @current.game).after(move)
+  }
+
+  @current.play(move)
+}
+
+pub fn count_hint() {
+  claim @current.game == old @current.game and @current.save.hints == old @current.save.hints + 1
+
+  @current.count_hint()
+}
