@@ -1,47 +1,31 @@
 // The summary that comes up when there's nothing more to score.
 import widgets/dialog
 import ./game { runs_to_escape }
+import ./narration
 import ./new_game { start_random_deal }
-import ./outcome {
-  Outcome, cards_left, cards_lost, escape_bonus, outcome, run_scores, runs_possible, score,
-}
+import ./outcome { cards_lost, escape_bonus, run_scores, score }
 import ./session
 
-// A game that's short of cards for another run isn't stuck, since there are still moves to make.
-live standing = outcome(session.game)
-
-live is_settled =
-  @standing != :playing or runs_possible(session.game) == session.game.runs_rescued()
+live summary = narration.summary(session.game, session.save.moves.size)
+live headline = @summary?.headline
 
 var is_open = false
 
 // The wait lets the last cards land and the door swing.
 task open_when_settled {
-  restart on @is_settled, @standing, session.round
+  restart on @headline, session.round
 
   @is_open = false
-  if not @is_settled { return }
+  if @summary is none { return }
   await sleep(1800ms)
   @is_open = true
 }
 
-table headline(standing: Outcome) -> Str {
-  :escaped => "You're out!"
-  :stuck   => "Stuck"
-  :playing => "Out of cards"
-}
-
-live explanation = match @standing {
-  :escaped => "The last bolt slid back after {session.save.moves.size} moves."
-  :stuck => "There's no move left to make, and no card that you can draw."
-  :playing => "You can still move, but {cards_left(session.game).with_noun("card", "cards")} won't make a run."
-}
-
 pub view Ending() {
-  if @is_open {
+  if @is_open and @summary is some(summary) {
     <dialog.Dialog aria-label="Result" class="ending" on.close={@is_open = false}>
-      <h2>{headline(@standing)}</h2>
-      <p>{@explanation}</p>
+      <h2>{summary.headline}</h2>
+      <p>{summary.explanation}</p>
       <Receipt/>
       <div class="choices">
         <button class="primary" on.click={start_random_deal()}>"New deal"</button>

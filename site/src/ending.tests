@@ -3,6 +3,7 @@ import random
 import test_tabs { BrowserTab, css, role, wait }
 import ./advisor { advised_moves }
 import ./game { Game, Move }
+import ./outcome { Outcome, cards_left, outcome }
 import ./playing { make, notice, open_game_after, tally }
 import ./saves { Save }
 
@@ -67,12 +68,15 @@ test "the player is told that they're stuck after the last legal move, and can t
   moves = careless_moves(:stuck)
   tab = finish(moves)
   expect tab.is_visible("Stuck")
+    and notice(tab).ends_with("You're stuck, with no move or draw left.")
+  expect tab.is_visible("There's no move left to make, and no card that you can draw.")
   expect tally(tab)[2] == "{game_after(moves).wetness.count(it => it == :pulp)}"
   tab.click("Close")
   tab.click("Hint")
   expect notice(tab) == "There's no move left to suggest."
   tab.reload()
   wait(2s)
+  expect notice(tab) == "Here's the game as you left it. You're stuck, with no move or draw left."
   tab.click("Try again")
   expect notice(tab).starts_with("Build runs of six") and not tab.is_visible(role(:dialog))
 }
@@ -86,4 +90,13 @@ test "a player who's short of cards isn't called stuck, and may play on" {
   next = game.legal_moves()[0]
   make(tab, game, next)
   expect tab.stored(:local, "game") == json.encode(Save { moves: moves + [next] })
+}
+
+test "when another tab takes up a game that isn't stuck, this one stops saying so at once" {
+  moves = careless_moves(:stuck)
+  tab = finish(moves)
+  expect tab.screen().contains("Stuck") and tab.screen().contains("stuck")
+  tab.store(:local, "game", json.encode(Save { moves: moves[..moves.size - 1] }))
+  wait(100ms)
+  always(() => not tab.screen().lower_ascii().contains("stuck"), () => wait(3s))
 }

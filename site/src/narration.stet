@@ -1,15 +1,41 @@
-// What the status line says, and what a screen reader calls each spot.
+// What the status line and the summary say, and what a screen reader calls each spot.
 import ./card { Card, Wetness }
 import ./floor { Tile, tile_name, tiles_forecast }
-import ./game { Game, Move, runs_to_escape }
-import ./outcome { cards_lost, outcome, run_scores, runs_possible }
+import ./game { Game, Move, Refusal, runs_to_escape }
+import ./outcome { cards_left, cards_lost, outcome, run_scores, runs_possible }
+import ./rulebook { cards_in_play, is_stuck, is_won }
 import ./spots { Spot }
 import ./tableau { new_pack }
 
-pub const opening =
-  "Build runs of six, going down in alternating colors. Rescue eight to open the door."
+// What the status line is about. Its words are worked out from the game, so they can't go stale.
+pub type Topic =
+  | opening
+  | welcome_back
+  | news(before: Game)
+  | refusal(Refusal)
+  | holding(Card)
+  | put_back
+  | hint(Move)
+  | no_hint
 
-pub fn holding(game: Game, card: Card) -> Text { "Holding {handful(game, card)}." }
+pub fn status(game: Game, topic: Topic) -> Text {
+  // It says "stuck" only when the game is, and then always says so after a move or a reload.
+  claim if result.contains("stuck") { is_stuck(game) }
+  claim if is_stuck(game) and topic is :news(_) | :welcome_back { result.contains("stuck") }
+
+  match topic {
+    :opening =>
+      "Build runs of six, going down in alternating colors. Rescue eight to open the door."
+    :welcome_back => welcome_back(game)
+    :news(before) => news(before, game)
+    :refusal(refusal) => refusal.reason
+    :holding(card) => "Holding {handful(game, card)}."
+    :put_back => "Put back. That wasn't a move."
+    :hint(:draw) => "Try drawing from the deck."
+    :hint(:lay(card, tile)) => "Try laying {handful(game, card)} on {tile_name(tile)}."
+    :no_hint => "There's no move left to suggest."
+  }
+}
 
 fn handful(game: Game, card: Card) -> Text {
   others = game.tableau.lifted_with(card).size - 1
@@ -17,21 +43,20 @@ fn handful(game: Game, card: Card) -> Text {
   if others == 0 { "the {name}" } else { "the {name} and {others} more" }
 }
 
-pub fn hint(game: Game, move: Move) -> Text {
-  match move {
-    :draw => "Try drawing from the deck."
-    :lay(card, tile) => "Try laying {handful(game, card)} on {tile_name(tile)}."
-  }
-}
-
 // What a move has brought about, with the most pressing news last.
-pub fn news(before: Game, after: Game) -> Text {
+fn news(before: Game, after: Game) -> Text {
+  claim result.contains("stuck") == is_stuck(after)
+
   var sentences = List<Text>()
   for points in run_scores(after)[before.runs_rescued()..] {
+    invariant every sentence in sentences { not sentence.contains("stuck") }
+
     sentences.push("Run rescued, for {points} points.")
   }
 
   for tile in after.floor.puddle[before.floor.puddle.size..] {
+    invariant every sentence in sentences { not sentence.contains("stuck") }
+
     sentences.push("{tile_name(tile)} is under water.")
   }
 
@@ -49,15 +74,33 @@ pub fn news(before: Game, after: Game) -> Text {
     sentences.push("Too few are left to open the door.")
   }
 
+  prove every sentence in sentences { not sentence.contains("stuck") }
   if outlook(after) is some(sentence) { sentences.push(sentence) }
+  proof stuck_is_in_one_sentence(sentences)
   sentences.join(" ")
 }
 
-pub fn welcome_back(game: Game) -> Text {
+// The word can't be made by joining sentences, since it has no space in it.
+proof fn stuck_is_in_one_sentence(sentences: [Text]) {
+  claim sentences.join(" ").contains("stuck")
+    == any sentence in sentences { sentence.contains("stuck") }
+
+  if sentences.size > 1 {
+    earlier = sentences[..sentences.size - 1]
+    stuck_is_in_one_sentence(earlier)
+    prove sentences.join(" ") == earlier.join(" ") + " " + sentences[sentences.size - 1]
+  }
+}
+
+fn welcome_back(game: Game) -> Text {
+  claim result.contains("stuck") == is_stuck(game)
+
   "Here's the game as you left it. {outlook(game) else ""}".trim()
 }
 
 fn outlook(game: Game) -> Text? {
+  claim (result is some(sentence) and sentence.contains("stuck")) == is_stuck(game)
+
   match outcome(game) {
     :escaped => return "The door is open!"
     :stuck => return "You're stuck, with no move or draw left."
@@ -75,6 +118,33 @@ fn outlook(game: Game) -> Text? {
 
 fn newly(wetness: Wetness, before: Game, after: Game) -> Int {
   new_pack.count(card => after.wetness[card] == wetness and before.wetness[card] != wetness)
+}
+
+pub data Summary { headline: Text, explanation: Text }
+
+// It's none while there's more to score. A game that's short of cards for another run isn't stuck
+// if there are still moves to make.
+pub fn summary(game: Game, moves: Size) -> Summary? {
+  claim (result?.headline == "You're out!") == is_won(game)
+  claim (result?.headline == "Stuck") == is_stuck(game)
+  claim (result is none) == (not is_won(game) and not is_stuck(game) and cards_in_play(game) >= 6)
+  claim if result is some(it) and it.explanation.contains("no move") { is_stuck(game) }
+
+  match outcome(game) {
+    :escaped => Summary {
+      headline: "You're out!",
+      explanation: "The last bolt slid back after {moves} moves.",
+    }
+    :stuck => Summary {
+      headline: "Stuck",
+      explanation: "There's no move left to make, and no card that you can draw.",
+    }
+    :playing if runs_possible(game) > game.runs_rescued() => none
+    :playing => Summary {
+      headline: "Out of cards",
+      explanation: "You can still move, but {cards_left(game).with_noun("card", "cards")} won't make a run.",
+    }
+  }
 }
 
 pub fn describe(game: Game, spot: Spot) -> Text {

@@ -2,7 +2,7 @@
 import ./card { Card, Wetness, pack_size }
 import ./floor { Tile, tile_count }
 import ./game { Game, Move }
-import ./rulebook { is_stuck, is_won, points, points_for_runs }
+import ./rulebook { cards_in_play, is_stuck, is_won, points, points_for_runs }
 import ./tableau { hand_size, run_length }
 
 pub type Outcome = playing | escaped | stuck
@@ -53,8 +53,7 @@ fn has_somewhere_to_go(game: Game, card: Card) -> Bool {
 
 // The cards that are neither rescued nor pulp.
 pub fn cards_left(game: Game) -> Int {
-  claim result
-    == game.tableau.deck.size + game.tableau.hand.size + game.tableau.piles.sum(pile => pile.size)
+  claim result == cards_in_play(game)
 
   pack_size - game.tableau.line.size - cards_lost(game)
 }

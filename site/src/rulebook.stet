@@ -41,6 +41,10 @@ pub spec fn is_stuck(game: Game) -> Bool {
   not is_won(game) and every move: Move { not is_legal(game, move) }
 }
 
+pub spec fn cards_in_play(game: Game) -> Int {
+  game.tableau.deck.size + game.tableau.hand.size + game.tableau.piles.sum(pile => pile.size)
+}
+
 // Where every card is, at one stage of a move. A pile is listed from the floor up.
 pub spec data Places {
   deck: List<Card>,

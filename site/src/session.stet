@@ -4,7 +4,7 @@ import ./advisor { advice }
 import ./card { Card }
 import ./floor { Tile }
 import ./game { Game, Move }
-import ./narration
+import ./narration { Topic }
 import ./outcome { score }
 import ./progress
 import ./saves { DealNumber, Playthrough, Save }
@@ -19,7 +19,9 @@ pub live best: Int = @stored_best.value
 
 pub live save: Save = progress.current.save
 pub live game: Game = progress.current.game
-pub var notice: Text = narration.opening
+
+var topic = Topic.opening
+pub live notice: Text = narration.status(@game, @topic)
 
 // This goes up whenever the cards have to be dealt out afresh.
 pub var round = 0
@@ -66,7 +68,7 @@ pub fn start(deal: DealNumber) {
 }
 
 fn begin_round() {
-  @notice = if @save.moves.is_empty() { narration.opening } else { narration.welcome_back(@game) }
+  @topic = if @save.moves.is_empty() { :opening } else { :welcome_back }
   @held = none
   @suggestion = none
   @interlude = none
@@ -76,11 +78,11 @@ fn begin_round() {
 pub fn lift(card: Card) {
   if @game.has_escaped() { return }
   @held = card
-  @notice = narration.holding(@game, card)
+  @topic = :holding(card)
 }
 
 pub fn put_back() {
-  if @held.take() is not none { @notice = "Put back. That wasn't a move." }
+  if @held.take() is not none { @topic = :put_back }
 }
 
 pub fn play(move: Move) {
@@ -88,7 +90,7 @@ pub fn play(move: Move) {
   @suggestion = none
   before = copy @game
   progress.play(move) catch refusal {
-    @notice = refusal.reason
+    @topic = :refusal(refusal)
     return
   }
 
@@ -96,7 +98,7 @@ pub fn play(move: Move) {
   record_best()
   sound.play_move(before, @game)
   show_briefly(before.halfway_through(move))
-  @notice = narration.news(before, @game)
+  @topic = :news(before)
 }
 
 fn record_best() {
@@ -121,7 +123,7 @@ pub fn choose(target: Target) {
 
 pub fn hint() {
   move = advice(@game) else {
-    @notice = "There's no move left to suggest."
+    @topic = :no_hint
     return
   }
 
@@ -132,5 +134,5 @@ pub fn hint() {
 
   @suggestion = move
   @held = if move is :lay(card, _) { card } else { none }
-  @notice = narration.hint(@game, move)
+  @topic = :hint(move)
 }
