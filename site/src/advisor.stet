@@ -3,6 +3,7 @@ import ./card { Card }
 import ./floor { Tile, tiles }
 import ./game { Game, Move }
 import ./outcome { cards_lost, score }
+import ./rulebook { is_legal }
 
 const moves_ahead = 3
 const lines_followed = 5
@@ -11,8 +12,16 @@ data Line { first: Move, game: Game, worth: Int }
 
 // It's none only if there's no legal move.
 pub fn advice(game: Game) -> Move? {
+  claim match result {
+    some(move) => is_legal(game, move)
+    none => every move: Move { not is_legal(game, move) }
+  }
+
   var lines = best(game.legal_moves().map(move => line_after(game, move, move)))
   for _ in 1..moves_ahead {
+    invariant lines.is_empty() == game.legal_moves().is_empty()
+    invariant every line in lines { is_legal(game, line.first) }
+
     lines = best(lines.flat_map(line => continuations(line, game.tableau.deck)))
   }
 
@@ -21,11 +30,15 @@ pub fn advice(game: Game) -> Move? {
 
 // The advisor doesn't peek, so it makes no plans for a card that was `hidden` when it was asked.
 fn continuations(line: Line, hidden: [Card]) -> List<Line> {
+  claim not result.is_empty() and every next in result { next.first == line.first }
+
   moves = line.game.legal_moves().filter(move => not (move is :lay(card, _) and hidden.has(card)))
   if moves.is_empty() { [line] } else { moves.map(move => line_after(line.game, move, line.first)) }
 }
 
 fn line_after(game: Game, move: Move, first: Move) -> Line {
+  claim result.first == first
+
   var after = game
   after.play(move) catch _ { panic("A legal move was refused.") }
   Line { first, worth: worth(after), game: after }
@@ -33,6 +46,11 @@ fn line_after(game: Game, move: Move, first: Move) -> Line {
 
 // Lines of equal worth tend to be one idea tried on different tiles, so only the first is kept.
 fn best(take lines: List<Line>) -> List<Line> {
+  claim result.is_empty() == lines.is_empty()
+  claim every kept in result {
+    any line in lines { line.first == kept.first }
+  }
+
   lines.sort_by(line => -line.worth)
   var kept = List<Line>()
   for line in take lines {

@@ -1,8 +1,9 @@
 // What would come of laying a card on each tile. There's no undo, so the player sees this first.
 import ./card { Card }
-import ./floor { Tile, tiles }
+import ./floor { Tile, tile_count }
 import ./game { Game }
 import ./outcome { run_scores }
+import ./rulebook { is_legal }
 import ./tableau { run_length }
 
 pub type Consequence = rests | fits | rescues(points: Int) | pulps(cards: Int)
@@ -10,11 +11,21 @@ pub data Prospect { tile: Tile, consequence: Consequence }
 
 // There's one for each tile that will take the card.
 pub fn prospects(game: Game, card: Card) -> List<Prospect> {
-  tiles.filter_map(tile => {
-    var after = copy game
-    after.play(:lay(card, tile)) catch _ { return none }
-    Prospect { tile, consequence: consequence(game, after, card, tile) }
-  })
+  claim every tile: Tile {
+    result.any(it => it.tile == tile) == is_legal(game, :lay(card, tile))
+  }
+
+  var all = List<Prospect>()
+  for tile in 0..tile_count {
+    invariant every other: Tile {
+      all.any(it => it.tile == other) == (other < tile and is_legal(game, :lay(card, other)))
+    }
+
+    after = game.after(:lay(card, tile)) else continue
+    all.push(Prospect { tile, consequence: consequence(game, after, card, tile) })
+  }
+
+  all
 }
 
 fn consequence(before: Game, after: Game, card: Card, tile: Tile) -> Consequence {

@@ -1,5 +1,5 @@
 import test_tabs { BrowserTab, wait }
-import ./floor { tile_name }
+import ./floor { tile_name, tiles }
 import ./game { pass, staged }
 import ./playing { click, in_hand, layout_of, open_game, scene }
 import ./staging { named }
