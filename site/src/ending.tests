@@ -53,6 +53,7 @@ test "the eighth run opens the door, and the result adds up" {
     "{dry_tiles} tiles still dry {25 * dry_tiles}",
     "Score {total}",
   ]
+  expect tab.has_text(role(:dialog), "It's your best score so far.")
   tab.click("Copy result")
   expect tab.copied() == "Patience on a Wet Floor, deal 1: 8 of 8 runs, {total} points."
   tab.click("New deal")
@@ -62,6 +63,17 @@ test "the eighth run opens the door, and the result adds up" {
 test "a game with hints sets no best score" {
   tab = finish(advised_moves(1), hints: 2)
   expect tab.has_text(role(:dialog), "You took 2 hints") and tally(tab)[3] == "0"
+}
+
+test "a lower score leaves the best alone, and isn't called the best" {
+  moves = advised_moves(1)
+  earlier = moves[..moves.size - 1]
+  tab = open_game_after(earlier)
+  tab.store(:local, "best", "5000")
+  make(tab, game_after(earlier), moves[moves.size - 1])
+  wait(2s)
+  expect tab.is_visible("You're out!") and not tab.has_text(role(:dialog), "your best score")
+  expect tally(tab)[3] == "5000" and tab.stored(:local, "best") == "5000"
 }
 
 test "the player is told that they're stuck after the last legal move, and can try again" {

@@ -3,7 +3,8 @@
 import json { Json }
 import time
 import ./game { Game, Move }
-import ./rulebook { is_legal }
+import ./outcome { score }
+import ./rulebook { is_legal, points }
 
 pub type DealNumber = Int where 1 <= it <= 99_999_999, "Enter a number from 1 to 99999999."
 
@@ -90,6 +91,15 @@ pub fn Playthrough.count_hint(edit self) {
 
 // Everyone gets the same deal on the same date.
 pub fn deal_of(day: time.Date) -> DealNumber { day.year * 10_000 + day.month * 100 + day.day }
+
+// The best score, once this game has been counted. A game stops counting at its first hint.
+pub fn Playthrough.improve_on(self, best: Int) -> Int {
+  claim result >= best
+  claim if @save.hints == 0 { result >= points(@game) }
+  claim result == best or (@save.hints == 0 and result == points(@game))
+
+  if @save.hints > 0 { best } else { max(best, score(@game)) }
+}
 
 // This shows the prover that there is such a thing, before it reasons about a var that holds one.
 pub spec fn some_playthrough() -> Playthrough { Playthrough(1) }

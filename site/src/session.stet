@@ -5,7 +5,6 @@ import ./card { Card }
 import ./floor { Tile }
 import ./game { Game, Move }
 import ./narration { Topic }
-import ./outcome { score }
 import ./progress
 import ./saves { DealNumber, Playthrough, Save }
 import ./sound
@@ -102,8 +101,8 @@ pub fn play(move: Move) {
 }
 
 fn record_best() {
-  points = score(@game)
-  if @save.hints == 0 and points > @best { @stored_best.change(it => it = max(it, points)) }
+  current = copy progress.current
+  if current.improve_on(@best) > @best { @stored_best.change(it => it = current.improve_on(it)) }
 }
 
 pub fn lay_on(tile: Tile) {
