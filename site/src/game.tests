@@ -1,3 +1,4 @@
+import random
 import ./staging { cards, named }
 
 // A level floor with the leak at A1, so the water goes on to B1, C1 and so on in reading order.
@@ -26,6 +27,36 @@ test "a deal has twelve dry piles of three, a hand of four, and nothing on the l
   expect game.tableau.piles.count(pile => pile.size == 3) == 12
   expect game.tableau.hand.size == 4 and game.tableau.deck.size == 12
   expect game.pile(game.floor.leak()).is_empty() and game.wetness.all(it => it == :dry)
+}
+
+// A save is a number and some moves, and friends swap numbers, so a number's deal mustn't change.
+test "a deal's number gives the floor and the cards that it always has" {
+  game = Game.deal(20270108)
+  expect game.floor.heights == [3, 1, 0, 4, 4, 7, 6, 3, 5, 4, 7, 7, 3, 7, 4, 8, 7, 7, 4, 7]
+  expect game.floor.puddle == [2] and game.tableau.hand == [41, 0, 9, 6]
+  expect game.tableau.deck == [32, 3, 22, 13, 17, 20, 48, 45, 43, 36, 4, 42]
+  expect game.tableau.piles[..] == [
+    [51, 49, 35],
+    [23, 14, 47],
+    [],
+    [38, 27, 31],
+    [19, 40, 11],
+    [2, 26, 34],
+    [33, 21, 46],
+    [50, 12, 24],
+    [18, 10, 37],
+    [30, 16, 28],
+    [],
+    [1, 29, 7],
+    [],
+    [],
+    [39, 44, 15],
+    [25, 5, 8],
+    [],
+    [],
+    [],
+    [],
+  ]
 }
 
 test "each move that breaks a rule is refused for its own reason" {
@@ -109,4 +140,18 @@ test "a soaked card is doomed in the water, or on a tile that the next move floo
   }
 
   expect warnings == [true, false, false, false, true] and game.wetness[named("9c")] == :pulp
+}
+
+test "a card that's left where it is turns to pulp just when the player was warned" (number: u16) {
+  var game = Game.deal(number), rng = random.new(number)
+  while rng.choice(game.legal_moves()) is some(move) {
+    before = copy game
+    moved: List<Card> = if move is :lay(card, _) { game.tableau.lifted_with(card) } else { [] }
+    game.play(move)
+    for card in new_pack {
+      if moved.has(card) or game.tableau.line.has(card) { continue }
+      was_pulped = game.wetness[card] == :pulp and before.wetness[card] != :pulp
+      expect was_pulped == before.is_doomed(card)
+    }
+  }
 }

@@ -1,5 +1,9 @@
+import random
 import test_tabs { BrowserTab, wait }
-import ./playing { click, drag, in_hand, middle, notice, open_game, point }
+import ./narration { describe }
+import ./outcome { cards_lost }
+import ./playing { click, drag, in_hand, make, middle, notice, open_game, point, tally }
+import ./spots { all_spots }
 
 with test_tabs
 
@@ -62,4 +66,62 @@ test "the game goes on when nothing can be saved" {
   drag(tab, in_hand(tab, 0), middle(tab, "A3"))
   drag(tab, in_hand(tab, 0), middle(tab, "B3"))
   expect notice(tab) == "C1 floods in 1 move."
+}
+
+// Whether every pile, the hand, the deck and the tally are this game's.
+fn shows(tab: BrowserTab, game: Game) -> Bool {
+  figures = ["{score(game)}", "{game.runs_rescued()} of 8", "{cards_lost(game)}"]
+  screen = tab.screen()
+  tally(tab)[..3] == figures and all_spots.all(spot => screen.contains(describe(game, spot)))
+}
+
+test "a save that's damaged, or goes wrong partway, gives a fresh deal that can be played" {
+  text = each(
+    `{"deal":7,"moves":[{"lay":[`,
+    `{"deal":0,"moves":[],"hints":0}`,
+    json.encode(Save { moves: [:lay(10, 15)] }).replace("15", "20"),
+    json.encode(Save { moves: [:lay(10, 15), :lay(3, 3), :draw], hints: 1 }),
+  )
+  tab = open_game()
+  tab.store(:local, "game", text)
+  tab.reload()
+  expect shows(tab, Game.deal(1))
+  drag(tab, in_hand(tab, 0), middle(tab, "B3"))
+  expect tab.stored(:local, "game") == json.encode(Save { moves: [:lay(10, 11)] })
+}
+
+test "two tabs take turns at one game, and only its legal moves change it" {
+  set_time_limit(120s)
+  tabs = [open_game(), open_game()]
+  var save = Save { deal: 99_999_999 }, game = Game.deal(99_999_999), rng = random.new(1)
+  tabs[0].click("New game")
+  tabs[0].type("Deal number", "99999999")
+  tabs[0].click("Deal")
+  var refusals = 0
+  for turn in 0..30 {
+    wait(200ms)
+    expect tabs.all(tab => shows(tab, game))
+    expect tabs[0].stored(:local, "game") == json.encode(save)
+
+    tab = tabs[rng.below(2)]
+    legal = rng.choice(game.legal_moves()) else break
+    if turn % 10 == 9 { tab.reload() }
+
+    // Every third try aims at any tile, and most of those are refused.
+    move = if turn % 3 == 0 and legal is :lay(card, _) {
+      Move.lay(card, rng.below(20))
+    } else {
+      legal
+    }
+
+    make(tab, game, move)
+    game.play(move) catch _ {
+      refusals += 1
+      continue
+    }
+
+    save.moves.push(move)
+  }
+
+  expect refusals >= 3 and save.moves.size >= 20
 }
