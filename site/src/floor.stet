@@ -108,7 +108,14 @@ pub fn Floor.next_tile(self) -> Tile? {
 
   claim (result is none) == every tile: Tile { @is_flooded(tile) }
 
-  tiles.filter(tile => @is_shore(tile)).min_by(tile => @heights[tile])
+  shore = tiles.filter(tile => @is_shore(tile))
+
+  // The shore is in reading order, and min_by takes the first of the lowest.
+  prove every later in 0..shore.size {
+    every earlier in 0..later { shore[earlier] < shore[later] }
+  }
+
+  shore.min_by(tile => @heights[tile])
 }
 
 // Whether this is the floor one move after `before`. The water takes three moves to cover a tile.

@@ -89,6 +89,7 @@ pub fn Game.refusal(self, move: Move) -> Refusal? {
 fn Game.refusal_to_lay(self, card: Card, tile: Tile) -> Refusal? {
   claim (result is none) == may_lay(self, card, tile)
 
+  // The rulebook looks in every pile, but the card is only where place_of finds it.
   proof @tableau.is_in_one_place()
   prove every from: Tile { @tableau.piles[from].count_of(card) <= 1 }
   prove if @tableau.place_of(card) is some(:pile(from, index)) {
@@ -135,8 +136,6 @@ pub fn Game.legal_moves(self) -> List<Move> {
       if @allows(:lay(card, tile)) { moves.push(:lay(card, tile)) }
     }
   }
-
-  prove every card: Card { in_reach.has(card) or @tableau.place_of(card) is none }
 
   moves
 }

@@ -49,8 +49,6 @@ fn news(before: Game, after: Game) -> Text {
 
   var sentences = List<Text>()
   for points in run_scores(after)[before.runs_rescued()..] {
-    invariant every sentence in sentences { not sentence.contains("stuck") }
-
     sentences.push("Run rescued, for {points} points.")
   }
 
@@ -88,7 +86,6 @@ proof fn stuck_is_in_one_sentence(sentences: [Text]) {
   if sentences.size > 1 {
     earlier = sentences[..sentences.size - 1]
     stuck_is_in_one_sentence(earlier)
-    prove sentences.join(" ") == earlier.join(" ") + " " + sentences[sentences.size - 1]
   }
 }
 

@@ -146,6 +146,7 @@ pub spec fn points(game: Game) -> Int {
   points_for_runs(game.wetness, game.tableau.line) + bonus
 }
 
+// The cards that were on the line keep their points, so only new runs can change the score.
 pub proof fn points_follow_the_line(before: Game, after: Game) {
   spec earlier = before.tableau.line
   spec later = after.tableau.line
@@ -160,6 +161,4 @@ pub proof fn points_follow_the_line(before: Game, after: Game) {
   }
 
   prove later == earlier + later[earlier.size..]
-  count_same(earlier, card => after.wetness[card] == :dry, card => before.wetness[card] == :dry)
-  count_same(earlier, card => after.wetness[card] == :damp, card => before.wetness[card] == :damp)
 }

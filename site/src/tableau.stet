@@ -88,6 +88,7 @@ pub fn Tableau.lay(edit self, card: Card, to: Tile) {
     places_in(self) == places_in(old self).after_laying(card, to)
   }
 
+  // The rulebook finds the card by searching, so these steps show that it's in just this place.
   proof @is_in_one_place()
   spec before = self
   match @place_of(card) else return {
