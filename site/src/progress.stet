@@ -26,11 +26,15 @@ pub fn play(move: Move) {
     @current.game == (old @current.game).after(move)
   }
 
+  claim fails
+    or @current.save == Save { ..old @current.save, moves: old @current.save.moves + [move] }
+
   @current.play(move)
 }
 
 pub fn count_hint() {
-  claim @current.game == old @current.game and @current.save.hints == old @current.save.hints + 1
+  claim @current.game == old @current.game
+  claim @current.save == Save { ..old @current.save, hints: old @current.save.hints + 1 }
 
   @current.count_hint()
 }

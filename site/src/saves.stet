@@ -45,7 +45,11 @@ pub fn Save.replay(self) -> Game? {
 }
 
 // To a proof, this is none only if dealing runs out of memory.
-fn opening(deal: DealNumber) -> Game? { Game.deal(deal) }
+fn opening(deal: DealNumber) -> Game? {
+  claim result == Game.deal(deal)
+
+  Game.deal(deal)
+}
 
 // A game in progress, and the save that brings it back.
 pub type Playthrough { pub readonly save: Save, pub readonly game: Game }
