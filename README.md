@@ -38,34 +38,66 @@ It's written in Stet, whose pages are experimental. It has only been tried in Ch
 The brief left some things open. A complete run is six cards, since thirteen wouldn't fit on a tile.
 There's no undo, since that would let a card recover. In its place, holding a card shows which tiles
 would rescue a run or pulp their pile. Hints are free, but a game stops counting toward your best
-score once you take one. A deal isn't guaranteed to be winnable.
+score once you take one. A deal isn't guaranteed to be winnable. A save with a move that breaks the
+rules starts its deal over, and one that can't be read gives the first deal.
 
 ## What's proved
 
-For every deal and every move:
+rulebook.stet states the rules above apart from the code, and the claims compare the two. For every
+position and every move:
 
-- No card gets drier, or skips a stage.
-- A move never wets a card that ends up in your hand or on a tile that isn't flooded, and it leaves
-  no pulp in a pile.
-- The puddle is in one piece and never shrinks. Every move adds to it until the floor is covered,
-  and the only tile that it can take is a lowest one among those that it touches.
-- The game's outcome is "stuck" exactly when you haven't won and it would refuse every move and
-  draw. A move that it allows is always made, and one that it refuses changes nothing. It's never
-  "stuck" while you have room to draw from the deck, or have a card in hand and a bare, dry tile.
-- Two cards fit just as the rules above say, and whatever is rescued is a true run of six.
-- Each of the 52 cards is in exactly one place.
+- **Moves.** A move is made just when the rules allow it, and one that's refused changes nothing.
+  Its cards end up on the tile or in the hand, in order. Two cards fit just as the rules say.
+- **Wetting.** A deal starts dry. Each card that's in the water after the move's rescues gets one
+  stage wetter, and no other card changes. So none recovers or skips a stage, and none is harmed in
+  the hand, in the deck, on a dry tile or once it's rescued.
+- **Pulp and runs.** All pulp drops out of its pile, and nothing else does. Every run of six that
+  tops a pile is rescued, both before the water's turn and after it, and nothing else is. No card
+  comes back from either, and each of the 52 is in exactly one place.
+- **The water.** The puddle starts on one tile, is in one piece, and never shrinks. Every third move
+  it takes the lowest tile that shares a side with it, or the first of those in reading order, until
+  the floor is covered. It doesn't cross a corner, or wrap round from one row to the next.
+- **Stuck.** The outcome is "stuck" exactly when you haven't won and the rules allow no move or
+  draw. It's a win exactly when eight runs are rescued.
+- **The score** is as the rules say, in all and for each run. It never falls, and it rises just when
+  a run is rescued.
+- **Help.** A hint is a legal move, and there's one whenever a move is left. The tiles that are
+  offered for a held card are just those that will take it.
+
+And of the page:
+
+- **Its game** is always what its deal and its list of legal moves give. The four functions that can
+  change it make a legal move, start a deal, count a hint, or load a save. The only save that's ever
+  loaded is the one in the browser's storage.
+- **Its words.** The status line's text has the word "stuck" only when the game is stuck, and then
+  it does after the last move and after a reload. The summary's headline is "Stuck" exactly when the
+  game is, and "You're out!" exactly when it's won.
+- **The best score** that's worked out after a move is the higher of the old best and this game's
+  score, or just the old best if a hint has been counted.
+
+### Where the proofs stop
+
+- No claim says what a view or the canvas draws, or which move a click or a key asks for.
+- Only progress.stet can change the page's game. A function that's added there can't make a position
+  that the rules don't reach, but it could bring back an earlier one, so it needs its own claim.
+- Reading and writing the browser's storage isn't proved. Someone who edits it can load any legal
+  game, or set any best score.
+- A claim says nothing about a call that panics or never ends. Indexes, sums, and that a pile has
+  six cards before a run is taken from it, are checked at run time wherever they aren't proved.
+- Claims about a page's state rest on Stet's model of a page, which is experimental.
 
 ## What's only tested
 
-- Which moves are allowed, which tiles touch, that every card in the water does get wetter, that
-  every complete run is rescued, and the score. Whole games are compared, move by move, with a plain
-  model of the rules, in model.tests.
-- That a game ends, that the countdowns and warnings come true, and that hints don't peek at the
-  deck.
-- All of the page: the pointer, touch, the keys, saving, the words, the dialogs and the picture. The
-  water, the cards' colors, the badges, the pegs and the bolts are read back from the canvas. The
-  lettering on the canvas has only been looked at, and nobody has listened to the sounds or tried a
-  real screen reader.
+- That a deal has twelve piles of three on an uneven floor, and that a number keeps its deal.
+- That a game ends, that the countdowns, the pulp warnings and the previews' captions come true,
+  that a refusal gives the right reason, and that hints don't peek at the deck.
+- The rest of the page: the pointer, touch, the keys, saving, two tabs on one game, that taking a
+  hint counts it, the other words, the dialogs and the picture. The water, the cards' colors, the
+  badges, the pegs and the bolts are read back from the canvas. The lettering on the canvas has only
+  been looked at, and nobody has listened to the sounds or tried a real screen reader.
+
+As a check on rulebook.stet itself, model.tests compares whole games, move by move, with a plain
+model that was written separately.
 
 ## The code
 
@@ -74,10 +106,11 @@ It's all in site/src.
 | Files | What they hold |
 |-|-|
 | card, floor, tableau, game, outcome | The rules and their claims |
+| rulebook | The rules again, as the claims state them. It never runs |
 | advisor, prospects, narration, saves | Plain functions of a game: hints, previews, words and saves |
 | geometry, layout, poses, spots, puddle, motion | Where things are on the canvas, and how they move |
 | paint/ | The drawing |
-| session, pointer, keyboard, commands, sound | The page's state, and what changes it |
+| progress, session, pointer, keyboard, commands, sound | The page's state, and what changes it |
 | app, stage, help, new_game, ending | The views |
 
 The page uses Stet's look, icons, dialogs and shortcuts. It leaves out extra/sortable, which moves
