@@ -125,3 +125,12 @@ test "two tabs take turns at one game, and only its legal moves change it" {
 
   expect refusals >= 3 and save.moves.size >= 20
 }
+
+test "a tab that slept through another's moves doesn't bring their pulp back" {
+  later = Save { moves: [:lay(10, 15), :lay(10, 10), :lay(10, 15), :lay(10, 10), :draw] }
+  tab = open_game()
+  tab.store(:local, "game", json.encode(later), is_heard: false)
+  drag(tab, in_hand(tab, 3), middle(tab, "D3"))
+  expect tab.stored(:local, "game") == json.encode(later)
+  expect tally(tab)[2] == "3" and notice(tab).starts_with("Here's the game as you left it.")
+}
