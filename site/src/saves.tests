@@ -2,7 +2,9 @@ import random
 import test_tabs { BrowserTab, wait }
 import ./narration { describe }
 import ./outcome { cards_lost }
-import ./playing { click, drag, in_hand, make, middle, notice, open_game, point, tally }
+import ./playing {
+  click, drag, in_hand, make, middle, notice, open_game, open_game_after, point, tally,
+}
 import ./spots { all_spots }
 
 with test_tabs
@@ -133,4 +135,39 @@ test "a tab that slept through another's moves doesn't bring their pulp back" {
   drag(tab, in_hand(tab, 3), middle(tab, "D3"))
   expect tab.stored(:local, "game") == json.encode(later)
   expect tally(tab)[2] == "3" and notice(tab).starts_with("Here's the game as you left it.")
+}
+
+fn saved_in(tab: BrowserTab) -> Save {
+  json.try_decode<Save>(tab.stored(:local, "game") else "") else panic("There's no save.")
+}
+
+test "whatever a tab has missed, playing in it only ever adds to the saved game" {
+  set_time_limit(120s)
+  tab = open_game_after([])
+  var rng = random.new(each(1, 2)), moves_added = 0
+  for _ in 0..16 {
+    seen = saved_in(tab).replay() else panic("The save breaks the rules.")
+
+    // Another tab acts at the same moment, on two turns in three.
+    var newest = saved_in(tab)
+    match rng.below(3) {
+      0 => newest.moves.push(rng.choice(seen.legal_moves()) else break)
+      1 => newest.hints += 2
+      else => {}
+    }
+
+    tab.store(:local, "game", json.encode(newest), is_heard: false)
+    match rng.below(4) {
+      0 => tab.press("h")
+      1 => tab.press("d")
+      else => make(tab, seen, rng.choice(seen.legal_moves()) else break)
+    }
+
+    save = saved_in(tab)
+    expect save.hints >= newest.hints and save.moves.size >= newest.moves.size
+    expect save.moves[..newest.moves.size] == newest.moves
+    moves_added += save.moves.size - newest.moves.size
+  }
+
+  expect moves_added > 0
 }
