@@ -171,3 +171,24 @@ test "whatever a tab has missed, playing in it only ever adds to the saved game"
 
   expect moves_added > 0
 }
+
+test "a tab that's shown again takes up the moves that it missed" {
+  tab = open_game()
+  tab.hide()
+  tab.store(:local, "game", json.encode(Save { moves: [:lay(10, 15)] }), is_heard: false)
+  tab.show()
+  expect notice(tab) == "Here's the game as you left it. C1 floods in 2 moves."
+}
+
+test "moves that couldn't be saved aren't given up for the older save" {
+  tab = open_game_after([:lay(10, 15)])
+  tab.set_storage_full(true)
+  drag(tab, in_hand(tab, 0), middle(tab, "A3"))
+  tab.hide()
+  tab.show()
+  drag(tab, in_hand(tab, 0), middle(tab, "B3"))
+  expect notice(tab).starts_with("C1 is under water.")
+  tab.set_storage_full(false)
+  tab.press("d")
+  expect saved_in(tab).moves.size == 4
+}

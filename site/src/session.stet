@@ -60,6 +60,21 @@ fn resume() {
   begin_round()
 }
 
+// A tab that was frozen, or left by the Back button, hears nothing of what the others have saved.
+task catch_up_on_return {
+  loop {
+    await Window.wait_for(["visibilitychange"])
+    @stored.read_again()
+  }
+}
+
+// Whether there was a newer save, in which case the player was looking at a game that has gone.
+fn catch_up() -> Bool {
+  known = copy @stored.value
+  @stored.read_again()
+  @stored.value != known
+}
+
 pub fn start(deal: DealNumber) {
   progress.start(deal)
   @stored.set(@save)
@@ -85,6 +100,7 @@ pub fn put_back() {
 }
 
 pub fn play(move: Move) {
+  if catch_up() { return }
   @held = none
   @suggestion = none
   before = copy @game
@@ -121,6 +137,7 @@ pub fn choose(target: Target) {
 }
 
 pub fn hint() {
+  if catch_up() { return }
   move = advice(@game) else {
     @topic = :no_hint
     return
