@@ -112,3 +112,11 @@ test "when another tab takes up a game that isn't stuck, this one stops saying s
   wait(100ms)
   always(() => not tab.screen().lower_ascii().contains("stuck"), () => wait(3s))
 }
+
+test "an Enter that was meant for a card doesn't deal the game away as its summary comes up" {
+  moves = careless_moves(:playing)
+  tab = finish(moves)
+  tab.press("enter")
+  expect tab.stored(:local, "game") == json.encode(Save { moves })
+  expect tab.is_visible("Out of cards")
+}
