@@ -120,3 +120,18 @@ test "an Enter that was meant for a card doesn't deal the game away as its summa
   expect tab.stored(:local, "game") == json.encode(Save { moves })
   expect tab.is_visible("Out of cards")
 }
+
+test "however a game ends, no key that plays it leaves the summary, but Tab reaches its buttons" {
+  set_time_limit(120s)
+  end = each(Outcome.escaped, Outcome.stuck, Outcome.playing)
+  moves = if end == :escaped { advised_moves(1) } else { careless_moves(end) }
+  tab = finish(moves)
+  for key in "space enter left right up down 1 2 3 4 d h enter space".words() {
+    tab.press(key)
+    expect tab.is_visible(role(:dialog, "Result"))
+    expect tab.stored(:local, "game") == json.encode(Save { moves })
+  }
+
+  tab.press("tab")
+  expect tab.is_focused("New deal")
+}
