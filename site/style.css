@@ -144,6 +144,7 @@ h1 span {
 dialog h2 {
   font-family: var(--font-heading);
   font-size: 1.6rem;
+  outline: none;
 }
 
 .new-game {
@@ -238,10 +239,6 @@ dialog h2 {
 
 .help {
   width: min(38rem, 100vw - 1.5rem);
-}
-
-.help h2 {
-  outline: none;
 }
 
 .help p,

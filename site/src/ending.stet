@@ -24,7 +24,8 @@ task open_when_settled {
 pub view Ending() {
   if @is_open and @summary is some(summary) {
     <dialog.Dialog aria-label="Result" class="ending" on.close={@is_open = false}>
-      <h2>{summary.headline}</h2>
+      // This opens unasked, so a key that was meant for the cards mustn't land on a button.
+      <h2 tabindex="-1" autofocus>{summary.headline}</h2>
       <p>{summary.explanation}</p>
       <Receipt/>
       <div class="choices">
