@@ -18,6 +18,18 @@ test "a run that the water completes elsewhere isn't credited to the tile" {
   expect prospects(game, named("Kh")).all(it => it.consequence == :rests)
 }
 
+fn caption_on(tile: Tile, game: Game, card: Card) -> Text {
+  prospect =
+    prospects(game, card).first_where(it => it.tile == tile) else panic("That tile is dark.")
+  prospect.consequence.caption() else ""
+}
+
+test "a tile that would rescue a run still warns of the card that it would pulp" {
+  var game = staged(["", "9c 2h 7s Kd 5c", "", "", "Qh Js"])
+  pass(edit game, 4)
+  expect caption_on(1, game, named("Qh")) == "Run +60\nPulps 1"
+}
+
 fn tiles_lit(tab: BrowserTab) -> List<Text> {
   wait(400ms)
   layout = layout_of(tab)
