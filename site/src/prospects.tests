@@ -1,3 +1,4 @@
+import random
 import test_tabs { BrowserTab, wait }
 import ./floor { tile_name, tiles }
 import ./game { pass, staged }
@@ -28,6 +29,39 @@ test "a tile that would rescue a run still warns of the card that it would pulp"
   var game = staged(["", "9c 2h 7s Kd 5c", "", "", "Qh Js"])
   pass(edit game, 4)
   expect caption_on(1, game, named("Qh")) == "Run +60\nPulps 1"
+}
+
+// Makes the move, and reports on the cards that it put together on the tile.
+fn what_comes_of(tile: Tile, game: Game, card: Card) -> Text {
+  pile = game.pile(tile) + game.tableau.lifted_with(card)
+  after = game.after(:lay(card, tile)) else panic("The move was refused.")
+  rescued = pile.filter(it => after.tableau.line.has(it))
+  points = rescued.size / 6 * 100 - 5 * rescued.sum(it => Int(after.wetness[it]))
+  pulped = pile.count(it => after.wetness[it] == :pulp)
+  "{if points > 0 { "Run +{points}" } else { "" }}\n{if pulped > 0 { "Pulps {pulped}" } else { "" }}".trim()
+}
+
+test "every caption in a game tells all that comes of its pile" (number: u16) {
+  set_time_limit(120s)
+  var game = Game.deal(number), rng = random.new(number)
+  loop {
+    moves = game.legal_moves()
+    building = moves.filter(move => move is :lay(_, tile) and not game.pile(tile).is_empty())
+    next =
+      rng.choice(if building.is_empty() or rng.chance(0.3) { moves } else { building }) else break
+    for move in building + [next] {
+      :lay(card, tile) = move else continue
+      expect caption_on(tile, game, card) == what_comes_of(tile, game, card)
+    }
+
+    game.play(next)
+  }
+}
+
+test "a tile counts both its runs, when the water completes the one beneath" {
+  var game = staged(["", "9c 8c 7c 6c 5c 4c Kd Qs Jh 10s 9h"], hand: "2d 8s")
+  pass(edit game, 2)
+  expect caption_on(1, game, named("8s")) == "Run +170"
 }
 
 fn tiles_lit(tab: BrowserTab) -> List<Text> {
