@@ -6,7 +6,8 @@ import ./outcome { run_scores }
 import ./rulebook { is_legal }
 import ./tableau { run_length }
 
-pub type Consequence = rests | fits | rescues(points: Int) | pulps(cards: Int)
+// What becomes of the tile's pile. One move can rescue its top and pulp the rest.
+pub data Consequence { points: Int = 0, pulped: Int = 0, was_bare: Bool = false }
 pub data Prospect { tile: Tile, consequence: Consequence }
 
 // There's one for each tile that will take the card.
@@ -29,20 +30,23 @@ pub fn prospects(game: Game, card: Card) -> List<Prospect> {
 }
 
 fn consequence(before: Game, after: Game, card: Card, tile: Tile) -> Consequence {
-  top = before.tableau.lifted_with(card).last() else card
-  if after.tableau.line.find(top) is some(index) {
-    return :rescues(run_scores(after)[index / run_length])
+  pile = before.pile(tile) + before.tableau.lifted_with(card)
+  var points = 0
+  for run, score in run_scores(after) {
+    if pile.has(after.tableau.line[run * run_length]) { points += score }
   }
 
-  lost = after.tableau.pulp[tile].size - before.tableau.pulp[tile].size
-  if lost > 0 { return :pulps(lost) }
-  if before.pile(tile).is_empty() { :rests } else { :fits }
+  Consequence {
+    points,
+    pulped: after.tableau.pulp[tile].size - before.tableau.pulp[tile].size,
+    was_bare: before.pile(tile).is_empty(),
+  }
 }
 
+// It has a line for the rescue and a line for the pulp.
 pub fn Consequence.caption(self) -> Text? {
-  match self {
-    :rescues(points) => "Run +{points}"
-    :pulps(cards) => "Pulps {cards}"
-    else => none
-  }
+  var lines = List<Text>()
+  if @points > 0 { lines.push("Run +{@points}") }
+  if @pulped > 0 { lines.push("Pulps {@pulped}") }
+  if lines.is_empty() { none } else { lines.join("\n") }
 }

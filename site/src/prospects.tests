@@ -10,13 +10,18 @@ test "each tile that takes a card says what would come of it" {
   pass(edit game, 4)
   all = prospects(game, named("4h"))
   expect all[..4].map(it => it.tile) == [1, 3, 4, 5]
-  expect all[..4].map(it => it.consequence) == [:pulps(2), :rescues(100), :fits, :rests]
+  expect all[..4].map(it => it.consequence) == [
+    Consequence { pulped: 2 },
+    Consequence { points: 100 },
+    Consequence {},
+    Consequence { was_bare: true },
+  ]
 }
 
 test "a run that the water completes elsewhere isn't credited to the tile" {
   var game = staged(["", "9c 8c 7c 6c 5c 4c"], hand: "2d Kh")
   pass(edit game, 2)
-  expect prospects(game, named("Kh")).all(it => it.consequence == :rests)
+  expect prospects(game, named("Kh")).all(it => it.consequence == Consequence { was_bare: true })
 }
 
 fn caption_on(tile: Tile, game: Game, card: Card) -> Text {

@@ -7,11 +7,11 @@ import ../prospects { Consequence, Prospect }
 import ./cards { fill_shape }
 import ./shapes { Pen, fill_box, outline_box, write }
 
-table tint(consequence: Consequence) -> Str {
-  :rests      => "255 244 214"
-  :fits       => "150 240 140"
-  :rescues(_) => "255 210 90"
-  :pulps(_)   => "255 130 100"
+// A loss outranks a rescue, since it's the one to be warned of.
+fn tint(consequence: Consequence) -> Str {
+  if consequence.pulped > 0 { return "255 130 100" }
+  if consequence.points > 0 { return "255 210 90" }
+  if consequence.was_bare { "255 244 214" } else { "150 240 140" }
 }
 
 // `aimed` is the tile that the pointer is over.
@@ -20,7 +20,7 @@ pub fn paint(pen: Pen, layout: Layout, prospects: [Prospect], aimed: Tile?) {
   for prospect in prospects {
     area = layout.tile(prospect.tile).inset(4.0 * unit)
     rgb = tint(prospect.consequence)
-    is_bare = prospect.consequence == :rests
+    is_bare = prospect.consequence == Consequence { was_bare: true }
     opacity = (if is_bare { 0.05 } else { 0.18 }) + (if aimed == prospect.tile { 0.2 } else { 0.0 })
     fill_box(pen, area, "rgb({rgb} / {opacity})", radius: 8.0 * unit)
     pen.save()
@@ -41,9 +41,12 @@ pub fn paint_captions(pen: Pen, layout: Layout, prospects: [Prospect]) {
   for prospect in prospects {
     caption = prospect.consequence.caption() else continue
     tile = layout.tile(prospect.tile)
-    label = Area.around(tile.at(0.5, 1.0 - size * 0.9 / tile.height), size * 6.2, size * 1.6)
-    fill_box(pen, label, "rgb({tint(prospect.consequence)})", radius: size)
-    write(pen, caption, label.center(), size, "#2a1606")
+    for row, line in caption.lines().reversed() {
+      center = tile.at(0.5, 1.0) - Point { y: size * (0.9 + 1.7 * F64(row)) }
+      label = Area.around(center, size * 6.2, size * 1.6)
+      fill_box(pen, label, "rgb({tint(prospect.consequence)})", radius: size)
+      write(pen, line, center, size, "#2a1606")
+    }
   }
 }
 
