@@ -1,6 +1,8 @@
 import test_tabs
+import ./game { Move }
 import ./playing {
-  click, corner, drag, in_hand, layout_of, middle, notice, open_game, point, scene, tally,
+  click, corner, drag, in_hand, layout_of, middle, notice, open_game, open_game_after, point, scene,
+  tally,
 }
 
 with test_tabs
@@ -90,4 +92,27 @@ test "the right button lifts nothing" {
   point(tab, in_hand(tab, 3))
   tab.right_click(scene)
   expect notice(tab).starts_with("Build runs of six")
+}
+
+test "letting go of a card to read the rules doesn't lay it behind them" {
+  tab = open_game()
+  point(tab, in_hand(tab, 3))
+  tab.pointer_down()
+  point(tab, middle(tab, "D3"))
+  tab.press("?")
+  tab.pointer_up()
+  tab.click("Back to the cards")
+  expect notice(tab) == "Put back. That wasn't a move." and tab.is_visible("Hand 4: 7 of clubs")
+}
+
+// After these, the next move pulps the pile on C1.
+const until_soaked: List<Move> = [:lay(10, 15), :lay(10, 10), :lay(10, 15), :lay(10, 10)]
+
+test "a card that's pulped while it's pressed isn't lifted" {
+  tab = open_game_after(until_soaked)
+  point(tab, middle(tab, "C1"))
+  tab.pointer_down()
+  tab.press("d")
+  tab.pointer_up()
+  expect notice(tab) == "3 cards turned to pulp. C2 floods in 1 move."
 }
