@@ -4,7 +4,7 @@ import test_tabs { BrowserTab, css, role, wait }
 import ./advisor { advised_moves }
 import ./game { Game, Move }
 import ./outcome { Outcome, cards_left, outcome }
-import ./playing { make, notice, open_game_after, tally }
+import ./playing { corner_of, layout_of, point, make, notice, open_game_after, tally }
 import ./saves { Save }
 
 with test_tabs
@@ -23,7 +23,7 @@ fn finish(moves: [Move], hints: Size = 0) -> BrowserTab {
 }
 
 // Careless games of the first deal, up to where there's nothing more to score.
-fn careless_moves(until: Outcome) -> List<Move> {
+fn careless_moves(until: Outcome, needs_a_lay: Bool = false) -> List<Move> {
   for seed in 0..200 {
     var game = Game.deal(1), moves = List<Move>(), rng = random.new(seed)
     while cards_left(game) >= 6 {
@@ -32,6 +32,7 @@ fn careless_moves(until: Outcome) -> List<Move> {
       moves.push(move)
     }
 
+    if needs_a_lay and game.legal_moves().all(move => move == :draw) { continue }
     if outcome(game) == until { return moves }
   }
 
@@ -134,4 +135,20 @@ test "however a game ends, no key that plays it leaves the summary, but Tab reac
 
   tab.press("tab")
   expect tab.is_focused("New deal")
+}
+
+test "a summary that comes up in the middle of a drag calls it off" {
+  moves = careless_moves(:playing, needs_a_lay: true)
+  earlier = moves[..moves.size - 1]
+  game = game_after(moves)
+  :lay(card, tile) = game.legal_moves().reversed()[0] else panic("There's only a draw.")
+  tab = open_game_after(earlier)
+  make(tab, game_after(earlier), moves[moves.size - 1])
+  point(tab, corner_of(tab, game, card))
+  tab.pointer_down()
+  point(tab, layout_of(tab).tile(tile).center())
+  expect notice(tab).starts_with("Holding")
+  wait(2s)
+  tab.pointer_up()
+  expect tab.stored(:local, "game") == json.encode(Save { moves })
 }

@@ -1,6 +1,7 @@
 // Helpers for the page tests, which play on the canvas as a person would.
 import json
 import test_tabs { BrowserTab, css, open_blank_tab, role, wait }
+import ./card { Card }
 import ./floor { Tile, tile_name, tiles }
 import ./game { Game, Move }
 import ./geometry { Point }
@@ -75,14 +76,20 @@ pub fn open_game_after(moves: [Move], hints: Size = 0) -> BrowserTab {
   tab
 }
 
-// Makes a move of `game` with the pointer.
-pub fn make(tab: BrowserTab, game: Game, move: Move) {
+// The corner that shows of a card, wherever it is.
+pub fn corner_of(tab: BrowserTab, game: Game, card: Card) -> Point {
   layout = layout_of(tab)
-  :lay(card, to) = move else return click(tab, layout.deck().center())
-  from = match game.tableau.place_of(card) else panic("That card is out of reach.") {
+  area = match game.tableau.place_of(card) else panic("That card is out of reach.") {
     :hand(index) => layout.hand_slot(index)
     :pile(tile, index) => layout.pile_slot(tile, index, game.pile(tile).size)
   }
 
-  drag(tab, from.at(0.1, 0.07), layout.tile(to).center())
+  area.at(0.1, 0.07)
+}
+
+// Makes a move of `game` with the pointer.
+pub fn make(tab: BrowserTab, game: Game, move: Move) {
+  layout = layout_of(tab)
+  :lay(card, to) = move else return click(tab, layout.deck().center())
+  drag(tab, corner_of(tab, game, card), layout.tile(to).center())
 }

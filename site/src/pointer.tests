@@ -1,9 +1,11 @@
+import json
 import test_tabs
 import ./game { Move }
 import ./playing {
   click, corner, drag, in_hand, layout_of, middle, notice, open_game, open_game_after, point, scene,
   tally,
 }
+import ./saves { Save }
 
 with test_tabs
 
@@ -115,4 +117,31 @@ test "a card that's pulped while it's pressed isn't lifted" {
   tab.press("d")
   tab.pointer_up()
   expect notice(tab) == "3 cards turned to pulp. C2 floods in 1 move."
+}
+
+test "once a move or a dialog has come between, finishing a press does nothing" {
+  set_time_limit(120s)
+  keys = each("d", "1 down down down enter", "n", "?")
+  tab = open_game()
+  deck = layout_of(tab).deck().center()
+  (soaked, bare) = (middle(tab, "C1"), middle(tab, "B4"))
+
+  // Where it goes down, where it is at the keys, and where it comes up.
+  (start, halfway, end) = [
+    (soaked, soaked, soaked),
+    (soaked, soaked, bare),
+    (soaked, bare, bare),
+    (deck, deck, deck),
+  ][each(0..4)]
+
+  tab.store(:local, "game", json.encode(Save { moves: until_soaked }))
+  point(tab, start)
+  tab.pointer_down()
+  point(tab, halfway)
+  for key in keys.words() { tab.press(key) }
+
+  before = (tab.stored(:local, "game"), notice(tab))
+  point(tab, end)
+  tab.pointer_up()
+  expect (tab.stored(:local, "game"), notice(tab)) == before
 }
