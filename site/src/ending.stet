@@ -9,7 +9,7 @@ import ./session
 live summary = narration.summary(session.game, session.save.moves.size)
 live headline = @summary?.headline
 
-var is_open = false
+pub var is_open = false
 
 // The wait lets the last cards land and the door swing.
 task open_when_settled {

@@ -1,4 +1,6 @@
 // Turns a mouse or a finger on the canvas into clicks and drags.
+import ./commands
+import ./ending
 import ./geometry { Point }
 import ./layout { Layout }
 import ./session
@@ -21,11 +23,15 @@ pub live carried_by = if @current is some(press) and is_carrying(press) {
 // A key may have put the dragged card back, or lifted another, since the drag began.
 fn is_carrying(press: Press) -> Bool { press.is_drag and press.target?.card == session.held }
 
-// A press that began on one deal mustn't end on the next.
+// A press is meant for the position that it began on, and mustn't end behind a dialog.
 task forget_press {
-  restart on session.round
+  restart on session.round, session.save.moves.size, commands.panel, ending.is_open
 
-  @current = none
+  call_off()
+}
+
+fn call_off() {
+  if @current.take() is some(press) and is_carrying(press) { session.put_back() }
 }
 
 fn point_of(event: PointerEvent) -> Point { Point { x: event.x, y: event.y } }
@@ -70,7 +76,7 @@ pub fn release(event: PointerEvent, layout: Layout) {
 }
 
 pub fn cancel(event: PointerEvent) {
-  if finish(event) is some(press) and is_carrying(press) { session.put_back() }
+  if @current?.pointer_id == event.id { call_off() }
 }
 
 fn finish(event: PointerEvent) -> Press? {

@@ -1,5 +1,6 @@
 import json
-import test_tabs
+import test_tabs { BrowserTab, role }
+import ./geometry { Point }
 import ./game { Move }
 import ./playing {
   click, corner, drag, in_hand, layout_of, middle, notice, open_game, open_game_after, point, scene,
@@ -119,6 +120,13 @@ test "a card that's pulped while it's pressed isn't lifted" {
   expect notice(tab) == "3 cards turned to pulp. C2 floods in 1 move."
 }
 
+// A test can't aim at the canvas behind a dialog, so this measures the same point from the dialog.
+fn point_past_any_dialog(tab: BrowserTab, at: Point) {
+  if not tab.is_visible(role(:dialog)) { return point(tab, at) }
+  (canvas, dialog) = (tab.bounding_box(scene), tab.bounding_box(role(:dialog)))
+  tab.point_at(role(:dialog), canvas.x + at.x - dialog.x, canvas.y + at.y - dialog.y)
+}
+
 test "once a move or a dialog has come between, finishing a press does nothing" {
   set_time_limit(120s)
   keys = each("d", "1 down down down enter", "n", "?")
@@ -141,7 +149,7 @@ test "once a move or a dialog has come between, finishing a press does nothing" 
   for key in keys.words() { tab.press(key) }
 
   before = (tab.stored(:local, "game"), notice(tab))
-  point(tab, end)
+  point_past_any_dialog(tab, end)
   tab.pointer_up()
   expect (tab.stored(:local, "game"), notice(tab)) == before
 }
