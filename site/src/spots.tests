@@ -40,3 +40,9 @@ test "two tiles are drawn side by side just when the water can pass between them
     }
   }
 }
+
+test "on a small phone, the bottom edge of A4 isn't the deck" {
+  layout = Layout(320.0, 452.0)
+  edge = layout.tile(15).at(0.5, 1.0) - Point { y: 1.0 }
+  expect target_under(edge, Game.deal(1), layout)?.spot == Spot.tile(15)
+}
