@@ -42,6 +42,11 @@ pub fn tile_under(point: Point, layout: Layout) -> Tile? {
 }
 
 pub fn target_under(point: Point, game: Game, layout: Layout) -> Target? {
+  // Every point of a tile is that tile, on a screen of any size, and no other point is.
+  claim every tile: Tile {
+    (result?.spot == Spot.tile(tile)) == (tile_under(point, layout) == tile)
+  }
+
   if layout.deck().inset(-8.0).contains(point) { return Target { spot: :deck } }
   for index, card in game.tableau.hand {
     if layout.hand_slot(index).inset(-3.0).contains(point) {
