@@ -47,6 +47,10 @@ pub fn target_under(point: Point, game: Game, layout: Layout) -> Target? {
     (result?.spot == Spot.tile(tile)) == (tile_under(point, layout) == tile)
   }
 
+  if tile_under(point, layout) is some(tile) {
+    return Target { spot: :tile(tile), card: card_under(point, game.pile(tile), tile, layout) }
+  }
+
   if layout.deck().inset(-8.0).contains(point) { return Target { spot: :deck } }
   for index, card in game.tableau.hand {
     if layout.hand_slot(index).inset(-3.0).contains(point) {
@@ -54,8 +58,7 @@ pub fn target_under(point: Point, game: Game, layout: Layout) -> Target? {
     }
   }
 
-  tile = try tile_under(point, layout)
-  Target { spot: :tile(tile), card: card_under(point, game.pile(tile), tile, layout) }
+  none
 }
 
 // Each card owns a strip right across its tile, so that a finger needn't land on the card itself.
