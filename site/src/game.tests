@@ -155,3 +155,10 @@ test "a card that's left where it is turns to pulp just when the player was warn
     }
   }
 }
+
+test "a damp card that doesn't fit isn't told to find the other color" {
+  var game = staged(["", "5h", "9s"])
+  pass(edit game, 3)
+  expect game.refusal(:lay(named("5h"), 2))?.reason
+    == "That doesn't fit. Go down by one, in either color."
+}
