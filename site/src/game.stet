@@ -4,8 +4,8 @@ import random
 import ./card { Card, Face, Wetness, pack_size, wetter }
 import ./floor { Floor, Tile, moves_per_tile, tile_count, tiles }
 import ./rulebook {
-  follows, is_legal, is_topped_by_run, may_lay, places_in, points, points_follow_the_line,
-  runs_from, without_runs,
+  follows, is_legal, is_topped_by_run, is_true_of, may_lay, places_in, points,
+  points_follow_the_line, runs_from, without_runs,
 }
 import ./tableau { Tableau, hand_size, new_pack, run_length }
 
@@ -76,6 +76,7 @@ pub fn Game.is_run(self, cards: [Card]) -> Bool {
 // Why a move can't be made, or none if it can.
 pub fn Game.refusal(self, move: Move) -> Refusal? {
   claim (result is none) == is_legal(self, move)
+  claim if result is some(refusal) { is_true_of(refusal, self, move) }
 
   if @has_escaped() { return :escaped }
   match move {
@@ -88,6 +89,7 @@ pub fn Game.refusal(self, move: Move) -> Refusal? {
 
 fn Game.refusal_to_lay(self, card: Card, tile: Tile) -> Refusal? {
   claim (result is none) == may_lay(self, card, tile)
+  claim if result is some(refusal) { is_true_of(refusal, self, :lay(card, tile)) }
 
   // The rulebook looks in every pile, but the card is only where place_of finds it.
   proof @tableau.is_in_one_place()

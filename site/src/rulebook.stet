@@ -2,7 +2,7 @@
 // reads a game's fields and not its methods, so that a slip in the code can't change both.
 import ./card { Card, Face, Wetness, pack_size }
 import ./floor { Tile, tile_count }
-import ./game { Game, Move }
+import ./game { Game, Move, Refusal }
 import ./tableau { Tableau }
 
 pub spec fn follows(wetness: [Wetness; pack_size], upper: Card, under: Card) -> Bool {
@@ -34,6 +34,30 @@ pub spec fn is_legal(game: Game, move: Move) -> Bool {
   not is_won(game) and match move {
     :draw => game.tableau.hand.size < 4 and game.tableau.deck.size > 0
     :lay(card, tile) => may_lay(game, card, tile)
+  }
+}
+
+// What each refusal tells the player.
+pub spec fn is_true_of(refusal: Refusal, game: Game, move: Move) -> Bool {
+  piles = game.tableau.piles
+  match (refusal, move) {
+    (:escaped, _) => is_won(game)
+    (:empty_deck, :draw) => game.tableau.deck.is_empty()
+    (:full_hand, :draw) => game.tableau.hand.size == 4 and not game.tableau.deck.is_empty()
+    (:out_of_reach, :lay(card, _)) => not game.tableau.hand.has(card)
+      and every pile in piles { not pile.has(card) }
+    (:same_tile, :lay(card, to)) => piles[to].has(card)
+    (:open_water, :lay(_, to)) => piles[to].is_empty() and game.floor.puddle.has(to)
+    (:not_a_run, :lay(card, _)) => any from: Tile {
+      any i in 0..piles[from].size {
+        piles[from][i] == card and not is_in_sequence(game.wetness, piles[from][i..])
+      }
+    }
+    (:no_fit, :lay(card, to)) => piles[to].last() is some(top)
+      and not follows(game.wetness, card, top)
+      and game.wetness[card] == :dry
+      and game.wetness[top] == :dry
+    else => false
   }
 }
 
