@@ -27,6 +27,7 @@ pub table Refusal | reason: Str {
   open_water      | "Cards can't be laid on open water."
   not_a_run       | "Only a run can go on another pile. A mixed pile needs a bare tile."
   no_fit          | "That doesn't fit. Go down by one, in the other color."
+  wrong_rank      | "That doesn't fit. Go down by one, in either color."
 }
 
 pub type Game {
@@ -106,7 +107,8 @@ fn Game.refusal_to_lay(self, card: Card, tile: Tile) -> Refusal? {
   if place is :pile(from, _) and from == tile { return :same_tile }
   top = @pile(tile).last() else return if @floor.is_flooded(tile) { :open_water } else { none }
   if place is :pile(from, index) and not @is_run(@pile(from)[index..]) { return :not_a_run }
-  if @face(card).fits_on(@face(top)) { none } else { :no_fit }
+  if @face(card).fits_on(@face(top)) { return none }
+  if @wetness[card] == :dry and @wetness[top] == :dry { :no_fit } else { :wrong_rank }
 }
 
 pub fn Game.allows(self, move: Move) -> Bool {

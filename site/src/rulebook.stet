@@ -53,10 +53,11 @@ pub spec fn is_true_of(refusal: Refusal, game: Game, move: Move) -> Bool {
         piles[from][i] == card and not is_in_sequence(game.wetness, piles[from][i..])
       }
     }
-    (:no_fit, :lay(card, to)) => piles[to].last() is some(top)
-      and not follows(game.wetness, card, top)
-      and game.wetness[card] == :dry
-      and game.wetness[top] == :dry
+    (:no_fit | :wrong_rank, :lay(card, to)) => {
+      top = piles[to].last() else return false
+      color_matters = game.wetness[card] == :dry and game.wetness[top] == :dry
+      not follows(game.wetness, card, top) and (refusal == :no_fit) == color_matters
+    }
     else => false
   }
 }
