@@ -35,7 +35,7 @@ test "the page fits screens of all sizes, with large numbers in its tally" with 
   tab = open_game_after(advised_moves(1)[..40])
   tab.store(:local, "best", "1000")
   for (width, height) in [
-    (320, 568), (667, 360), (740, 360), (768, 1024), (930, 700), (1160, 700),
+    (320, 568), (568, 320), (667, 360), (740, 360), (768, 1024), (930, 700), (1160, 700),
   ] {
     tab.resize(width, height)
     expect not tab.overflows_horizontally(css("main > header"))
