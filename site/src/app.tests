@@ -51,3 +51,15 @@ test "random clicks and keys never break the page" with test_tabs {
   tab.run_random_steps(40)
   expect tab.count(css("#scene")) == 1
 }
+
+test "the toolbar is on the screen at every width, whether that's low or tall" with test_tabs {
+  set_time_limit(120s)
+  height = each(320, 700)
+  tab = open_game_after(advised_moves(1)[..40])
+  tab.store(:local, "best", "1000")
+  for width in 320..1281 by 32 {
+    tab.resize(width, height)
+    expect tab.bounding_boxes(css("nav button")).all(box => box.x + box.width <= F64(width))
+    expect not tab.overflows_horizontally(css("html"))
+  }
+}
