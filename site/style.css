@@ -325,7 +325,7 @@ dialog h2 {
   }
 }
 
-@media (max-height: 30rem) and (orientation: landscape) {
+@media (max-height: 30rem) and (min-width: 33rem) {
   .game {
     max-width: none;
   }
@@ -337,7 +337,9 @@ dialog h2 {
   }
 
   h1 {
+    overflow: hidden;
     font-size: 1rem;
+    text-overflow: ellipsis;
   }
 
   .tally {
