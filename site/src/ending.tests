@@ -152,3 +152,21 @@ test "a summary that comes up in the middle of a drag calls it off" {
   tab.pointer_up()
   expect tab.stored(:local, "game") == json.encode(Save { moves })
 }
+
+test "points from before the first hint stay in the best score, as the summary and the rules say" {
+  moves = advised_moves(1)
+  tab = open_game_after(moves[..23])
+  make(tab, game_after(moves[..23]), moves[23])
+  expect tally(tab)[0] == "290"
+  earlier = moves[..moves.size - 1]
+  tab.store(:local, "game", json.encode(Save { moves: earlier, hints: 1 }))
+  make(tab, game_after(earlier), moves[moves.size - 1])
+  wait(2s)
+  expect tab.is_visible("You're out!") and tally(tab)[3] == "290"
+
+  rule = "Points that you score after taking a hint don't count toward your best."
+  expect tab.has_text(role(:dialog), rule)
+  tab.click("Close")
+  tab.click("How to play")
+  expect tab.has_text(role(:dialog), rule)
+}
