@@ -57,7 +57,7 @@ view Receipt() {
   <p class="muted">
     "Deal {session.save.deal}, with {cards_lost(@game).with_noun("card", "cards")} pulped. "
     if session.save.hints > 0 {
-      "You took {session.save.hints.with_noun("hint", "hints")}, so it doesn't count toward your best."
+      "You took {session.save.hints.with_noun("hint", "hints")}. {narration.cost_of_a_hint}"
     } else if score(@game) > 0 and score(@game) >= session.best {
       "It's your best score so far."
     }

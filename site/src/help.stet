@@ -4,6 +4,7 @@ import widgets/dialog
 import widgets/shortcuts
 import ./card { Wetness }
 import ./commands
+import ./narration { cost_of_a_hint }
 import ./outcome { points_for_a_card, points_for_a_dry_tile, points_for_a_run }
 import ./paint/cards
 
@@ -66,7 +67,7 @@ pub view Help(on.close) {
       </li>
       <li>
         <b>"A run scores"</b>
-        " {points_for_a_run}, plus {points_for_a_card(:dry)} for each dry card and {points_for_a_card(:damp)} for each damp one. Get out, and each dry tile adds {points_for_a_dry_tile}. A game with hints sets no best score."
+        " {points_for_a_run}, plus {points_for_a_card(:dry)} for each dry card and {points_for_a_card(:damp)} for each damp one. Get out, and each dry tile adds {points_for_a_dry_tile}. {cost_of_a_hint}"
       </li>
     </ul>
     <details>

@@ -117,6 +117,8 @@ fn newly(wetness: Wetness, before: Game, after: Game) -> Int {
   new_pack.count(card => after.wetness[card] == wetness and before.wetness[card] != wetness)
 }
 
+pub const cost_of_a_hint = "Points that you score after taking a hint don't count toward your best."
+
 pub data Summary { headline: Text, explanation: Text }
 
 // It's none while there's more to score. A game that's short of cards for another run isn't stuck
