@@ -1,7 +1,7 @@
 import json
 import test_tabs
 import ./game { pass, staged }
-import ./playing { click, middle, notice, open_game }
+import ./playing { click, middle, notice, open_game, open_game_after }
 import ./saves { Save }
 import ./staging { named }
 
@@ -53,4 +53,11 @@ test "a hint is counted once, however often it's shown" with test_tabs {
   tab.press("escape")
   tab.click("Hint")
   expect tab.stored(:local, "game") == json.encode(Save { hints: 1 })
+}
+
+test "a save with the most hints that can be counted still gets another" with test_tabs {
+  tab = open_game_after([], hints: 1 << 56)
+  tab.click("Hint")
+  expect notice(tab).starts_with("Try laying the ")
+  expect tab.stored(:local, "game") == json.encode(Save { hints: 1 << 56 })
 }
