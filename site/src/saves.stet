@@ -89,6 +89,7 @@ pub fn Playthrough.play(edit self, move: Move) {
 
 pub fn Playthrough.count_hint(edit self) {
   claim @game == old @game and @save == Save { ..old @save, hints: old @save.hints + 1 }
+  claim never panics
 
   @save.hints += 1
 }
