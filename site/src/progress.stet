@@ -2,7 +2,7 @@
 // forgets what a var holds at each call of one.
 import ./game { Move }
 import ./rulebook { is_legal }
-import ./saves { DealNumber, Playthrough, Save }
+import ./saves { DealNumber, Playthrough, Save, most_hints }
 
 pub var current = Playthrough(1)
 
@@ -34,7 +34,8 @@ pub fn play(move: Move) {
 
 pub fn count_hint() {
   claim @current.game == old @current.game
-  claim @current.save == Save { ..old @current.save, hints: old @current.save.hints + 1 }
+  claim @current.save
+    == Save { ..old @current.save, hints: min(old @current.save.hints + 1, most_hints) }
 
   @current.count_hint()
 }

@@ -8,6 +8,9 @@ import ./rulebook { is_legal, points }
 
 pub type DealNumber = Int where 1 <= it <= 99_999_999, "Enter a number from 1 to 99999999."
 
+// The largest Size, which only a save that was edited can reach.
+pub const most_hints = 1 << 56
+
 pub data Save { deal: DealNumber = 1, moves: List<Move> = [], hints: Size = 0 }
 pub Save is Json
 
@@ -88,10 +91,12 @@ pub fn Playthrough.play(edit self, move: Move) {
 }
 
 pub fn Playthrough.count_hint(edit self) {
-  claim @game == old @game and @save == Save { ..old @save, hints: old @save.hints + 1 }
+  claim @game == old @game
+    and @save == Save { ..old @save, hints: min(old @save.hints + 1, most_hints) }
+  claim @save.hints > 0
   claim never panics
 
-  @save.hints += 1
+  if @save.hints < most_hints { @save.hints += 1 }
 }
 
 // Everyone gets the same deal on the same date.
