@@ -15,6 +15,17 @@ offers a random deal, today's, or one by its number, so that a friend can play y
 
 It's written in Stet, whose pages are experimental. It has only been tried in Chromium.
 
+## Questions for the owner
+
+- Should a deal that's played again count toward the best score? It does, with its hints forgotten.
+  So a player can copy the hints' moves, or take a move back by repeating those before it.
+- Should a hint also take back the best score that its game has set already? It doesn't.
+- Is six cards right for a "complete run"? The spec gives no length, and may mean king to ace.
+- Should "Out of cards" come up while a move is left? It does, once no run can be made.
+- Should every deal be winnable? None is checked as it's dealt.
+- Should a save with a bad move keep the moves before it? It starts over, and doesn't say why.
+- Should each tab have its own game? They share one, so a new deal in any replaces it in all.
+
 ## The rules
 
 - The floor has 20 tiles, of heights from 0 to 9. Twelve get a pile of three cards, face up. Four
@@ -37,9 +48,12 @@ It's written in Stet, whose pages are experimental. It has only been tried in Ch
 
 The brief left some things open. A complete run is six cards, since thirteen wouldn't fit on a tile.
 There's no undo, since that would let a card recover. In its place, holding a card shows which tiles
-would rescue a run or pulp their pile. Hints are free, but a game stops counting toward your best
-score once you take one. A deal isn't guaranteed to be winnable. A save with a move that breaks the
-rules starts its deal over, and one that can't be read gives the first deal.
+would rescue a run, pulp their cards, or both. Hints are free, but a game stops counting toward your
+best score once you take one. A deal isn't guaranteed to be winnable. A save with a move that breaks
+the rules starts its deal over, and one that can't be read gives the first deal.
+
+A tab that has missed another's save shows the newer game in place of the move or hint that you ask
+for. A click or a drag is called off if a move is made or a dialog opens before you let go.
 
 ## What's proved
 
@@ -47,7 +61,8 @@ rulebook.stet states the rules above apart from the code, and the claims compare
 position and every move:
 
 - **Moves.** A move is made just when the rules allow it, and one that's refused changes nothing.
-  Its cards end up on the tile or in the hand, in order. Two cards fit just as the rules say.
+  Its cards end up on the tile or in the hand, in order. Two cards fit just as the rules say. The
+  kind of refusal that's given is true of the move, though its wording is only tested.
 - **Wetting.** A deal starts dry. Each card that's in the water after the move's rescues gets one
   stage wetter, and no other card changes. So none recovers or skips a stage, and none is harmed in
   the hand, in the deck, on a dry tile or once it's rescued.
@@ -70,18 +85,19 @@ And of the page:
   change it make a legal move, start a deal, count a hint, or load a save. The only save that's ever
   loaded is the one in the browser's storage.
 - **Its words.** The status line's text has the word "stuck" only when the game is stuck, and then
-  it does after the last move and after a reload. The summary's headline is "Stuck" exactly when the
-  game is, and "You're out!" exactly when it's won.
+  the texts for a move and for a reload both have it. That they're the ones shown is only tested. The
+  summary's headline is "Stuck" exactly when the game is, and "You're out!" exactly when it's won.
+- **Pointing.** A point that's found to be on a tile is never taken for the deck or the hand.
 - **The best score** that's worked out after a move is the higher of the old best and this game's
-  score, or just the old best if a hint has been counted.
+  score, or just the old best if a hint has been counted. Storing it is only tested.
 
 ### Where the proofs stop
 
 - No claim says what a view or the canvas draws, or which move a click or a key asks for.
-- Only progress.stet can change the page's game. A function that's added there can't make a position
-  that the rules don't reach, but it could bring back an earlier one, so it needs its own claim.
+- No code can make a position that the rules don't reach, but no claim stops new code from bringing
+  back an earlier one. It could store a shorter save and load that, or deal again and repeat moves.
 - Reading and writing the browser's storage isn't proved. Someone who edits it can load any legal
-  game, or set any best score.
+  game, or set any best score. If two tabs save within a few milliseconds, one move may be lost.
 - A claim says nothing about a call that panics or never ends. Indexes, sums, and that a pile has
   six cards before a run is taken from it, are checked at run time wherever they aren't proved.
 - Claims about a page's state rest on Stet's model of a page, which is experimental.
@@ -90,7 +106,7 @@ And of the page:
 
 - That a deal has twelve piles of three on an uneven floor, and that a number keeps its deal.
 - That a game ends, that the countdowns, the pulp warnings and the previews' captions come true,
-  that a refusal gives the right reason, and that hints don't peek at the deck.
+  and that hints don't peek at the deck.
 - The rest of the page: the pointer, touch, the keys, saving, two tabs on one game, that taking a
   hint counts it, the other words, the dialogs and the picture. The water, the cards' colors, the
   badges, the pegs and the bolts are read back from the canvas. The lettering on the canvas has only

@@ -10,8 +10,8 @@ import ./session
 import ./sound
 import ./stage { Stage }
 
-// A game with moves already made comes only from storage, so no handler can load its own and call
-// that an undo. And each move goes through the function that saves it.
+// A game with moves already made is loaded only from storage, and each move goes through the
+// function that saves it.
 claim never uses Playthrough.of except [session.resume]
 claim never uses Playthrough.play except [session.play]
 
