@@ -1,8 +1,8 @@
 # Patience on a Wet Floor
 
-A patience game on a 2D canvas. You're locked in a room with a leak, and the puddle washes the suits
+A patience game on a 2D canvas. You're locked in a house that leaks, and the puddle washes the suits
 and then the ranks off your cards, which makes them more useful just before it ruins them. Rescue
-eight runs and the door opens.
+runs to open three doors with one pack, or play a single room.
 
     stet run --watch    # serves it at http://127.0.0.1:8080 (needs Node 22.15 or later)
     stet test           # runs the tests, many of them in Chromium
@@ -11,27 +11,18 @@ eight runs and the door opens.
 
 Drag a card, or click it and then a tile. Click the deck to draw. The arrow keys and Enter do the
 same, and `?` shows the rules and the other keys. The game is saved after every move. New game
-offers a random deal, today's, or one by its number, so that a friend can play yours.
+offers a house or a single room, each random, today's, or by number, so that a friend can play yours.
 
 It's written in Stet, whose pages are experimental. It has only been tried in Chromium.
 
-## Questions for the owner
-
-- Should a deal that's played again count toward the best score? It does, with its hints forgotten.
-  So a player can copy the hints' moves, or take a move back by repeating those before it.
-- Should a hint also take back the best score that its game has set already? It doesn't.
-- Is six cards right for a "complete run"? The spec gives no length, and may mean king to ace.
-- Should "Out of cards" come up while a move is left? It does, once no run can be made.
-- Should every deal be winnable? None is checked as it's dealt.
-- Should a save with a bad move keep the moves before it? It starts over, and doesn't say why.
-- Should each tab have its own game? They share one, so a new deal in any replaces it in all.
-
 ## The rules
 
+### In every room
+
 - The floor has 20 tiles, of heights from 0 to 9. Twelve get a pile of three cards, face up. Four
-  cards go to your hand, and twelve stay in the deck.
-- A **run** goes down by one in alternating colors, from any rank. Aces are low. When the top six
-  cards of a pile are a run, they're rescued.
+  cards go to your hand, and the rest stay in the deck.
+- A **run** goes down by one in alternating colors, from any rank. Aces are low. A complete run is
+  six cards, and it's rescued as soon as it tops a pile.
 - A **move** is to lay a card from your hand or the floor, with any that lie on it, or to draw until
   you hold four. A run can go on a card that it fits, even in the water. Anything can go on a bare
   tile that isn't flooded.
@@ -41,19 +32,48 @@ It's written in Stet, whose pages are experimental. It has only been tried in Ch
   **soaked** card fits on any card, and any card fits on it. **Pulp** drops out of its pile.
 - A run that your move completes is rescued before the water gets to it. The water can complete one
   too.
-- A run **scores** 40, plus 10 for each dry card and 5 for each damp one. Eight runs win, and add 25
-  for each tile that isn't flooded. So you can sacrifice four cards and still get out.
-- You're **stuck** when there's no move or draw left. If too few cards remain for a run, the page
-  sums up the game, but lets you play on.
+- **The door** opens when it has its runs. The move that opens it still gets the water's turn. A
+  single room's door needs eight, so you can sacrifice four cards and still get out.
+- A run **scores** 40, plus 10 for each dry card and 5 for each damp one, even if it's more than the
+  door needs. An opened door adds 25 for each tile that isn't flooded.
+- You're **stuck** when the door is shut and there's no move or draw left. If too few cards remain
+  for a run, "Out of cards" sums up the game though a move is left, and lets you play on.
+- There's no undo, since that would let a card recover. In its place, holding a card shows which
+  tiles would rescue a run, pulp their cards, or leave you stuck. That last says **"Dead end"**, and
+  is still allowed. A draw gets no warning.
 
-The brief left some things open. A complete run is six cards, since thirteen wouldn't fit on a tile.
-There's no undo, since that would let a card recover. In its place, holding a card shows which tiles
-would rescue a run, pulp their cards, or both. Hints are free, but a game stops counting toward your
-best score once you take one. A deal isn't guaranteed to be winnable. A save with a move that breaks
-the rules starts its deal over, and one that can't be read gives the first deal.
+### The house
 
-A tab that has missed another's save shows the newer game in place of the move or hint that you ask
-for. A click or a drag is called off if a move is made or a dialog opens before you let go.
+- It has **three rooms**: the cellar, the kitchen and the hall. Their doors need 3, 5 and 7 runs, so
+  ten cards can be spared in all. You're told when the eleventh is pulped, and can play on.
+- The cellar of house N is deal N. The other two rooms have their own floors and shuffles. The same
+  number and moves always give the same house.
+- **"Go on"** deals the next room, with a one-tile puddle and an empty line. It isn't a move. It's in
+  the summary, and beside the status line whenever that's closed.
+- **The pack** that enters a room is every card that isn't pulp, once, exactly as wet as it was. Pulp
+  stays behind. No card recovers, and no pulp returns, anywhere in a house.
+- A short pack shortens the deck. Below 40 cards, the hand gets four, and the twelve piles share the
+  rest as evenly as they can.
+- **You win** at the hall's door. The house also ends when you're stuck, or when a door opens and too
+  few cards remain for the next: 30 for the kitchen, or 42 for the hall. That isn't called stuck.
+- "Try again" starts from the cellar, with a dry pack. No later room can be restarted alone.
+- Score and Pulped cover the whole house. Runs and the bolts follow this room's door.
+
+### Hints, best scores and saves
+
+- Hints are free. They aim for this room's door, and don't peek at the deck. "Copy result" counts
+  them, if you took any.
+- Houses have one best score, and single rooms another. From its first hint, the rest of a game or a
+  house doesn't count toward it. A hint doesn't take back a best score that was set before it.
+- A deal or a house that's played again counts toward the best score, with its hints forgotten.
+- No deal or house is checked as it's dealt, so one may not be winnable.
+- A first visit, or a save that can't be read, opens house 1. A save from before there were houses
+  is a single room, and the best score from then is the single rooms'.
+- A save with a move that breaks the rules starts its deal over, or its house from the cellar, and
+  doesn't say why. So does one that goes on from a room that doesn't lead on.
+- Tabs share one game, so a new game in any replaces it in all. A tab that has missed another's save
+  shows the newer game in place of the move, the hint or the "Go on" that you ask for.
+- A click or a drag is called off if a move is made or a dialog opens before you let go.
 
 ## What's proved
 
