@@ -36,7 +36,7 @@ test "the advisor doesn't know what's next in the deck" {
 test "the first deal, which every new player gets, can be won" {
   var game = Game.deal(1)
   for move in advised_moves(1) { game.play(move) }
-  expect game.has_escaped()
+  expect game.is_door_open()
 }
 
 test "a hint picks up its card, so that one click on its tile makes the move" with test_tabs {

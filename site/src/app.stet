@@ -1,7 +1,6 @@
 import icons { Icon }
 import ./commands
 import ./ending { Ending }
-import ./game { runs_to_escape }
 import ./help { Help, Legend }
 import ./new_game { NewGame }
 import ./outcome { cards_lost, score }
@@ -53,7 +52,7 @@ view Tool(runs: commands.Action, label: Str, children: view()) {
 view Tally() {
   <dl class="tally">
     <div><dt>"Score"</dt><dd>{score(session.game)}</dd></div>
-    <div><dt>"Runs"</dt><dd>"{session.game.runs_rescued()} of {runs_to_escape}"</dd></div>
+    <div><dt>"Runs"</dt><dd>"{session.game.runs_rescued()} of {session.game.room.runs}"</dd></div>
     <div><dt>"Pulped"</dt><dd>{cards_lost(session.game)}</dd></div>
     <div><dt>"Best"</dt><dd>{session.best}</dd></div>
   </dl>

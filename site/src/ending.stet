@@ -1,6 +1,5 @@
 // The summary that comes up when there's nothing more to score.
 import widgets/dialog
-import ./game { runs_to_escape }
 import ./narration
 import ./new_game { start_random_deal }
 import ./outcome { cards_lost, escape_bonus, run_scores, score }
@@ -43,10 +42,10 @@ view Receipt() {
 
   <dl class="receipt">
     <div>
-      <dt>"{@game.runs_rescued()} of {runs_to_escape} runs rescued"</dt>
+      <dt>"{@game.runs_rescued()} of {@game.room.runs} runs rescued"</dt>
       <dd>{run_scores(@game).sum()}</dd>
     </div>
-    if @game.has_escaped() {
+    if @game.is_door_open() {
       <div>
         <dt>"{@game.floor.dry_count().with_noun("tile", "tiles")} still dry"</dt>
         <dd>{escape_bonus(@game)}</dd>
@@ -71,7 +70,7 @@ view CopyButton() {
     skip if running
 
     runs = session.game.runs_rescued()
-    text = "Patience on a Wet Floor, deal {session.save.deal}: {runs} of {runs_to_escape} runs, {score(session.game)} points."
+    text = "Patience on a Wet Floor, deal {session.save.deal}: {runs} of {session.game.room.runs} runs, {score(session.game)} points."
     @label = if await Clipboard.write(text) { "Copied" } else { "Couldn't copy" }
   }
 

@@ -3,6 +3,7 @@ import json { Json }
 import random
 import ./card { Card, Face, Wetness, pack_size, wetter }
 import ./floor { Floor, Tile, moves_per_tile, tile_count, tiles }
+import ./rooms { Kind, Room }
 import ./rulebook {
   follows, is_legal, is_topped_by_run, is_true_of, may_lay, places_in, points,
   points_follow_the_line, runs_from, without_runs,
@@ -11,9 +12,6 @@ import ./tableau { Tableau, hand_size, new_pack, run_length }
 
 const piles_dealt = 12
 const cards_in_a_dealt_pile = 3
-
-// Eight runs take 48 cards, which leaves four that can be lost.
-pub const runs_to_escape = 8
 
 pub type Move = draw | lay(card: Card, tile: Tile)
 pub Move is Json
@@ -31,6 +29,7 @@ pub table Refusal | reason: Str {
 }
 
 pub type Game {
+  pub readonly room: Room = :single,
   pub readonly floor: Floor,
   pub readonly tableau: Tableau,
   pub readonly wetness: [Wetness; pack_size] = [:dry; pack_size],
@@ -40,8 +39,9 @@ pub type Game {
     i % run_length == 0 or follows(@wetness, @tableau.line[i], @tableau.line[i - 1])
   }
 
-// The same number always gives the same floor and the same cards.
-pub fn Game.deal(number: Int) -> Game {
+// The same number always gives the same floor and the same cards, in either kind of game.
+pub fn Game.deal(number: Int, kind: Kind = :single) -> Game {
+  claim result.room == if kind == :house { Room.cellar } else { Room.single }
   claim every card: Card { result.wetness[card] == :dry }
   claim result.floor.puddle.size == 1 and result.floor.creep == 0
 
@@ -56,13 +56,13 @@ pub fn Game.deal(number: Int) -> Game {
   }
 
   tableau.fill_hand()
-  Game { floor, tableau }
+  Game { room: kind.first_room, floor, tableau }
 }
 
 pub fn Game.face(self, card: Card) -> Face { Face.of(card, @wetness[card]) }
 pub fn Game.pile(self, tile: Tile) -> [Card] { @tableau.piles[tile] }
 pub fn Game.runs_rescued(self) -> Int { @tableau.line.size / run_length }
-pub fn Game.has_escaped(self) -> Bool { @runs_rescued() >= runs_to_escape }
+pub fn Game.is_door_open(self) -> Bool { @runs_rescued() >= @room.runs }
 
 pub fn Game.is_run(self, cards: [Card]) -> Bool {
   claim result == every i in 1..cards.size { @face(cards[i]).fits_on(@face(cards[i - 1])) }
@@ -79,7 +79,7 @@ pub fn Game.refusal(self, move: Move) -> Refusal? {
   claim (result is none) == is_legal(self, move)
   claim if result is some(refusal) { is_true_of(refusal, self, move) }
 
-  if @has_escaped() { return :escaped }
+  if @is_door_open() { return :escaped }
   match move {
     :draw if @tableau.deck.is_empty() => :empty_deck
     :draw if @tableau.hand.size == hand_size => :full_hand

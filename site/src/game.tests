@@ -1,9 +1,9 @@
 import random
-import ./staging { cards, named }
+import ./staging { cards, named, through_cellar }
 
 // A level floor with the leak at A1, so the water goes on to B1, C1 and so on in reading order.
 // The piles go on the first tiles, and the hand is drawn from what's left.
-pub fn staged(piles: [Str], hand: Str = "") -> Game {
+pub fn staged(piles: [Str], hand: Str = "", room: Room = :single) -> Game {
   chosen = piles.flat_map(pile => cards(pile)) + cards(hand)
   var tableau = Tableau(new_pack.filter(card => not chosen.has(card)) + chosen.reversed())
   for tile, pile in piles {
@@ -11,7 +11,7 @@ pub fn staged(piles: [Str], hand: Str = "") -> Game {
   }
 
   tableau.fill_hand()
-  Game { floor: Floor([1; tile_count], 0), tableau }
+  Game { room, floor: Floor([1; tile_count], 0), tableau }
 }
 
 // Spends moves on carrying a card from the hand to and fro, far from the water.
@@ -161,4 +161,34 @@ test "a damp card that doesn't fit isn't told to find the other color" {
   pass(edit game, 3)
   expect game.refusal(:lay(named("5h"), 2))?.reason
     == "That doesn't fit. Go down by one, in either color."
+}
+
+test "the cellar of a house is the deal of the same number" (number: u32) {
+  expect Game.deal(number, kind: :house) == Game { ..Game.deal(number), room: :cellar }
+}
+
+test "three runs open the cellar's door, and leave a single room's shut" {
+  var house = Game.deal(1, kind: :house), single = Game.deal(1)
+  for move in through_cellar() {
+    expect not house.is_door_open()
+    house.play(move)
+    single.play(move)
+  }
+
+  expect house.is_door_open() and house.legal_moves().is_empty()
+  expect single.runs_rescued() == 3 and not single.is_door_open()
+}
+
+test "the move that opens a door still gets the water's turn, which can rescue another run" {
+  piles: [Str; 4] = [
+    "",
+    "9c 8c 7c 6c 5c 4c",
+    "Ks Qh Js 10h 9s 8h 6h 5s 4h 3s 2h As",
+    "Kh Qc Jd 10c 9d",
+  ]
+  var game = staged(piles, hand: "2d 8s", room: :cellar)
+  pass(edit game, 2)
+  expect game.runs_rescued() == 2
+  game.play(:lay(named("8s"), 3))
+  expect game.runs_rescued() == 4 and game.is_door_open() and game.floor.puddle == [0, 1]
 }

@@ -1,7 +1,6 @@
 // Where everything goes on a canvas of any size. The wall is along the top, and the bench with the
 // deck and the hand is beside the floor on a wide canvas, or below it on a tall one.
 import ./floor { Tile, column_of, columns, row_of, rows }
-import ./game { runs_to_escape }
 import ./geometry { Area, Point }
 
 // A card's height over its width.
@@ -9,6 +8,9 @@ pub const card_shape = 1.4
 
 // How much of a covered card shows, as a share of its width.
 const fan_gap = 0.38
+
+// The line has room for every run that a pack can make, however few the door needs.
+const most_runs = 8
 
 pub type Layout {
   pub readonly width: F64,
@@ -65,7 +67,7 @@ pub fn Layout.along_line(self, share: F64) -> Point {
   Point { x: length * share, y: @wall.height * (0.08 + 0.4 * share * (1.0 - share)) }
 }
 
-pub fn Layout.peg(self, run: Int) -> Point { @along_line((F64(run) + 0.5) / F64(runs_to_escape)) }
+pub fn Layout.peg(self, run: Int) -> Point { @along_line((F64(run) + 0.5) / F64(most_runs)) }
 
 // Piles fan out along whichever way a tile has more room.
 pub fn Layout.fans_across(self) -> Bool { @tile(0).width > @tile(0).height * 0.85 }

@@ -55,7 +55,7 @@ pub fn Motion.advance(edit self, game: Game, poses: [Pose], seconds: F64) {
   for edit effect in @effects { effect.age += seconds / effect_seconds }
   @effects.retain(effect => effect.age < 1.0)
   @water = ease(@water, F64(game.floor.water()), 4.5, seconds)
-  @door = ease(@door, if game.has_escaped() { 1.0 } else { 0.0 }, 2.0, seconds)
+  @door = ease(@door, if game.is_door_open() { 1.0 } else { 0.0 }, 2.0, seconds)
 }
 
 fn Motion.start_effects(edit self, game: Game) {

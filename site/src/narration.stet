@@ -1,9 +1,9 @@
 // What the status line and the summary say, and what a screen reader calls each spot.
 import ./card { Card, Wetness }
 import ./floor { Tile, tile_name, tiles_forecast }
-import ./game { Game, Move, Refusal, runs_to_escape }
+import ./game { Game, Move, Refusal }
 import ./outcome { cards_left, cards_lost, outcome, run_scores, runs_possible }
-import ./rulebook { cards_in_play, is_stuck, is_won }
+import ./rulebook { cards_in_play, is_stuck, has_runs_for_door }
 import ./spots { Spot }
 import ./tableau { new_pack }
 
@@ -68,7 +68,7 @@ fn news(before: Game, after: Game) -> Text {
     sentences.push("{pulped.with_noun("card", "cards")} turned to pulp.")
   }
 
-  if runs_possible(after) < runs_to_escape and runs_possible(before) >= runs_to_escape {
+  if runs_possible(after) < after.room.runs <= runs_possible(before) {
     sentences.push("Too few are left to open the door.")
   }
 
@@ -124,9 +124,10 @@ pub data Summary { headline: Text, explanation: Text }
 // It's none while there's more to score. A game that's short of cards for another run isn't stuck
 // if there are still moves to make.
 pub fn summary(game: Game, moves: Size) -> Summary? {
-  claim (result?.headline == "You're out!") == is_won(game)
+  claim (result?.headline == "You're out!") == has_runs_for_door(game)
   claim (result?.headline == "Stuck") == is_stuck(game)
-  claim (result is none) == (not is_won(game) and not is_stuck(game) and cards_in_play(game) >= 6)
+  claim (result is none)
+    == (not has_runs_for_door(game) and not is_stuck(game) and cards_in_play(game) >= 6)
   claim if result is some(it) and it.explanation.contains("no move") { is_stuck(game) }
 
   match outcome(game) {

@@ -2,13 +2,13 @@
 import ./card { Card, Wetness, pack_size }
 import ./floor { Tile, tile_count }
 import ./game { Game, Move }
-import ./rulebook { cards_in_play, is_stuck, is_won, points, points_for_runs }
+import ./rulebook { cards_in_play, is_stuck, has_runs_for_door, points, points_for_runs }
 import ./tableau { hand_size, run_length }
 
 pub type Outcome = playing | escaped | stuck
 
 pub fn outcome(game: Game) -> Outcome {
-  claim (result == :escaped) == is_won(game)
+  claim (result == :escaped) == has_runs_for_door(game)
   claim (result == :stuck) == is_stuck(game)
 
   // Nobody is told that they're stuck while they could draw, or put a card down on dry floor.
@@ -22,7 +22,7 @@ pub fn outcome(game: Game) -> Outcome {
     }
   }
 
-  if game.has_escaped() { return :escaped }
+  if game.is_door_open() { return :escaped }
   if game.allows(:draw) or can_lay(game) { return :playing }
   prove every tile: Tile {
     game.tableau.hand.is_empty() or not game.allows(:lay(game.tableau.hand[0], tile))
@@ -88,7 +88,7 @@ pub fn run_scores(game: Game) -> List<Int> {
 }
 
 pub fn escape_bonus(game: Game) -> Int {
-  if game.has_escaped() { game.floor.dry_count() * points_for_a_dry_tile } else { 0 }
+  if game.is_door_open() { game.floor.dry_count() * points_for_a_dry_tile } else { 0 }
 }
 
 pub fn score(game: Game) -> Int {

@@ -2,11 +2,11 @@
 import json
 import test_tabs { BrowserTab, css, open_blank_tab, role, wait }
 import ./card { Card }
-import ./floor { Tile, tile_name, tiles }
 import ./game { Game, Move }
 import ./geometry { Point }
 import ./layout { Layout }
 import ./saves { Save }
+import ./staging { tile_named }
 
 pub const scene: Text = css("#scene")
 
@@ -32,10 +32,6 @@ pub fn open_game() -> BrowserTab {
 pub fn layout_of(tab: BrowserTab) -> Layout {
   canvas = tab.bounding_box(scene)
   Layout(canvas.width.round(), canvas.height.round())
-}
-
-pub fn tile_named(name: Str) -> Tile {
-  tiles.first_where(tile => tile_name(tile) == name) else panic("There's no such tile.")
 }
 
 // The middle of a tile, which is on the top card of a small pile.

@@ -13,8 +13,15 @@ pub spec fn is_in_sequence(wetness: [Wetness; pack_size], cards: [Card]) -> Bool
   every i in 1..cards.size { follows(wetness, cards[i], cards[i - 1]) }
 }
 
-// Eight runs of six win.
-pub spec fn is_won(game: Game) -> Bool { game.tableau.line.size >= 8 * 6 }
+// A single room's door needs eight runs of six, and a house's need three, five and seven.
+pub spec fn has_runs_for_door(game: Game) -> Bool {
+  game.tableau.line.size >= match game.room {
+    :single => 8 * 6
+    :cellar => 3 * 6
+    :kitchen => 5 * 6
+    :hall => 7 * 6
+  }
+}
 
 // A run can go on a card that it fits, and anything can go on a bare tile that isn't flooded.
 spec fn can_take(game: Game, tile: Tile, cards: [Card]) -> Bool {
@@ -31,7 +38,7 @@ pub spec fn may_lay(game: Game, card: Card, to: Tile) -> Bool {
 }
 
 pub spec fn is_legal(game: Game, move: Move) -> Bool {
-  not is_won(game) and match move {
+  not has_runs_for_door(game) and match move {
     :draw => game.tableau.hand.size < 4 and game.tableau.deck.size > 0
     :lay(card, tile) => may_lay(game, card, tile)
   }
@@ -41,7 +48,7 @@ pub spec fn is_legal(game: Game, move: Move) -> Bool {
 pub spec fn is_true_of(refusal: Refusal, game: Game, move: Move) -> Bool {
   piles = game.tableau.piles
   match (refusal, move) {
-    (:escaped, _) => is_won(game)
+    (:escaped, _) => has_runs_for_door(game)
     (:empty_deck, :draw) => game.tableau.deck.is_empty()
     (:full_hand, :draw) => game.tableau.hand.size == 4 and not game.tableau.deck.is_empty()
     (:out_of_reach, :lay(card, _)) => not game.tableau.hand.has(card)
@@ -63,7 +70,7 @@ pub spec fn is_true_of(refusal: Refusal, game: Game, move: Move) -> Bool {
 }
 
 pub spec fn is_stuck(game: Game) -> Bool {
-  not is_won(game) and every move: Move { not is_legal(game, move) }
+  not has_runs_for_door(game) and every move: Move { not is_legal(game, move) }
 }
 
 pub spec fn cards_in_play(game: Game) -> Int {
@@ -165,9 +172,9 @@ pub spec fn points_for_runs(wetness: [Wetness; pack_size], cards: [Card]) -> Int
     + 5 * cards.count(card => wetness[card] == :damp)
 }
 
-// A win adds 25 for each tile that isn't flooded.
+// An opened door adds 25 for each tile that isn't flooded.
 pub spec fn points(game: Game) -> Int {
-  bonus = if is_won(game) { 25 * (20 - game.floor.puddle.size) } else { 0 }
+  bonus = if has_runs_for_door(game) { 25 * (20 - game.floor.puddle.size) } else { 0 }
   points_for_runs(game.wetness, game.tableau.line) + bonus
 }
 
@@ -176,7 +183,10 @@ pub proof fn points_follow_the_line(before: Game, after: Game) {
   spec earlier = before.tableau.line
   spec later = after.tableau.line
 
-  require not is_won(before), earlier.size <= later.size, later[..earlier.size] == earlier
+  require before.room == after.room
+  require not has_runs_for_door(before),
+    earlier.size <= later.size,
+    later[..earlier.size] == earlier
   require every card in earlier { after.wetness[card] == before.wetness[card] }
 
   claim if later == earlier {

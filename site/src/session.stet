@@ -90,7 +90,7 @@ fn begin_round() {
 }
 
 pub fn lift(card: Card) {
-  if @game.has_escaped() { return }
+  if @game.is_door_open() { return }
   @held = card
   @topic = :holding(card)
 }

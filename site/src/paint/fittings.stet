@@ -1,13 +1,13 @@
 // The door, the pegs and the marks on the bench, which show how the game is going.
 import browser
-import ../game { Game, runs_to_escape }
+import ../game { Game }
 import ../geometry { Area, Point, mix }
 import ../layout { Layout }
 import ../tableau { hand_size }
 import ./shapes { Pen, draw_line, fill_box, glow, outline_box, shade_box, write }
 
-// The door has a bolt for each run, and `swing` goes from 0 to 1 as it opens.
-pub fn paint_door(pen: Pen, layout: Layout, runs: Int, swing: F64) {
+// The door has a bolt for each run that it needs, and `swing` goes from 0 to 1 as it opens.
+pub fn paint_door(pen: Pen, layout: Layout, game: Game, swing: F64) {
   frame = layout.door()
   edge = frame.width * 0.07
   doorway = Area {
@@ -31,9 +31,9 @@ pub fn paint_door(pen: Pen, layout: Layout, runs: Int, swing: F64) {
 
   if swing > 0.5 { return }
 
-  for bolt in 0..runs_to_escape {
-    is_drawn = bolt < runs
-    center = leaf.at(if is_drawn { 0.5 } else { 0.88 }, (F64(bolt) + 1.0) / F64(runs_to_escape + 1))
+  for bolt in 0..game.room.runs {
+    is_drawn = bolt < game.runs_rescued()
+    center = leaf.at(if is_drawn { 0.5 } else { 0.88 }, (F64(bolt) + 1.0) / F64(game.room.runs + 1))
     bar = Area.around(center, leaf.width * 0.46, leaf.height * 0.065)
     shade_box(
       pen,
@@ -44,9 +44,10 @@ pub fn paint_door(pen: Pen, layout: Layout, runs: Int, swing: F64) {
   }
 }
 
-pub fn paint_pegs(pen: Pen, layout: Layout) {
+// A run beyond the door's need gets a peg too.
+pub fn paint_pegs(pen: Pen, layout: Layout, game: Game) {
   length = layout.wall.height * 0.17
-  for run in 0..runs_to_escape {
+  for run in 0..max(game.room.runs, game.runs_rescued()) {
     peg = Area.around(layout.peg(run) + Point { y: length * 0.1 }, length * 0.32, length)
     shade_box(pen, peg, ["#e8c58c", "#b98b4e"], radius: length * 0.1)
     draw_line(pen, [peg.at(0.0, 0.42), peg.at(1.0, 0.42)], "#59666b", length * 0.09)

@@ -34,14 +34,14 @@ pub fn Scene.paint(self, pen: Pen, motion: Motion, time: F64) {
   }
 
   water.paint_drip(pen, @layout, @game.floor, time)
-  fittings.paint_door(pen, @layout, @game.runs_rescued(), motion.door)
+  fittings.paint_door(pen, @layout, @game, motion.door)
   fittings.paint_bench(pen, @layout, @game)
   targets.paint(pen, @layout, @prospects, @aimed)
 
   @paint_cards(pen, motion, time, are_lifted: false)
-  fittings.paint_pegs(pen, @layout)
+  fittings.paint_pegs(pen, @layout, @game)
   fittings.paint_draw_label(pen, @layout, @game)
-  if not @game.has_escaped() { warnings.paint(pen, @layout, @game) }
+  if not @game.is_door_open() { warnings.paint(pen, @layout, @game) }
   @paint_cards(pen, motion, time, are_lifted: true)
   targets.paint_captions(pen, @layout, @prospects)
   if @suggested is some(tile) { targets.paint_arrow(pen, @layout, tile, time) }

@@ -2,9 +2,8 @@
 import test_tabs { BrowserTab, TestColor, wait }
 import ../advisor { advised_moves }
 import ../floor { tile_name, tiles }
-import ../playing {
-  drag, in_hand, layout_of, middle, open_game, open_game_after, scene, tally, tile_named,
-}
+import ../playing { drag, in_hand, layout_of, middle, open_game, open_game_after, scene, tally }
+import ../staging { tile_named }
 
 with test_tabs
 

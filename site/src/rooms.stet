@@ -1,0 +1,18 @@
+// The two kinds of game, and the rooms that they're played in.
+import json { Json }
+
+// `runs` is how many the door needs. `place` counts from 1 in the order that the rooms are played.
+pub table Room | runs: Int | place: Int | title: Str {
+  single       | 8         | 1          | "Single room"
+  cellar       | 3         | 1          | "Cellar"
+  kitchen      | 5         | 2          | "Kitchen"
+  hall         | 7         | 3          | "Hall"
+}
+
+// `noun` is what a game's number is the number of.
+pub table Kind | first_room: Room | noun: Str | title: Str {
+  house        | :cellar          | "house"   | "House"
+  single       | :single          | "deal"    | "Single room"
+}
+
+pub Kind is Json
