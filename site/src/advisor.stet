@@ -2,7 +2,7 @@
 import ./card { Card }
 import ./floor { Tile, tiles }
 import ./game { Game, Move }
-import ./outcome { cards_lost, score }
+import ./outcome { score }
 import ./rulebook { is_legal }
 
 const moves_ahead = 3
@@ -64,7 +64,7 @@ fn best(take lines: List<Line>) -> List<Line> {
 fn worth(game: Game) -> Int {
   game.runs_rescued() * 840
     + score(game)
-    - cards_lost(game) * 160
+    - game.cards_lost() * 160
     - game.tableau.deck.size * 25
     - game.tableau.hand.size * 10
     + tiles.sum(tile => pile_worth(game, tile))

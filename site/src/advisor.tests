@@ -20,7 +20,7 @@ test "the advisor saves a pile that's about to be pulped" {
   var game = staged(["", "2c 9s Kd"])
   pass(edit game, 4)
   game.play(advice(game) else panic("There's no advice."))
-  expect cards_lost(game) == 0
+  expect game.cards_lost() == 0
 }
 
 test "the advisor doesn't know what's next in the deck" {

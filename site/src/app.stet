@@ -3,7 +3,7 @@ import ./commands
 import ./ending { Ending }
 import ./help { Help, Legend }
 import ./new_game { NewGame }
-import ./outcome { cards_lost, score }
+import ./outcome { score }
 import ./saves { Playthrough }
 import ./session
 import ./sound
@@ -53,7 +53,7 @@ view Tally() {
   <dl class="tally">
     <div><dt>"Score"</dt><dd>{score(session.game)}</dd></div>
     <div><dt>"Runs"</dt><dd>"{session.game.runs_rescued()} of {session.game.room.runs}"</dd></div>
-    <div><dt>"Pulped"</dt><dd>{cards_lost(session.game)}</dd></div>
+    <div><dt>"Pulped"</dt><dd>{session.game.cards_lost()}</dd></div>
     <div><dt>"Best"</dt><dd>{session.best}</dd></div>
   </dl>
 }

@@ -2,7 +2,7 @@
 import widgets/dialog
 import ./narration
 import ./new_game { start_random_deal }
-import ./outcome { cards_lost, escape_bonus, run_scores, score }
+import ./outcome { escape_bonus, run_scores, score }
 import ./session
 
 live summary = narration.summary(session.game, session.save.moves.size)
@@ -54,7 +54,7 @@ view Receipt() {
     <div class="total"><dt>"Score"</dt><dd>{score(@game)}</dd></div>
   </dl>
   <p class="muted">
-    "Deal {session.save.deal}, with {cards_lost(@game).with_noun("card", "cards")} pulped. "
+    "Deal {session.save.deal}, with {@game.cards_lost().with_noun("card", "cards")} pulped. "
     if session.save.hints > 0 {
       "You took {session.save.hints.with_noun("hint", "hints")}. {narration.cost_of_a_hint}"
     } else if score(@game) > 0 and score(@game) >= session.best {

@@ -3,9 +3,9 @@ import json { Json }
 import random
 import ./card { Card, Face, Wetness, pack_size, wetter }
 import ./floor { Floor, Tile, moves_per_tile, tile_count, tiles }
-import ./rooms { Kind, Room }
+import ./rooms { Kind, Room, room_after }
 import ./rulebook {
-  follows, is_legal, is_topped_by_run, is_true_of, may_lay, places_in, points,
+  copies_of, leads_on, follows, is_legal, is_topped_by_run, is_true_of, may_lay, places_in, points,
   points_follow_the_line, runs_from, without_runs,
 }
 import ./tableau { Tableau, hand_size, new_pack, run_length }
@@ -29,7 +29,8 @@ pub table Refusal | reason: Str {
 }
 
 pub type Game {
-  pub readonly room: Room = :single,
+  pub readonly number: Int,
+  pub readonly room: Room,
   pub readonly floor: Floor,
   pub readonly tableau: Tableau,
   pub readonly wetness: [Wetness; pack_size] = [:dry; pack_size],
@@ -45,24 +46,66 @@ pub fn Game.deal(number: Int, kind: Kind = :single) -> Game {
   claim every card: Card { result.wetness[card] == :dry }
   claim result.floor.puddle.size == 1 and result.floor.creep == 0
 
-  var rng = random.new(number)
+  lay_out(number, kind.first_room, [:dry; pack_size])
+}
+
+// The room that the door leads to, if it's open and there are enough cards for the one after it.
+pub fn Game.next_room(self) -> Room? {
+  claim (result is not none) == leads_on(self)
+
+  next = try room_after(@room)
+  has_the_cards = pack_size - @cards_lost() >= next.runs * run_length
+  if @is_door_open() and has_the_cards { next } else { none }
+}
+
+// The game once the player has gone on, or none if they can't.
+pub fn Game.in_next_room(self) -> Game? {
+  claim (result is not none) == leads_on(self)
+  claim if result is some(next) {
+    next.number == @number and next.room == if @room == :cellar { Room.kitchen } else { Room.hall }
+  }
+
+  // The pack that enters a room is just the one that left the last, and exactly as wet.
+  claim if result is some(next) {
+    next.wetness == @wetness and every card: Card {
+      copies_of(card, next.tableau) == if @wetness[card] == :pulp { 0 } else { 1 }
+    }
+  }
+
+  claim if result is some(next) {
+    next.floor.puddle.size == 1 and next.floor.creep == 0 and next.tableau.line.is_empty()
+  }
+
+  lay_out(@number, try @next_room(), @wetness)
+}
+
+// Deals every card that isn't pulp.
+fn lay_out(number: Int, room: Room, wetness: [Wetness; pack_size]) -> Game {
+  var rng = random.stream(number, room.place - 1)
   floor = Floor.uneven(edit rng)
-  var deck = new_pack
+  var deck = new_pack.filter(card => wetness[card] != :pulp)
   rng.shuffle(edit deck)
 
-  var tableau = Tableau(deck)
-  for tile in rng.sample(tiles.filter(tile => tile != floor.leak()), piles_dealt) {
-    for _ in 0..cards_in_a_dealt_pile { tableau.deal_to(tile) }
+  // A short pack shortens the deck first, and then the piles.
+  for_piles = min(deck.size - hand_size, piles_dealt * cards_in_a_dealt_pile)
+  var tableau = Tableau(deck, left_behind: new_pack.filter(card => wetness[card] == :pulp))
+  for order, tile in rng.sample(tiles.filter(tile => tile != floor.leak()), piles_dealt) {
+    for _ in 0..(for_piles - order).ceil_div(piles_dealt) { tableau.deal_to(tile) }
   }
 
   tableau.fill_hand()
-  Game { room: kind.first_room, floor, tableau }
+  Game { number, room, floor, tableau, wetness }
 }
 
 pub fn Game.face(self, card: Card) -> Face { Face.of(card, @wetness[card]) }
 pub fn Game.pile(self, tile: Tile) -> [Card] { @tableau.piles[tile] }
 pub fn Game.runs_rescued(self) -> Int { @tableau.line.size / run_length }
 pub fn Game.is_door_open(self) -> Bool { @runs_rescued() >= @room.runs }
+
+pub fn Game.count_that_are(self, wetness: Wetness) -> Int { @wetness.count(it => it == wetness) }
+
+// This counts the pulp of a house's earlier rooms too.
+pub fn Game.cards_lost(self) -> Int { @count_that_are(:pulp) }
 
 pub fn Game.is_run(self, cards: [Card]) -> Bool {
   claim result == every i in 1..cards.size { @face(cards[i]).fits_on(@face(cards[i - 1])) }

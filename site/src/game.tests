@@ -11,8 +11,30 @@ pub fn staged(piles: [Str], hand: Str = "", room: Room = :single) -> Game {
   }
 
   tableau.fill_hand()
-  Game { room, floor: Floor([1; tile_count], 0), tableau }
+  Game { number: 1, room, floor: Floor([1; tile_count], 0), tableau }
 }
+
+// A room of a house as its door opens. The pulp is the last cards of a new pack.
+pub fn cleared(room: Room, pulped: Int, number: Int = 1) -> Game {
+  var wetness = [Wetness.soaked; pack_size]
+  for card in pack_size - pulped..pack_size { wetness[card] = :pulp }
+  var tableau = Tableau(new_pack[..pack_size - pulped], left_behind: new_pack[pack_size - pulped..])
+  for _ in 0..room.runs {
+    for _ in 0..run_length { tableau.deal_to(1) }
+    tableau.hang_run(1)
+  }
+
+  Game { number, room, floor: Floor([1; tile_count], 0), tableau, wetness }
+}
+
+// The cellar of house 1 as its door opens.
+pub fn first_cellar() -> Game {
+  var game = Game.deal(1, kind: :house)
+  for move in through_cellar() { game.play(move) }
+  game
+}
+
+pub fn go_on(game: Game) -> Game { game.in_next_room() else panic("There's no way on.") }
 
 // Spends moves on carrying a card from the hand to and fro, far from the water.
 pub fn pass(edit game: Game, moves: Int) {
@@ -191,4 +213,74 @@ test "the move that opens a door still gets the water's turn, which can rescue a
   expect game.runs_rescued() == 2
   game.play(:lay(named("8s"), 3))
   expect game.runs_rescued() == 4 and game.is_door_open() and game.floor.puddle == [0, 1]
+}
+
+fn cards_that_are(wetness: Wetness, game: Game) -> List<Card> {
+  new_pack.filter(card => game.wetness[card] == wetness)
+}
+
+test "the kitchen is dealt from the cellar's pack, as wet as it was and without its pulp" {
+  var game = go_on(first_cellar())
+  expect game.room == :kitchen and game.tableau.line.is_empty()
+  expect game.tableau.piles.count(pile => pile.size == 3) == 12
+  expect game.tableau.hand.size == 4 and game.tableau.deck.size == 11
+  expect cards_that_are(:damp, game) == cards("8s 10s 9h Ac 3c")
+  expect cards_that_are(:soaked, game) == cards("As 9s 2h 4c Jc 2d 4d")
+  expect game.tableau.left_behind == cards("3d") and game.cards_lost() == 1
+
+  var flooded: List<Int> = [game.floor.puddle.size]
+  for _ in 0..3 {
+    game.play(game.legal_moves()[0])
+    flooded.push(game.floor.puddle.size)
+  }
+
+  expect flooded == [1, 1, 1, 2]
+}
+
+test "with 17 cards pulped, the kitchen has seven piles of three, five of two, and no deck" {
+  tableau = go_on(cleared(:cellar, 17)).tableau
+  expect tableau.hand.size == 4 and tableau.deck.is_empty()
+  expect tableau.piles.count(pile => pile.size == 3) == 7
+  expect tableau.piles.count(pile => pile.size == 2) == 5
+}
+
+test "a short pack shortens the deck, and then the twelve piles as evenly as it can" (number: u16) {
+  for pulped in 0..=22 {
+    game = go_on(cleared(:cellar, pulped, number: number))
+    sizes = game.tableau.piles.map(pile => pile.size).filter(size => size > 0)
+    expect game.tableau.hand.size == 4 and game.tableau.deck.size == max(12 - pulped, 0)
+    expect sizes.size == 12 and sizes.all(size => size == 2 or size == 3)
+    expect game.pile(game.floor.leak()).is_empty()
+  }
+}
+
+test "a door leads on only if it's open, and there are cards for the next" {
+  expect cleared(:cellar, 22).next_room() == :kitchen and cleared(:cellar, 23).next_room() is none
+  expect cleared(:kitchen, 10).next_room() == :hall and cleared(:kitchen, 11).next_room() is none
+  expect cleared(:kitchen, 17).in_next_room() is none
+  expect cleared(:hall, 0).next_room() is none and cleared(:single, 0).next_room() is none
+  expect Game.deal(1, kind: :house).in_next_room() is none
+}
+
+test "no two rooms of the first hundred houses have the same floor or the same cards" {
+  var rooms = List<Game>()
+  for number in 1..=100 {
+    rooms.push(Game.deal(number, kind: :house))
+    for room in [Room.cellar, :kitchen] { rooms.push(go_on(cleared(room, 0, number: number))) }
+  }
+
+  expect Set.of(rooms.map(game => game.floor.heights)).size == 300
+  expect Set.of(rooms.map(game => game.tableau.deck)).size == 300
+}
+
+test "a house's number gives the later rooms that it always has" {
+  kitchen = go_on(first_cellar())
+  expect kitchen.floor.heights == [5, 0, 5, 2, 5, 6, 1, 6, 3, 3, 7, 3, 7, 3, 5, 7, 4, 4, 6, 8]
+  expect kitchen.tableau.hand == [33, 46, 3, 32]
+  expect kitchen.tableau.deck == [5, 44, 39, 26, 7, 13, 23, 21, 40, 16, 18]
+
+  hall = go_on(cleared(:kitchen, 3))
+  expect hall.floor.heights == [4, 4, 0, 5, 2, 5, 4, 1, 5, 4, 3, 5, 2, 6, 3, 6, 6, 7, 5, 6]
+  expect hall.tableau.hand == [3, 21, 23, 22]
+  expect hall.tableau.deck == [39, 41, 45, 6, 27, 38, 9, 12, 24]
 }

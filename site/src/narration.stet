@@ -2,7 +2,7 @@
 import ./card { Card, Wetness }
 import ./floor { Tile, tile_name, tiles_forecast }
 import ./game { Game, Move, Refusal }
-import ./outcome { cards_left, cards_lost, outcome, run_scores, runs_possible }
+import ./outcome { cards_left, outcome, run_scores, runs_possible }
 import ./rulebook { cards_in_play, is_stuck, has_runs_for_door }
 import ./spots { Spot }
 import ./tableau { new_pack }
@@ -63,7 +63,7 @@ fn news(before: Game, after: Game) -> Text {
     sentences.push("{dampened.with_noun("card", "cards")} went damp.")
   }
 
-  pulped = cards_lost(after) - cards_lost(before)
+  pulped = after.cards_lost() - before.cards_lost()
   if pulped > 0 {
     sentences.push("{pulped.with_noun("card", "cards")} turned to pulp.")
   }

@@ -55,10 +55,8 @@ fn has_somewhere_to_go(game: Game, card: Card) -> Bool {
 pub fn cards_left(game: Game) -> Int {
   claim result == cards_in_play(game)
 
-  pack_size - game.tableau.line.size - cards_lost(game)
+  game.tableau.deck.size + game.tableau.hand.size + game.tableau.piles.sum(pile => pile.size)
 }
-
-pub fn cards_lost(game: Game) -> Int { game.tableau.pulp.sum(heap => heap.size) }
 
 // The most runs that there are still enough cards for, counting those on the line.
 pub fn runs_possible(game: Game) -> Int { game.runs_rescued() + cards_left(game) / run_length }

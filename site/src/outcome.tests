@@ -22,8 +22,8 @@ test "losing a fifth card leaves too few for eight runs" {
   var four_lost = staged(["", "2c 2d 2h 2s"]), five_lost = staged(["", "2c 2d 2h 2s 3s"])
   pass(edit four_lost, 5)
   pass(edit five_lost, 5)
-  expect cards_lost(four_lost) == 4 and runs_possible(four_lost) == 8
-  expect cards_lost(five_lost) == 5 and runs_possible(five_lost) == 7
+  expect four_lost.cards_lost() == 4 and runs_possible(four_lost) == 8
+  expect five_lost.cards_lost() == 5 and runs_possible(five_lost) == 7
 }
 
 test "however it's played, a game goes on just as long as there's a move, and ends" (number: u16) {

@@ -9,6 +9,12 @@ pub table Room | runs: Int | place: Int | title: Str {
   hall         | 7         | 3          | "Hall"
 }
 
+pub table room_after(room: Room) -> Room? {
+  :cellar  => :kitchen
+  :kitchen => :hall
+  else     => none
+}
+
 // `noun` is what a game's number is the number of.
 pub table Kind | first_room: Room | noun: Str | title: Str {
   house        | :cellar          | "house"   | "House"

@@ -23,6 +23,14 @@ pub spec fn has_runs_for_door(game: Game) -> Bool {
   }
 }
 
+// The cellar leads to the kitchen if there are cards for five runs, and the kitchen to the hall if
+// there are for seven.
+pub spec fn leads_on(game: Game) -> Bool {
+  pulped = game.wetness.count(it => it == :pulp)
+  has_runs_for_door(game)
+    and ((game.room == :cellar and pulped <= 22) or (game.room == :kitchen and pulped <= 10))
+}
+
 // A run can go on a card that it fits, and anything can go on a bare tile that isn't flooded.
 spec fn can_take(game: Game, tile: Tile, cards: [Card]) -> Bool {
   top = game.tableau.piles[tile].last() else return not game.floor.puddle.has(tile)
@@ -77,6 +85,14 @@ pub spec fn cards_in_play(game: Game) -> Int {
   game.tableau.deck.size + game.tableau.hand.size + game.tableau.piles.sum(pile => pile.size)
 }
 
+// How many times a card appears in the deck and the hand, on the floor and on the line.
+pub spec fn copies_of(card: Card, tableau: Tableau) -> Int {
+  tableau.deck.count_of(card)
+    + tableau.hand.count_of(card)
+    + tableau.piles.sum(pile => pile.count_of(card))
+    + tableau.line.count_of(card)
+}
+
 // Where every card is, at one stage of a move. A pile is listed from the floor up.
 pub spec data Places {
   deck: List<Card>,
@@ -84,6 +100,7 @@ pub spec data Places {
   piles: List<List<Card>>,
   line: List<Card>,
   pulp: List<List<Card>>,
+  left_behind: List<Card>,
 } where piles.size == tile_count and pulp.size == tile_count
 
 pub spec fn places_in(tableau: Tableau) -> Places {
@@ -93,6 +110,7 @@ pub spec fn places_in(tableau: Tableau) -> Places {
     piles: tableau.piles,
     line: tableau.line,
     pulp: tableau.pulp,
+    left_behind: tableau.left_behind,
   }
 }
 

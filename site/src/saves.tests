@@ -1,7 +1,6 @@
 import random
 import test_tabs { BrowserTab, wait }
 import ./narration { describe }
-import ./outcome { cards_lost }
 import ./playing {
   click, drag, in_hand, make, middle, notice, open_game, open_game_after, point, tally,
 }
@@ -72,7 +71,7 @@ test "the game goes on when nothing can be saved" {
 
 // Whether every pile, the hand, the deck and the tally are this game's.
 fn shows(tab: BrowserTab, game: Game) -> Bool {
-  figures = ["{score(game)}", "{game.runs_rescued()} of 8", "{cards_lost(game)}"]
+  figures = ["{score(game)}", "{game.runs_rescued()} of 8", "{game.cards_lost()}"]
   screen = tab.screen()
   tally(tab)[..3] == figures and all_spots.all(spot => screen.contains(describe(game, spot)))
 }

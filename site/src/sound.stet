@@ -2,7 +2,7 @@
 import browser
 import storage
 import ./game { Game }
-import ./outcome { cards_lost, outcome }
+import ./outcome { outcome }
 
 live stored_muting = storage.slot("muted", false)
 pub live is_muted: Bool = @stored_muting.value
@@ -22,7 +22,7 @@ fn tones_for(before: Game, after: Game) -> List<Tone> {
   ]
 
   if after.floor.puddle.size > before.floor.puddle.size { tones += bubbles(260.0, rise: 2.2) }
-  if cards_lost(after) > cards_lost(before) { tones += bubbles(210.0, rise: 0.35) }
+  if after.cards_lost() > before.cards_lost() { tones += bubbles(210.0, rise: 0.35) }
   match outcome(after) {
     :escaped => tones += chime([0, 4, 7, 12, 16, 19, 24])
     :stuck => tones += chime([-2, -5, -9, -14])

@@ -20,6 +20,8 @@ pub type Tableau {
   pub readonly line: List<Card> = [],
   // Each tile keeps the pulp of the cards that were lost on it.
   pub readonly pulp: [List<Card>; tile_count] = [[]; tile_count],
+  // The pulp that stayed in a house's earlier rooms.
+  pub readonly left_behind: List<Card>,
 }
   // No card is ever lost or copied.
   claim every card in 0..pack_size {
@@ -28,6 +30,7 @@ pub type Tableau {
         + @line.count_of(card)
         + @piles.sum(pile => pile.count_of(card))
         + @pulp.sum(heap => heap.count_of(card))
+        + @left_behind.count_of(card)
       == 1
   }
   claim @deck.size
@@ -35,15 +38,16 @@ pub type Tableau {
       + @line.size
       + @piles.sum(pile => pile.size)
       + @pulp.sum(heap => heap.size)
+      + @left_behind.size
     == pack_size
   claim @hand.size <= hand_size and @line.size % run_length == 0
 
-pub fn Tableau.new(take deck: List<Card>) -> Tableau {
-  proved require is_permutation(deck, new_pack)
+pub fn Tableau.new(take deck: List<Card>, take left_behind: List<Card> = []) -> Tableau {
+  proved require is_permutation(deck + left_behind, new_pack)
 
   prove every card: Card { new_pack.count_of(card) == 1 }
 
-  Tableau { deck }
+  Tableau { deck, left_behind }
 }
 
 pub fn Tableau.deal_to(edit self, tile: Tile) {
