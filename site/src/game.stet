@@ -3,6 +3,7 @@ import json { Json }
 import random
 import ./card { Card, Face, Wetness, pack_size, wetter }
 import ./floor { Floor, Tile, moves_per_tile, tile_count, tiles }
+import ./outcome { room_score }
 import ./rooms { Kind, Room, room_after }
 import ./rulebook {
   copies_of, leads_on, follows, is_legal, is_topped_by_run, is_true_of, may_lay, places_in, points,
@@ -18,6 +19,7 @@ pub Move is Json
 
 pub table Refusal | reason: Str {
   escaped         | "You're out already."
+  door_open       | "The door is open, so this room is over."
   empty_deck      | "The deck is empty."
   full_hand       | "Your hand is full. Lay a card before you draw."
   out_of_reach    | "That card can't be lifted."
@@ -28,8 +30,13 @@ pub table Refusal | reason: Str {
   wrong_rank      | "That doesn't fit. Go down by one, in either color."
 }
 
+// What a room of a house came to.
+pub data RoomScore { room: Room, points: Int }
+
+// A game is played in one room at a time. `earlier` has the rooms that it has gone on from.
 pub type Game {
   pub readonly number: Int,
+  pub readonly earlier: List<RoomScore> = [],
   pub readonly room: Room,
   pub readonly floor: Floor,
   pub readonly tableau: Tableau,
@@ -42,11 +49,12 @@ pub type Game {
 
 // The same number always gives the same floor and the same cards, in either kind of game.
 pub fn Game.deal(number: Int, kind: Kind = :single) -> Game {
+  claim result.number == number and result.earlier.is_empty()
   claim result.room == if kind == :house { Room.cellar } else { Room.single }
   claim every card: Card { result.wetness[card] == :dry }
   claim result.floor.puddle.size == 1 and result.floor.creep == 0
 
-  lay_out(number, kind.first_room, [:dry; pack_size])
+  lay_out(number, kind.first_room, [:dry; pack_size], [])
 }
 
 // The room that the door leads to, if it's open and there are enough cards for the one after it.
@@ -76,11 +84,20 @@ pub fn Game.in_next_room(self) -> Game? {
     next.floor.puddle.size == 1 and next.floor.creep == 0 and next.tableau.line.is_empty()
   }
 
-  lay_out(@number, try @next_room(), @wetness)
+  // Going on neither adds to the score nor takes from it.
+  claim if result is some(next) { points(next) == points(self) }
+
+  room = try @next_room()
+  lay_out(@number, room, @wetness, @earlier + [RoomScore { room: @room, points: room_score(self) }])
 }
 
 // Deals every card that isn't pulp.
-fn lay_out(number: Int, room: Room, wetness: [Wetness; pack_size]) -> Game {
+fn lay_out(
+  number: Int,
+  room: Room,
+  wetness: [Wetness; pack_size],
+  take earlier: List<RoomScore>,
+) -> Game {
   var rng = random.stream(number, room.place - 1)
   floor = Floor.uneven(edit rng)
   var deck = new_pack.filter(card => wetness[card] != :pulp)
@@ -94,7 +111,7 @@ fn lay_out(number: Int, room: Room, wetness: [Wetness; pack_size]) -> Game {
   }
 
   tableau.fill_hand()
-  Game { number, room, floor, tableau, wetness }
+  Game { number, earlier, room, floor, tableau, wetness }
 }
 
 pub fn Game.face(self, card: Card) -> Face { Face.of(card, @wetness[card]) }
@@ -122,7 +139,10 @@ pub fn Game.refusal(self, move: Move) -> Refusal? {
   claim (result is none) == is_legal(self, move)
   claim if result is some(refusal) { is_true_of(refusal, self, move) }
 
-  if @is_door_open() { return :escaped }
+  if @is_door_open() {
+    return if room_after(@room) is none { :escaped } else { :door_open }
+  }
+
   match move {
     :draw if @tableau.deck.is_empty() => :empty_deck
     :draw if @tableau.hand.size == hand_size => :full_hand
@@ -190,6 +210,7 @@ pub fn Game.legal_moves(self) -> List<Move> {
 pub fn Game.play(edit self, move: Move) {
   claim succeeds == is_legal(old self, move)
   claim if fails { identical(self, old self) }
+  claim @number == old @number and @room == old @room and @earlier == old @earlier
 
   // The cards are put down, and the runs that they complete are rescued. Then each card that lies
   // in the water gets one stage wetter, and no other does.

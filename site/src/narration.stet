@@ -1,11 +1,12 @@
 // What the status line and the summary say, and what a screen reader calls each spot.
-import ./card { Card, Wetness }
+import ./card { Card, Wetness, pack_size }
 import ./floor { Tile, tile_name, tiles_forecast }
 import ./game { Game, Move, Refusal }
-import ./outcome { cards_left, outcome, run_scores, runs_possible }
-import ./rulebook { cards_in_play, is_stuck, has_runs_for_door }
+import ./outcome { cards_left, cards_to_spare, outcome, run_scores, runs_possible }
+import ./rooms { Room, room_after }
+import ./rulebook { is_won, leads_on, cards_in_play, is_stuck, has_runs_for_door }
 import ./spots { Spot }
-import ./tableau { new_pack }
+import ./tableau { new_pack, run_length }
 
 // What the status line is about. Its words are worked out from the game, so they can't go stale.
 pub type Topic =
@@ -24,8 +25,7 @@ pub fn status(game: Game, topic: Topic) -> Text {
   claim if is_stuck(game) and topic is :news(_) | :welcome_back { result.contains("stuck") }
 
   match topic {
-    :opening =>
-      "Build runs of six, going down in alternating colors. Rescue eight to open the door."
+    :opening => opening(game.room)
     :welcome_back => welcome_back(game)
     :news(before) => news(before, game)
     :refusal(refusal) => refusal.reason
@@ -35,6 +35,13 @@ pub fn status(game: Game, topic: Topic) -> Text {
     :hint(:lay(card, tile)) => "Try laying {handful(game, card)} on {tile_name(tile)}."
     :no_hint => "There's no move left to suggest."
   }
+}
+
+table opening(room: Room) -> Str {
+  :single  => "Build runs of six, going down in alternating colors. Rescue eight to open the door."
+  :cellar  => "Build runs of six, going down in alternating colors. Rescue three to open the door."
+  :kitchen => "The kitchen's door needs five runs. Your cards are as wet as you left them."
+  :hall    => "The hall's door is the way out, and needs seven runs."
 }
 
 fn handful(game: Game, card: Card) -> Text {
@@ -68,7 +75,9 @@ fn news(before: Game, after: Game) -> Text {
     sentences.push("{pulped.with_noun("card", "cards")} turned to pulp.")
   }
 
-  if runs_possible(after) < after.room.runs <= runs_possible(before) {
+  if after.room != :single and cards_to_spare(after) < 0 <= cards_to_spare(before) {
+    sentences.push("That's more than ten in all, so too few are left for the hall's door.")
+  } else if runs_possible(after) < after.room.runs <= runs_possible(before) {
     sentences.push("Too few are left to open the door.")
   }
 
@@ -100,6 +109,8 @@ fn outlook(game: Game) -> Text? {
 
   match outcome(game) {
     :escaped => return "The door is open!"
+    :leads_on => return "The door is open, and you can go on."
+    :too_few => return "The door is open, but too few cards are left for the next."
     :stuck => return "You're stuck, with no move or draw left."
     :playing => {}
   }
@@ -124,7 +135,8 @@ pub data Summary { headline: Text, explanation: Text }
 // It's none while there's more to score. A game that's short of cards for another run isn't stuck
 // if there are still moves to make.
 pub fn summary(game: Game, moves: Size) -> Summary? {
-  claim (result?.headline == "You're out!") == has_runs_for_door(game)
+  claim (result?.headline == "You're out!") == is_won(game)
+  claim (result?.headline == "The door is open") == leads_on(game)
   claim (result?.headline == "Stuck") == is_stuck(game)
   claim (result is none)
     == (not has_runs_for_door(game) and not is_stuck(game) and cards_in_play(game) >= 6)
@@ -135,6 +147,8 @@ pub fn summary(game: Game, moves: Size) -> Summary? {
       headline: "You're out!",
       explanation: "The last bolt slid back after {moves} moves.",
     }
+    :leads_on => Summary { headline: "The door is open", explanation: next_door(game) }
+    :too_few => Summary { headline: "Too few cards", explanation: next_door(game) }
     :stuck => Summary {
       headline: "Stuck",
       explanation: "There's no move left to make, and no card that you can draw.",
@@ -145,6 +159,13 @@ pub fn summary(game: Game, moves: Size) -> Summary? {
       explanation: "You can still move, but {cards_left(game).with_noun("card", "cards")} won't make a run.",
     }
   }
+}
+
+// Sets the pack beside what the room beyond an open door will need.
+fn next_door(game: Game) -> Text {
+  next = room_after(game.room) else panic("This door is the way out.")
+  needed = next.runs * run_length
+  "You're through the {game.room.name} with {pack_size - game.cards_lost()} cards. The {next.name}'s door needs {next.runs} runs, which take {needed}."
 }
 
 pub fn describe(game: Game, spot: Spot) -> Text {

@@ -1,4 +1,4 @@
-import ./game { pass, staged }
+import ./game { cleared, pass, staged }
 
 // The news of each of the first six moves, while a pile on B1 is left to the water.
 fn news_of_losing(pile: Str) -> List<Text> {
@@ -28,4 +28,28 @@ test "the player is told once when the door can no longer be opened" {
     "5 cards turned to pulp. Too few are left to open the door. C1 floods in 1 move.",
     "C1 is under water. D1 floods in 3 moves.",
   ]
+}
+
+test "a house's player is told once, when the eleventh card is pulped, and plays on" {
+  room = each(Room.cellar, Room.kitchen, Room.hall)
+  var game = staged(["", "2c 2d 2h 2s 3s", "5c 5d 5h 5s 6s", "8c", "8d"], room: room)
+  var warnings = List<(Int, Text)>()
+  for _ in 0..15 {
+    before = copy game
+    pass(edit game, 1)
+    said = news(before, game)
+    if said.lower_ascii().contains("too few") { warnings.push((game.cards_lost(), said)) }
+  }
+
+  expect game.cards_lost() == 12 and warnings.map(it => it.0) == [11]
+  expect warnings[0].1.contains("more than ten in all, so too few are left for the hall's door.")
+}
+
+test "a door with too few cards behind it ends the house, and nothing says stuck" {
+  game = cleared(:cellar, 23)
+  expect status(game, :welcome_back).ends_with("but too few cards are left for the next.")
+  expect summary(game, 30) == Summary {
+    headline: "Too few cards",
+    explanation: "You're through the cellar with 29 cards. The kitchen's door needs 5 runs, which take 30.",
+  }
 }

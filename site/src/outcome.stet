@@ -2,13 +2,20 @@
 import ./card { Card, Wetness, pack_size }
 import ./floor { Tile, tile_count }
 import ./game { Game, Move }
-import ./rulebook { cards_in_play, is_stuck, has_runs_for_door, points, points_for_runs }
+import ./rooms { Room, room_after }
+import ./rulebook {
+  cards_in_play, has_runs_for_door, is_stuck, is_won, leads_on, points, points_for_runs,
+  points_in_room,
+}
 import ./tableau { hand_size, run_length }
 
-pub type Outcome = playing | escaped | stuck
+// A door that isn't the way out either `leads_on`, or leaves `too_few` cards for the next.
+pub type Outcome = playing | leads_on | too_few | escaped | stuck
 
 pub fn outcome(game: Game) -> Outcome {
-  claim (result == :escaped) == has_runs_for_door(game)
+  claim (result is :leads_on | :too_few | :escaped) == has_runs_for_door(game)
+  claim (result == :escaped) == is_won(game)
+  claim (result == :leads_on) == leads_on(game)
   claim (result == :stuck) == is_stuck(game)
 
   // Nobody is told that they're stuck while they could draw, or put a card down on dry floor.
@@ -22,7 +29,11 @@ pub fn outcome(game: Game) -> Outcome {
     }
   }
 
-  if game.is_door_open() { return :escaped }
+  if game.is_door_open() {
+    if room_after(game.room) is none { return :escaped }
+    return if game.next_room() is none { :too_few } else { :leads_on }
+  }
+
   if game.allows(:draw) or can_lay(game) { return :playing }
   prove every tile: Tile {
     game.tableau.hand.is_empty() or not game.allows(:lay(game.tableau.hand[0], tile))
@@ -61,6 +72,15 @@ pub fn cards_left(game: Game) -> Int {
 // The most runs that there are still enough cards for, counting those on the line.
 pub fn runs_possible(game: Game) -> Int { game.runs_rescued() + cards_left(game) / run_length }
 
+// How many more cards a house can lose. It's below zero once the hall's door is out of reach.
+pub fn cards_to_spare(game: Game) -> Int {
+  claim result == 10 - game.wetness.count(it => it == :pulp)
+
+  pack_size - Room.hall.runs * run_length - game.cards_lost()
+}
+
+pub fn doors_opened(game: Game) -> Int { game.earlier.size + Int(game.is_door_open()) }
+
 pub const points_for_a_run = 40
 pub const points_for_a_dry_tile = 25
 
@@ -89,8 +109,14 @@ pub fn escape_bonus(game: Game) -> Int {
   if game.is_door_open() { game.floor.dry_count() * points_for_a_dry_tile } else { 0 }
 }
 
+pub fn room_score(game: Game) -> Int {
+  claim result == points_in_room(game)
+
+  run_scores(game).sum() + escape_bonus(game)
+}
+
 pub fn score(game: Game) -> Int {
   claim result == points(game)
 
-  run_scores(game).sum() + escape_bonus(game)
+  game.earlier.sum(it => it.points) + room_score(game)
 }

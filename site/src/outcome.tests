@@ -1,5 +1,5 @@
 import random
-import ./game { pass, staged }
+import ./game { cleared, first_cellar, go_on, pass, staged }
 import ./staging { named }
 
 test "a run scores 40, and 10 more for each dry card" {
@@ -37,4 +37,23 @@ test "however it's played, a game goes on just as long as there's a move, and en
   }
 
   expect outcome(game) != :playing
+}
+
+test "an opened door adds its dry tiles, and the total comes along to the next room" {
+  cellar = first_cellar()
+  expect run_scores(cellar).sum() == 205 and escape_bonus(cellar) == 350 and score(cellar) == 555
+  expect Wetness.all.map(it => cellar.count_that_are(it)) == [39, 5, 7, 1]
+
+  kitchen = go_on(cellar)
+  expect score(kitchen) == 555 and room_score(kitchen) == 0
+  expect cards_to_spare(kitchen) == 9 and doors_opened(cellar) == 1 and doors_opened(kitchen) == 1
+}
+
+test "only the hall's door wins a house, and a door with too few cards behind it isn't stuck" {
+  expect outcome(cleared(:cellar, 22)) == :leads_on and outcome(cleared(:cellar, 23)) == :too_few
+  expect outcome(cleared(:kitchen, 10)) == :leads_on and outcome(cleared(:kitchen, 11)) == :too_few
+  expect outcome(cleared(:kitchen, 17)) == :too_few and outcome(cleared(:hall, 10)) == :escaped
+  expect doors_opened(cleared(:cellar, 23)) == 1
+  expect cleared(:cellar, 0).refusal(:draw) == :door_open
+  expect cleared(:hall, 0).refusal(:draw) == :escaped
 }

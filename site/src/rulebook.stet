@@ -23,6 +23,9 @@ pub spec fn has_runs_for_door(game: Game) -> Bool {
   }
 }
 
+// The way out is through a single room's door, or the hall's.
+pub spec fn is_won(game: Game) -> Bool { has_runs_for_door(game) and game.room is :single | :hall }
+
 // The cellar leads to the kitchen if there are cards for five runs, and the kitchen to the hall if
 // there are for seven.
 pub spec fn leads_on(game: Game) -> Bool {
@@ -56,7 +59,8 @@ pub spec fn is_legal(game: Game, move: Move) -> Bool {
 pub spec fn is_true_of(refusal: Refusal, game: Game, move: Move) -> Bool {
   piles = game.tableau.piles
   match (refusal, move) {
-    (:escaped, _) => has_runs_for_door(game)
+    (:escaped, _) => is_won(game)
+    (:door_open, _) => has_runs_for_door(game) and not is_won(game)
     (:empty_deck, :draw) => game.tableau.deck.is_empty()
     (:full_hand, :draw) => game.tableau.hand.size == 4 and not game.tableau.deck.is_empty()
     (:out_of_reach, :lay(card, _)) => not game.tableau.hand.has(card)
@@ -191,17 +195,20 @@ pub spec fn points_for_runs(wetness: [Wetness; pack_size], cards: [Card]) -> Int
 }
 
 // An opened door adds 25 for each tile that isn't flooded.
-pub spec fn points(game: Game) -> Int {
+pub spec fn points_in_room(game: Game) -> Int {
   bonus = if has_runs_for_door(game) { 25 * (20 - game.floor.puddle.size) } else { 0 }
   points_for_runs(game.wetness, game.tableau.line) + bonus
 }
+
+// The score covers the whole house.
+pub spec fn points(game: Game) -> Int { game.earlier.sum(it => it.points) + points_in_room(game) }
 
 // The cards that were on the line keep their points, so only new runs can change the score.
 pub proof fn points_follow_the_line(before: Game, after: Game) {
   spec earlier = before.tableau.line
   spec later = after.tableau.line
 
-  require before.room == after.room
+  require before.room == after.room, before.earlier == after.earlier
   require not has_runs_for_door(before),
     earlier.size <= later.size,
     later[..earlier.size] == earlier

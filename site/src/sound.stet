@@ -24,7 +24,7 @@ fn tones_for(before: Game, after: Game) -> List<Tone> {
   if after.floor.puddle.size > before.floor.puddle.size { tones += bubbles(260.0, rise: 2.2) }
   if after.cards_lost() > before.cards_lost() { tones += bubbles(210.0, rise: 0.35) }
   match outcome(after) {
-    :escaped => tones += chime([0, 4, 7, 12, 16, 19, 24])
+    :leads_on | :too_few | :escaped => tones += chime([0, 4, 7, 12, 16, 19, 24])
     :stuck => tones += chime([-2, -5, -9, -14])
     :playing => if after.runs_rescued() > before.runs_rescued() { tones += chime([0, 4, 7, 12]) }
   }
