@@ -1,9 +1,10 @@
 // Plays the real game beside a slow, plain one that's written from the rules in README.md. The two
-// share nothing but the opening position.
+// share nothing but each room's floor, and where its cards are dealt.
 import random
 import ./advisor { advice }
 import ./game { Game, Move }
 import ./outcome { outcome, score }
+import ./rooms { Kind }
 
 data Paper { id: Int, wettings: Int = 0 }
 
@@ -13,8 +14,9 @@ data Model {
   piles: List<List<Paper>>,
   hand: List<Paper>,
   deck: List<Paper>,
+  door: Int,
+  line: List<Paper>,
   moves: Int = 0,
-  runs: Int = 0,
   points: Int = 0,
 }
 
@@ -32,6 +34,8 @@ fn in_sequence(cards: [Paper]) -> Bool {
   cards.size < 2 or (follows(cards[1], cards[0]) and in_sequence(cards[1..]))
 }
 
+fn Model.is_open(self) -> Bool { @line.size / 6 >= @door }
+
 fn Model.takes(self, tile: Int, cards: [Paper]) -> Bool {
   top = @piles[tile].last() else return not @is_wet[tile]
   follows(cards[0], top) and in_sequence(cards)
@@ -39,7 +43,7 @@ fn Model.takes(self, tile: Int, cards: [Paper]) -> Bool {
 
 fn Model.legal_moves(self) -> Set<Move> {
   var moves = Set<Move>()
-  if @runs == 8 { return moves }
+  if @is_open() { return moves }
   if @hand.size < 4 and @deck.size > 0 { moves.add(:draw) }
   for to in 0..20 {
     for card in @hand {
@@ -61,8 +65,7 @@ fn Model.lift(edit self, id: Int) -> List<Paper> {
     if pile.find_where(card => card.id == id) is some(i) { return pile.split_off(i) }
   }
 
-  @hand.retain(card => card.id != id)
-  [Paper { id }]
+  [@hand.remove(@hand.find_where(card => card.id == id) else panic("That card is nowhere."))]
 }
 
 fn Model.play(edit self, move: Move) {
@@ -83,7 +86,7 @@ fn Model.play(edit self, move: Move) {
   }
 
   @rescue()
-  if @runs == 8 { @points += 25 * @is_wet.count(is_wet => not is_wet) }
+  if @is_open() { @points += 25 * @is_wet.count(is_wet => not is_wet) }
 }
 
 fn Model.flood(edit self) {
@@ -104,47 +107,79 @@ fn Model.flood(edit self) {
 fn Model.rescue(edit self) {
   for edit pile in @piles {
     while pile.size >= 6 and in_sequence(pile[pile.size - 6..]) {
-      @runs += 1
-      @points += 100 - 5 * pile.split_off(pile.size - 6).sum(card => card.wettings)
+      run = pile.split_off(pile.size - 6)
+      @points += 100 - 5 * run.sum(card => card.wettings)
+      @line.append(run)
     }
   }
 }
 
-fn snapshot(game: Game, moves: Int) -> Model {
+fn Model.pack(self) -> List<Paper> {
+  (@line + @piles.flat_map(pile => pile) + @hand + @deck).sorted_by(card => card.id)
+}
+
+fn snapshot(game: Game, door: Int, moves: Int) -> Model {
   Model {
     heights: List.filled_by(20, tile => game.floor.heights[tile]),
     is_wet: List.filled_by(20, tile => game.floor.puddle.has(tile)),
     piles: game.tableau.piles.map(pile => papers(game, pile.map(card => Int(card)))),
     hand: papers(game, game.tableau.hand.map(card => Int(card))),
     deck: papers(game, game.tableau.deck.map(card => Int(card))),
+    door,
+    line: papers(game, game.tableau.line.map(card => Int(card))),
     moves,
-    runs: game.runs_rescued(),
     points: score(game),
   }
 }
 
-fn compare(number: Int, choose: fn(Game) -> Move?) {
-  var game = Game.deal(number)
-  var model = snapshot(game, 0)
+// Plays one room, and returns the model as that leaves it.
+fn compare_room(edit game: Game, door: Int, choose: fn(Game) -> Move?) -> Model {
+  var model = snapshot(game, door, 0)
   loop {
     legal = model.legal_moves()
     expect game.legal_moves().size == legal.size and game.legal_moves().all(move => legal.has(move))
-    expect (outcome(game) == :stuck) == (legal.size == 0 and model.runs < 8)
-    move = choose(game) else break
+    expect (outcome(game) == :stuck) == (legal.size == 0 and not model.is_open())
+    move = choose(game) else return model
     game.play(move)
     model.play(move)
-    expect snapshot(game, model.moves) == model
+    expect snapshot(game, door, model.moves) == model
+    expect game.cards_lost() == 52 - model.pack().size
   }
+}
+
+// Returns whether the game was won.
+fn compare(number: Int, kind: Kind, choose: fn(Game) -> Move?) -> Bool {
+  doors: List<Int> = if kind == :house { [3, 5, 7] } else { [8] }
+  var game = Game.deal(number, kind: kind)
+  for place, door in doors {
+    left = compare_room(edit game, door, choose)
+    leads_on =
+      left.is_open() and doors.get(place + 1) is some(next) and left.pack().size >= next * 6
+    expect (game.in_next_room() is not none) == leads_on
+    expect (outcome(game) == :escaped) == (left.is_open() and door >= 7)
+    game = game.in_next_room() else break
+
+    entered = snapshot(game, 0, 0)
+    expect entered.pack() == left.pack() and entered.points == left.points
+    expect entered.line.is_empty() and entered.is_wet.count(it => it) == 1
+  }
+
+  outcome(game) == :escaped
 }
 
 test "a careless player's game matches the model" (number: u32) {
   set_time_limit(120s)
   var rng = random.new(number)
-  compare(number, game => {
-    moves = game.legal_moves()
-    building = moves.filter(move => move is :lay(_, tile) and not game.pile(tile).is_empty())
-    rng.choice(if building.is_empty() or rng.chance(0.4) { moves } else { building })
-  })
+  for kind in Kind.all {
+    _ = compare(number, kind, game => {
+      moves = game.legal_moves()
+      building = moves.filter(move => move is :lay(_, tile) and not game.pile(tile).is_empty())
+      rng.choice(if building.is_empty() or rng.chance(0.4) { moves } else { building })
+    })
+  }
 }
 
-test "a winning game matches the model" { compare(each(1, 2, 3), game => advice(game)) }
+test "a winning game matches the model" {
+  set_time_limit(120s)
+  expect compare(each(1, 2, 3), each(Kind.single, Kind.house), game => advice(game))
+}
