@@ -62,6 +62,12 @@ fn best(take lines: List<Line>) -> List<Line> {
 
 // A rough measure of a position. The weights were found by trial.
 fn worth(game: Game) -> Int {
+  // A house's door opens with many piles left. If those counted, it would pay to put it off for one
+  // more tidy move. So it outranks any position, and it's worth waiting a move only to save a card.
+  if game.room != :single and game.is_door_open() {
+    return 100_000 + score(game) - game.cards_lost() * 160 - game.floor.water() * 120
+  }
+
   game.runs_rescued() * 840
     + score(game)
     - game.cards_lost() * 160

@@ -1,13 +1,16 @@
 import json
+import random
 import test_tabs
-import ./game { pass, staged }
+import ./game { first_cellar, go_on, pass, staged, with_deck_shuffled }
 import ./playing { click, middle, notice, open_game, open_game_after }
 import ./saves { Save }
 import ./staging { named }
 
 // The moves that the advisor makes when it's left to play a whole deal.
-pub fn advised_moves(number: Int) -> List<Move> {
-  var game = Game.deal(number), moves = List<Move>()
+pub fn advised_moves(number: Int) -> List<Move> { advised_from(Game.deal(number)) }
+
+pub fn advised_from(start: Game) -> List<Move> {
+  var game = start, moves = List<Move>()
   while advice(game) is some(move) {
     game.play(move)
     moves.push(move)
@@ -33,7 +36,28 @@ test "the advisor doesn't know what's next in the deck" {
   expect advice(lucky) == advice(unlucky)
 }
 
-test "the first deal, which every new player gets, can be won" {
+test "nor does it know which cards of a wet pack are where in the deck" {
+  var game = go_on(first_cellar()), rng = random.new(each(1, 2, 3))
+  while advice(game) is some(move) {
+    expect advice(with_deck_shuffled(game, edit rng)) == move
+    game.play(move)
+  }
+}
+
+test "in a house, the advisor doesn't put off a door that it could open without loss" {
+  var game = Game.deal(each(1..=5), kind: :house)
+  while advice(game) is some(move) {
+    openings = game.legal_moves().filter_map(it => game.after(it)).filter(it => it.is_door_open())
+    is_free = openings.any(it => it.cards_lost() == game.cards_lost())
+    game.play(move)
+    expect game.is_door_open() or not is_free
+    if game.in_next_room() is some(next) { game = next }
+  }
+
+  expect game.room == :hall and game.is_door_open()
+}
+
+test "the first deal can be won" {
   var game = Game.deal(1)
   for move in advised_moves(1) { game.play(move) }
   expect game.is_door_open()

@@ -1,5 +1,6 @@
 import random
 import ./staging { cards, named, through_cellar }
+import ./tableau { reshuffled }
 
 // A level floor with the leak at A1, so the water goes on to B1, C1 and so on in reading order.
 // The piles go on the first tiles, and the hand is drawn from what's left.
@@ -35,6 +36,11 @@ pub fn first_cellar() -> Game {
 }
 
 pub fn go_on(game: Game) -> Game { game.in_next_room() else panic("There's no way on.") }
+
+// The same position, as far as a player can see.
+pub fn with_deck_shuffled(game: Game, edit rng: random.Rng) -> Game {
+  Game { ..game, tableau: reshuffled(game.tableau, edit rng) }
+}
 
 // Spends moves on carrying a card from the hand to and fro, far from the water.
 pub fn pass(edit game: Game, moves: Int) {

@@ -1,3 +1,10 @@
+import random
+
+pub fn reshuffled(take tableau: Tableau, edit rng: random.Rng) -> Tableau {
+  rng.shuffle(edit tableau.deck)
+  tableau
+}
+
 // A1 has 51, 50 and 49, from the floor up, and the hand has 48 down to 45.
 fn dealt() -> Tableau {
   var tableau = Tableau(new_pack)
