@@ -155,6 +155,11 @@ dialog h2 {
   --gap: 0.5rem;
 }
 
+.new-game .segmented {
+  display: flex;
+  width: 100%;
+}
+
 .new-game button {
   align-self: end;
   width: 100%;

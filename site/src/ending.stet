@@ -28,8 +28,10 @@ pub view Ending() {
       <p>{summary.explanation}</p>
       <Receipt/>
       <div class="choices">
-        <button class="primary" on.click={start_random_deal()}>"New deal"</button>
-        <button on.click={session.start(session.save.deal)}>"Try again"</button>
+        <button class="primary" on.click={start_random_deal(session.save.kind)}>
+          "New {session.save.kind.noun}"
+        </button>
+        <button on.click={session.start_over()}>"Try again"</button>
         <CopyButton/>
         <button class="ghost" on.click={@is_open = false}>"Close"</button>
       </div>

@@ -10,7 +10,8 @@ import ./staging { tile_named }
 
 pub const scene: Text = css("#scene")
 
-// The first deal has its leak at D1, and the water goes on to C1, C2 and B2. From the floor up:
+// Opens the first deal as a single room. It has its leak at D1, and the water goes on to C1, C2 and
+// B2. From the floor up:
 //
 //         A          B          C          D          E
 //   1  3c 4h 9h   9s 2d 4c   3d 2h 6h
@@ -19,9 +20,13 @@ pub const scene: Text = css("#scene")
 //   4                        7d 3h Kd   5s Qd Ad   Ah 6d 3s
 //
 // The hand is Js 4s 8s 7c.
-pub fn open_game() -> BrowserTab {
+pub fn open_game() -> BrowserTab { open_saved(Save {}) }
+
+// With no save, it's a first visit.
+pub fn open_saved(save: Save?) -> BrowserTab {
   tab = open_blank_tab()
   tab.set_frame_rate(5)
+  if save is some(it) { tab.store(:local, "game", json.encode(it)) }
   tab.visit("/")
 
   // By then the cards have been dealt.
@@ -64,12 +69,9 @@ pub fn drag(tab: BrowserTab, from: Point, to: Point) {
 pub fn notice(tab: BrowserTab) -> Text { tab.texts(css("footer [role=status]")).join("") }
 pub fn tally(tab: BrowserTab) -> List<Text> { tab.texts(css(".tally dd")) }
 
-// Opens the first deal with these moves already made.
+// Opens that room with these moves already made.
 pub fn open_game_after(moves: [Move], hints: Size = 0) -> BrowserTab {
-  tab = open_game()
-  tab.store(:local, "game", json.encode(Save { moves, hints }))
-  wait(1600ms)
-  tab
+  open_saved(Save { moves, hints })
 }
 
 // The corner that shows of a card, wherever it is.

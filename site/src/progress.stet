@@ -1,15 +1,16 @@
 // The game on the page, which no other file can change. Keep ports out of this file, since a proof
 // forgets what a var holds at each call of one.
 import ./game { Move }
+import ./rooms { Kind }
 import ./rulebook { is_legal }
 import ./saves { DealNumber, Playthrough, Save, most_hints }
 
-pub var current = Playthrough(1)
+pub var current = Playthrough(:house, 1)
 
-pub fn start(deal: DealNumber) {
-  claim @current == Playthrough(deal)
+pub fn start(kind: Kind, deal: DealNumber) {
+  claim @current == Playthrough(kind, deal)
 
-  @current = Playthrough(deal)
+  @current = Playthrough(kind, deal)
 }
 
 pub fn load(save: Save) {

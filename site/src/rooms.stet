@@ -15,10 +15,10 @@ pub table room_after(room: Room) -> Room? {
   else     => none
 }
 
-// `noun` is what a game's number is the number of.
-pub table Kind | first_room: Room | noun: Str | title: Str {
+// `noun` and `heading` are the word that goes with a game's number, as in "house 12" or "Deal 12".
+pub table Kind | first_room: Room | noun: Str | heading: Str {
   house        | :cellar          | "house"   | "House"
-  single       | :single          | "deal"    | "Single room"
+  single       | :single          | "deal"    | "Deal"
 }
 
 pub Kind is Json

@@ -2,17 +2,30 @@
 // has been through the rules.
 import json { Json }
 import time
+import ./card { Card }
 import ./game { Game, Move }
 import ./outcome { score }
-import ./rulebook { is_legal, points }
+import ./rooms { Kind }
+import ./rulebook { is_legal, leads_on, points }
 
 pub type DealNumber = Int where 1 <= it <= 99_999_999, "Enter a number from 1 to 99999999."
 
 // The largest Size, which only a save that was edited can reach.
 pub const most_hints = 1 << 56
 
-pub data Save { deal: DealNumber = 1, moves: List<Move> = [], hints: Size = 0 }
+// A save from before there were houses has no `kind`. `moves` are those of the room that's being
+// played, and `earlier` has the moves of each room that the player has gone on from.
+pub data Save {
+  deal: DealNumber = 1,
+  moves: List<Move> = [],
+  hints: Size = 0,
+  kind: Kind = :single,
+  earlier: List<List<Move>> = [],
+}
+
 pub Save is Json
+
+pub fn Save.move_count(self) -> Size { @earlier.sum(moves => moves.size) + @moves.size }
 
 // What comes of making each move in turn, or none if one of them can't be made.
 pub spec fn after_moves(start: Game, moves: [Move]) -> Game? {
@@ -29,17 +42,34 @@ proof fn one_bad_move_spoils_all(start: Game, moves: [Move], count: Int) {
   }
 }
 
-// It's none if any of the moves can't be made.
-pub fn Save.replay(self) -> Game? {
-  claim result == after_moves(Game.deal(@deal), @moves)
+// What comes of playing each room in turn and going on from it, or none if that can't be done.
+pub spec fn after_rooms(start: Game, rooms: [List<Move>]) -> Game? {
+  moves = rooms.last() else return start
+  (try after_moves(try after_rooms(start, rooms[..rooms.size - 1]), moves)).in_next_room()
+}
 
-  var game = Game.deal(@deal)
+proof fn one_bad_room_spoils_all(start: Game, rooms: [List<Move>], count: Int) {
+  require 0 <= count <= rooms.size, after_rooms(start, rooms[..count]) is none
+  claim after_rooms(start, rooms) is none
+
+  if count < rooms.size {
+    one_bad_room_spoils_all(start, rooms[..rooms.size - 1], count)
+  }
+}
+
+pub spec fn after_all_of(save: Save, start: Game) -> Game? {
+  after_moves(try after_rooms(start, save.earlier), save.moves)
+}
+
+fn play_out(take game: Game, moves: [Move]) -> Game? {
+  claim result == after_moves(old game, moves)
+
   spec start = game
-  for done, move in @moves {
-    invariant after_moves(start, @moves[..done]) == game
+  for done, move in moves {
+    invariant after_moves(start, moves[..done]) == game
 
     game.play(move) catch _ {
-      proof one_bad_move_spoils_all(start, @moves, done + 1)
+      proof one_bad_move_spoils_all(start, moves, done + 1)
       return none
     }
   }
@@ -47,37 +77,66 @@ pub fn Save.replay(self) -> Game? {
   game
 }
 
-// To a proof, this is none only if dealing runs out of memory.
-fn opening(deal: DealNumber) -> Game? {
-  claim result == Game.deal(deal)
+// It's none if any of the moves can't be made, or a room that was left doesn't lead on.
+pub fn Save.replay(self) -> Game? {
+  claim result == after_all_of(self, Game.deal(@deal, kind: @kind))
 
-  Game.deal(deal)
+  var game = Game.deal(@deal, kind: @kind)
+  spec start = game
+  for done, moves in @earlier {
+    invariant after_rooms(start, @earlier[..done]) == game
+
+    game = play_out(game, moves)?.in_next_room() else {
+      proof one_bad_room_spoils_all(start, @earlier, done + 1)
+      return none
+    }
+  }
+
+  play_out(game, @moves)
+}
+
+// To a proof, this is none only if dealing runs out of memory.
+fn opening(kind: Kind, deal: DealNumber) -> Game? {
+  claim result == Game.deal(deal, kind: kind)
+
+  Game.deal(deal, kind: kind)
 }
 
 // A game in progress, and the save that brings it back.
 pub type Playthrough { pub readonly save: Save, pub readonly game: Game }
-  // The game is just what its deal and some legal moves have made it.
-  claim if opening(@save.deal) is some(dealt) { after_moves(dealt, @save.moves) == @game }
-  // Nothing takes back a move or a hint, or swaps the deal.
+  // The game is just what its deal, some legal moves and going on have made it.
+  claim if opening(@save.kind, @save.deal) is some(dealt) { after_all_of(@save, dealt) == @game }
+  // Nothing takes back a hint, or swaps the deal.
   claim every method {
-    @save.deal == old @save.deal
-      and @save.hints >= old @save.hints
-      and @save.moves.size >= old @save.moves.size
-      and @save.moves[..old @save.moves.size] == old @save.moves
+    @save.kind == old @save.kind and @save.deal == old @save.deal and @save.hints >= old @save.hints
+  }
+  // Nothing takes back a move, or goes back to a room.
+  claim every method {
+    if @save.earlier == old @save.earlier {
+      @save.moves.size >= old @save.moves.size
+        and @save.moves[..old @save.moves.size] == old @save.moves
+    } else {
+      @save.earlier == old @save.earlier + [old @save.moves]
+    }
+  }
+  // No card recovers, anywhere in a house.
+  claim every method {
+    every card: Card { Int(@game.wetness[card]) >= Int(old @game.wetness[card]) }
   }
 
-pub fn Playthrough.new(deal: DealNumber) -> Playthrough {
-  claim result.save == Save { deal, moves: [], hints: 0 } and result.game == Game.deal(deal)
+pub fn Playthrough.new(kind: Kind, deal: DealNumber) -> Playthrough {
+  claim result.save == Save { kind, deal, earlier: [], moves: [], hints: 0 }
+  claim result.game == Game.deal(deal, kind: kind)
 
-  Playthrough { save: Save { deal }, game: Game.deal(deal) }
+  Playthrough { save: Save { kind, deal }, game: Game.deal(deal, kind: kind) }
 }
 
-// A save whose moves break the rules starts its deal over.
+// A save whose moves break the rules starts its deal over, or its house from the cellar.
 pub fn Playthrough.of(save: Save) -> Playthrough {
-  spec is_sound = after_moves(Game.deal(save.deal), save.moves) is not none
-  claim result.save == if is_sound { save } else { Save { deal: save.deal } }
+  spec is_sound = after_all_of(save, Game.deal(save.deal, kind: save.kind)) is not none
+  claim result.save == if is_sound { save } else { Save { kind: save.kind, deal: save.deal } }
 
-  Playthrough { save, game: save.replay() else return Playthrough(save.deal) }
+  Playthrough { save, game: save.replay() else return Playthrough(save.kind, save.deal) }
 }
 
 pub fn Playthrough.play(edit self, move: Move) {
@@ -88,6 +147,19 @@ pub fn Playthrough.play(edit self, move: Move) {
 
   @game.play(move)
   @save.moves.push(move)
+}
+
+// Returns false if the room doesn't lead on.
+pub fn Playthrough.go_on(edit self) -> Bool {
+  claim result == leads_on(old @game)
+  claim if result { @game == (old @game).in_next_room() } else { identical(self, old self) }
+  claim if result {
+    @save == Save { ..old @save, earlier: old @save.earlier + [old @save.moves], moves: [] }
+  }
+
+  @game = @game.in_next_room() else return false
+  @save.earlier.push(replace(edit @save.moves, []))
+  true
 }
 
 pub fn Playthrough.count_hint(edit self) {
@@ -112,4 +184,4 @@ pub fn Playthrough.improve_on(self, best: Int) -> Int {
 }
 
 // This shows the prover that there is such a thing, before it reasons about a var that holds one.
-pub spec fn some_playthrough() -> Playthrough { Playthrough(1) }
+pub spec fn some_playthrough() -> Playthrough { Playthrough(:house, 1) }

@@ -1,16 +1,19 @@
 import random
 import test_tabs { BrowserTab, wait }
+import ./advisor { advised_from }
+import ./game { first_cellar, go_on }
 import ./narration { describe }
 import ./playing {
-  click, drag, in_hand, make, middle, notice, open_game, open_game_after, point, tally,
+  click, drag, in_hand, make, middle, notice, open_game, open_game_after, open_saved, point, tally,
 }
 import ./spots { all_spots }
+import ./staging { through_cellar }
 
 with test_tabs
 
-fn deal_shown(tab: BrowserTab, number: Int) -> Bool {
+fn deal_shown(tab: BrowserTab, number: Int, noun: Str = "deal") -> Bool {
   tab.click("New game")
-  is_shown = tab.is_visible("You're on deal {number}. Starting another leaves it behind.")
+  is_shown = tab.is_visible("You're on {noun} {number}. Starting another leaves it behind.")
   tab.click("Cancel")
   is_shown
 }
@@ -43,6 +46,33 @@ test "a deal is picked by date or by number, and a bad number is refused" {
   expect deal_shown(tab, 42)
 }
 
+test "a first visit opens the cellar of house 1" {
+  tab = open_saved(none)
+  expect shows(tab, Game.deal(1, kind: :house)) and tally(tab) == ["0", "0 of 3", "0", "0"]
+  expect notice(tab).ends_with("Rescue three to open the door.")
+  expect deal_shown(tab, 1, noun: "house")
+}
+
+test "New game offers either kind, at random, for today or by number, each with its own best" {
+  set_time_limit(120s)
+  tab = open_game()
+  tab.store(:local, "best", "830")
+  tab.store(:local, "house_best", "2000")
+  for (kind, label, best) in [(Kind.house, "House", "2000"), (Kind.single, "Single room", "830")] {
+    tab.click("New game")
+    tab.click(label)
+    tab.click("Random {kind.noun}")
+    expect saved_in(tab).kind == kind and saved_in(tab).deal != 1 and tally(tab)[3] == best
+    tab.click("New game")
+    tab.click("Today's {kind.noun}")
+    expect saved_in(tab) == Save { kind, deal: 20270301 }
+    tab.click("New game")
+    tab.type("{kind.heading} number", "42")
+    tab.click("Deal")
+    expect shows(tab, Game.deal(42, kind: kind)) and deal_shown(tab, 42, noun: kind.noun)
+  }
+}
+
 test "a move in another tab shows here, and calls off a drag that it interrupts" {
   tab = open_game()
   point(tab, in_hand(tab, 0))
@@ -70,25 +100,26 @@ test "the game goes on when nothing can be saved" {
 }
 
 // Whether every pile, the hand, the deck and the tally are this game's.
-fn shows(tab: BrowserTab, game: Game) -> Bool {
-  figures = ["{score(game)}", "{game.runs_rescued()} of 8", "{game.cards_lost()}"]
+pub fn shows(tab: BrowserTab, game: Game) -> Bool {
+  figures = ["{score(game)}", "{game.runs_rescued()} of {game.room.runs}", "{game.cards_lost()}"]
   screen = tab.screen()
   tally(tab)[..3] == figures and all_spots.all(spot => screen.contains(describe(game, spot)))
 }
 
-test "a save that's damaged, or goes wrong partway, gives a fresh deal that can be played" {
-  text = each(
-    `{"deal":7,"moves":[{"lay":[`,
-    `{"deal":0,"moves":[],"hints":0}`,
-    json.encode(Save { moves: [:lay(10, 15)] }).replace("15", "20"),
-    json.encode(Save { moves: [:lay(10, 15), :lay(3, 3), :draw], hints: 1 }),
-  )
+test "a save that's damaged gives house 1, and one that goes wrong partway its own deal" {
+  (text, kind) = [
+    (`{"deal":7,"moves":[{"lay":[`, Kind.house),
+    (`{"deal":0,"moves":[],"hints":0}`, Kind.house),
+    (`{"deal":7,"moves":[],"hints":0,"kind":"castle"}`, Kind.house),
+    (json.encode(Save { moves: [:lay(10, 15)] }).replace("15", "20"), Kind.house),
+    (json.encode(Save { moves: [:lay(10, 15), :lay(3, 3), :draw], hints: 1 }), Kind.single),
+  ][each(0..5)]
   tab = open_game()
   tab.store(:local, "game", text)
   tab.reload()
-  expect shows(tab, Game.deal(1))
+  expect shows(tab, Game.deal(1, kind: kind))
   drag(tab, in_hand(tab, 0), middle(tab, "B3"))
-  expect tab.stored(:local, "game") == json.encode(Save { moves: [:lay(10, 11)] })
+  expect tab.stored(:local, "game") == json.encode(Save { kind, moves: [:lay(10, 11)] })
 }
 
 test "two tabs take turns at one game, and only its legal moves change it" {
@@ -190,4 +221,56 @@ test "moves that couldn't be saved aren't given up for the older save" {
   tab.set_storage_full(false)
   tab.press("d")
   expect saved_in(tab).moves.size == 4
+}
+
+// The save of house 1, with the advisor's moves through this many rooms after the cellar.
+pub fn first_house(later_rooms: Int) -> Save {
+  var played = Playthrough.of(Save { kind: :house, moves: through_cellar() })
+  for _ in 0..later_rooms {
+    if not played.go_on() { panic("There's no way on.") }
+    for move in advised_from(played.game) { played.play(move) }
+  }
+
+  played.save
+}
+
+fn read_back(save: Save) -> Playthrough {
+  Playthrough.of(json.try_decode<Save>(json.encode(save)) else panic("It can't be read."))
+}
+
+test "a house comes back from its save at every point, between rooms too" {
+  var played = Playthrough(:house, 2)
+  for room in 1..=3 {
+    expect read_back(played.save) == played and not played.go_on()
+    for move in advised_from(played.game) {
+      played.play(move)
+      expect read_back(played.save) == played
+    }
+
+    expect played.go_on() == (room < 3)
+  }
+}
+
+test "a save that goes on through a shut door, or has a bad move in any room, starts over" {
+  cellar = through_cellar()
+  good = Save { kind: :house, earlier: [cellar], hints: 1 }
+  expect read_back(good).game == go_on(first_cellar())
+  for bad in [
+    Save { ..good, earlier: [cellar[..15]] },
+    Save { ..good, earlier: [cellar + [Move.draw]] },
+    Save { ..good, earlier: [cellar, []] },
+    Save { ..good, moves: [:draw] },
+    Save { ..good, kind: :single },
+  ] {
+    expect read_back(bad) == Playthrough(bad.kind, 1)
+  }
+}
+
+test "a save from before there were houses comes back as a single room" {
+  tab = open_game()
+  tab.store(:local, "game", `{"deal":1,"moves":` + json.encode(through_cellar()) + `,"hints":0}`)
+  tab.store(:local, "best", "830")
+  tab.reload()
+  expect tally(tab) == ["205", "3 of 8", "1", "830"]
+  expect not notice(tab).contains("The door is open")
 }

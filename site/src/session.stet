@@ -6,15 +6,20 @@ import ./floor { Tile }
 import ./game { Game, Move }
 import ./narration { Topic }
 import ./progress
+import ./rooms { Kind }
 import ./saves { DealNumber, Playthrough, Save }
 import ./sound
 import ./spots { Target }
 
-live stored = storage.slot("game", Save {}, on.outside_change: resume())
-live stored_best = storage.slot("best", 0)
+live stored = storage.slot("game", Save { kind: :house }, on.outside_change: resume())
+live stored_single_best = storage.slot("best", 0)
+live stored_house_best = storage.slot("house_best", 0)
 
-// The highest score that was reached without a hint.
-pub live best: Int = @stored_best.value
+// The highest score that was reached without a hint, in this kind of game.
+pub live best: Int = match @save.kind {
+  :house => @stored_house_best.value
+  :single => @stored_single_best.value
+}
 
 pub live save: Save = progress.current.save
 pub live game: Game = progress.current.game
@@ -75,11 +80,14 @@ fn catch_up() -> Bool {
   @stored.value != known
 }
 
-pub fn start(deal: DealNumber) {
-  progress.start(deal)
+pub fn start(kind: Kind, deal: DealNumber) {
+  progress.start(kind, deal)
   @stored.set(@save)
   begin_round()
 }
+
+// A house starts over from its cellar.
+pub fn start_over() { start(@save.kind, @save.deal) }
 
 fn begin_round() {
   @topic = if @save.moves.is_empty() { :opening } else { :welcome_back }
@@ -118,7 +126,11 @@ pub fn play(move: Move) {
 
 fn record_best() {
   current = copy progress.current
-  if current.improve_on(@best) > @best { @stored_best.change(it => it = current.improve_on(it)) }
+  if current.improve_on(@best) == @best { return }
+  match @save.kind {
+    :house => @stored_house_best.change(it => it = current.improve_on(it))
+    :single => @stored_single_best.change(it => it = current.improve_on(it))
+  }
 }
 
 pub fn lay_on(tile: Tile) {
