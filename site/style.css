@@ -136,6 +136,12 @@ h1 span {
   line-height: 1.25;
 }
 
+.game > footer .go-on {
+  flex: none;
+  max-height: 100%;
+  min-height: 0;
+}
+
 .game nav {
   display: flex;
   gap: 0.15rem;
@@ -193,6 +199,10 @@ dialog h2 {
   gap: 0.5rem;
 }
 
+.ending .go-on {
+  grid-column: 1 / -1;
+}
+
 .receipt div {
   display: flex;
   justify-content: space-between;
@@ -204,6 +214,33 @@ dialog h2 {
   margin: 0;
   color: inherit;
   font-size: inherit;
+}
+
+.receipt .room {
+  font-weight: 700;
+}
+
+/* What this room's points are made of. */
+.receipt .room ~ div:not(.room, .total) {
+  padding: 0 0 0.3rem 1rem;
+  color: #9db3b3;
+  font-size: 0.9rem;
+}
+
+.pack {
+  display: flex;
+  justify-content: space-between;
+  padding: 0;
+  list-style: none;
+}
+
+.pack li {
+  margin: 0;
+}
+
+.pack b {
+  color: var(--water);
+  font-size: 1.15rem;
 }
 
 .receipt .total {

@@ -1,6 +1,6 @@
 import icons { Icon }
 import ./commands
-import ./ending { Ending }
+import ./ending { Ending, GoOn }
 import ./help { Help, Legend }
 import ./new_game { NewGame }
 import ./outcome { score }
@@ -9,10 +9,11 @@ import ./session
 import ./sound
 import ./stage { Stage }
 
-// A game with moves already made is loaded only from storage, and each move goes through the
-// function that saves it.
+// A game with moves already made is loaded only from storage, and each move, and going on,
+// goes through the function that saves it.
 claim never uses Playthrough.of except [session.resume]
 claim never uses Playthrough.play except [session.play]
+claim never uses Playthrough.go_on except [session.go_on]
 
 view Page() {
   <main class="game dark" on.keydown={commands.hear(event)}>
@@ -24,6 +25,7 @@ view Page() {
     <Stage/>
     <footer>
       <p role="status">{session.notice}</p>
+      if not ending.is_open { <GoOn/> }
       <Legend/>
     </footer>
     match commands.panel {

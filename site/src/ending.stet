@@ -1,12 +1,15 @@
-// The summary that comes up when there's nothing more to score.
+// The summary that comes up when there's nothing more to score in a room.
 import widgets/dialog
+import ./card { Wetness }
 import ./narration
 import ./new_game { start_random_deal }
-import ./outcome { escape_bonus, run_scores, score }
+import ./outcome { escape_bonus, room_score, run_scores, score }
 import ./session
 
-live summary = narration.summary(session.game, session.save.moves.size)
+live summary = narration.summary(session.game, session.save.move_count())
 live headline = @summary?.headline
+
+live leads_on = session.game.next_room() is not none
 
 pub var is_open = false
 
@@ -28,10 +31,14 @@ pub view Ending() {
       <p>{summary.explanation}</p>
       <Receipt/>
       <div class="choices">
-        <button class="primary" on.click={start_random_deal(session.save.kind)}>
-          "New {session.save.kind.noun}"
-        </button>
-        <button on.click={session.start_over()}>"Try again"</button>
+        if @leads_on {
+          <GoOn/>
+        } else {
+          <button class="primary" on.click={start_random_deal(session.save.kind)}>
+            "New {session.save.kind.noun}"
+          </button>
+          <button on.click={session.start_over()}>"Try again"</button>
+        }
         <CopyButton/>
         <button class="ghost" on.click={@is_open = false}>"Close"</button>
       </div>
@@ -39,10 +46,23 @@ pub view Ending() {
   }
 }
 
+pub view GoOn() {
+  if @leads_on {
+    <button class="primary go-on" on.click={session.go_on()}>"Go on"</button>
+  }
+}
+
 view Receipt() {
   live game = session.game
+  live is_house = session.save.kind == :house
 
   <dl class="receipt">
+    for place, earlier in @game.earlier key place {
+      <div class="room"><dt>{earlier.room.title}</dt><dd>{earlier.points}</dd></div>
+    }
+    if @is_house {
+      <div class="room"><dt>{@game.room.title}</dt><dd>{room_score(@game)}</dd></div>
+    }
     <div>
       <dt>"{@game.runs_rescued()} of {@game.room.runs} runs rescued"</dt>
       <dd>{run_scores(@game).sum()}</dd>
@@ -53,10 +73,22 @@ view Receipt() {
         <dd>{escape_bonus(@game)}</dd>
       </div>
     }
-    <div class="total"><dt>"Score"</dt><dd>{score(@game)}</dd></div>
+    <div class="total">
+      <dt>
+        {if @is_house { "Total" } else { "Score" }}
+      </dt>
+      <dd>{score(@game)}</dd>
+    </div>
   </dl>
+  if @is_house {
+    <ul class="pack" aria-label="The pack">
+      for wetness in Wetness.all {
+        <li><b>{@game.count_that_are(wetness)}</b> " {wetness.name}"</li>
+      }
+    </ul>
+  }
   <p class="muted">
-    "Deal {session.save.deal}, with {@game.cards_lost().with_noun("card", "cards")} pulped. "
+    "{session.save.kind.heading} {session.save.deal}, with {@game.cards_lost().with_noun("card", "cards")} pulped. "
     if session.save.hints > 0 {
       "You took {session.save.hints.with_noun("hint", "hints")}. {narration.cost_of_a_hint}"
     } else if score(@game) > 0 and score(@game) >= session.best {

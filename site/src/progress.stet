@@ -2,7 +2,7 @@
 // forgets what a var holds at each call of one.
 import ./game { Move }
 import ./rooms { Kind }
-import ./rulebook { is_legal }
+import ./rulebook { is_legal, leads_on }
 import ./saves { DealNumber, Playthrough, Save, most_hints }
 
 pub var current = Playthrough(:house, 1)
@@ -31,6 +31,19 @@ pub fn play(move: Move) {
     or @current.save == Save { ..old @current.save, moves: old @current.save.moves + [move] }
 
   @current.play(move)
+}
+
+pub fn go_on() -> Bool {
+  claim result == leads_on(old @current.game)
+  claim if result {
+    @current.game == (old @current.game).in_next_room()
+  } else {
+    @current == old @current
+  }
+
+  claim @current.save.hints == old @current.save.hints
+
+  @current.go_on()
 }
 
 pub fn count_hint() {

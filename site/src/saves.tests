@@ -167,7 +167,7 @@ test "a tab that slept through another's moves doesn't bring their pulp back" {
   expect tally(tab)[2] == "3" and notice(tab).starts_with("Here's the game as you left it.")
 }
 
-fn saved_in(tab: BrowserTab) -> Save {
+pub fn saved_in(tab: BrowserTab) -> Save {
   json.try_decode<Save>(tab.stored(:local, "game") else "") else panic("There's no save.")
 }
 

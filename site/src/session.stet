@@ -89,6 +89,12 @@ pub fn start(kind: Kind, deal: DealNumber) {
 // A house starts over from its cellar.
 pub fn start_over() { start(@save.kind, @save.deal) }
 
+pub fn go_on() {
+  if catch_up() or not progress.go_on() { return }
+  @stored.set(@save)
+  begin_round()
+}
+
 fn begin_round() {
   @topic = if @save.moves.is_empty() { :opening } else { :welcome_back }
   @held = none

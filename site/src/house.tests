@@ -1,0 +1,148 @@
+// Plays a house on the page.
+import json
+import random
+import test_tabs { BrowserTab, css, role, wait }
+import ./advisor { advice, advised_from }
+import ./game { Game, Move, first_cellar, go_on }
+import ./outcome { Outcome, outcome, room_score, score }
+import ./playing { make, notice, open_saved, tally }
+import ./saves { Playthrough, Save, first_house, saved_in, shows }
+import ./staging { through_cellar }
+
+with test_tabs
+
+fn play_by_hand(tab: BrowserTab, start: Game, moves: [Move]) {
+  var game = start
+  for move in moves {
+    make(tab, game, move)
+    game.play(move)
+  }
+}
+
+fn game_of(save: Save) -> Game { save.replay() else panic("The save breaks the rules.") }
+
+// Makes a save's last move by hand, and waits for the summary.
+fn finish(save: Save) -> BrowserTab {
+  before = Save { ..save, moves: save.moves[..save.moves.size - 1] }
+  tab = open_saved(before)
+  make(tab, game_of(before), save.moves[save.moves.size - 1])
+  wait(2s)
+  tab
+}
+
+fn receipt(tab: BrowserTab) -> List<Text> { tab.texts(css(".receipt div")) }
+
+test "the cellar's door opens, its summary adds up, and Go on deals the kitchen" {
+  set_time_limit(120s)
+  tab = open_saved(none)
+  tab.store(:local, "best", "90")
+  play_by_hand(tab, Game.deal(1, kind: :house), through_cellar())
+  wait(2s)
+  expect receipt(tab)
+    == ["Cellar 555", "3 of 3 runs rescued 205", "14 tiles still dry 350", "Total 555"]
+  expect tab.texts(css(".pack li")) == ["39 dry", "5 damp", "7 soaked", "1 pulp"]
+  expect tally(tab) == ["555", "3 of 3", "1", "555"]
+  expect tab.stored(:local, "house_best") == "555" and tab.stored(:local, "best") == "90"
+  expect not tab.is_visible("Try again")
+
+  tab.reload()
+  wait(2s)
+  tab.click("Go on")
+  expect tally(tab) == ["555", "0 of 5", "1", "555"] and shows(tab, go_on(first_cellar()))
+  expect notice(tab).starts_with("The kitchen's door needs five runs.")
+  wait(2s)
+  expect not tab.is_visible(role(:dialog)) and not tab.is_visible("Go on")
+  tab.reload()
+  expect shows(tab, go_on(first_cellar()))
+}
+
+test "Go on stays within reach once the summary is closed, and the keys work after it" {
+  tab = finish(first_house(0))
+  tab.click("Close")
+  tab.press("d")
+  expect notice(tab) == "The door is open, so this room is over."
+  tab.press("h")
+  tab.click("Go on")
+  expect saved_in(tab) == Save { kind: :house, earlier: [through_cellar()] }
+  tab.press("1")
+  expect notice(tab) == "Holding the 8 of clubs."
+}
+
+test "a hint in the cellar stops the rest of the house counting toward the best" {
+  set_time_limit(120s)
+  tab = open_saved(none)
+  tab.click("Hint")
+  tab.press("escape")
+  play_by_hand(tab, Game.deal(1, kind: :house), through_cellar())
+  expect tally(tab) == ["555", "3 of 3", "1", "0"]
+  tab.click("Go on")
+  var game = go_on(first_cellar())
+  for move in advised_from(game) {
+    if game.runs_rescued() > 0 { break }
+    make(tab, game, move)
+    game.play(move)
+  }
+
+  expect score(game) > 555 and tally(tab) == ["{score(game)}", "1 of 5", "1", "0"]
+  expect tab.stored(:local, "house_best") is none
+}
+
+test "the hall's door wins, the summary lists each room, and Try again starts from the cellar" {
+  save = first_house(2)
+  (kitchen, hall) = (room_score(game_of(first_house(1))), room_score(game_of(save)))
+  total = 555 + kitchen + hall
+  tab = finish(save)
+  expect tab.is_visible("You're out!") and not tab.is_visible("Go on")
+  expect tab.has_text(role(:dialog), "after {16 + save.earlier[1].size + save.moves.size} moves")
+  expect tab.texts(css(".receipt .room, .receipt .total"))
+    == ["Cellar 555", "Kitchen {kitchen}", "Hall {hall}", "Total {total}"]
+  tab.click("Try again")
+  expect shows(tab, Game.deal(1, kind: :house)) and tally(tab) == ["0", "0 of 3", "0", "{total}"]
+}
+
+// The kitchen of house 1, played at random. To reach its door, the advisor takes over once eleven
+// cards are lost.
+fn careless_kitchen(until: Outcome) -> Save {
+  for seed in 0..500 {
+    var played = Playthrough.of(Save { kind: :house, earlier: [through_cellar()] })
+    var rng = random.new(seed)
+    while rng.choice(played.game.legal_moves()) is some(move) {
+      is_careful = played.game.cards_lost() > 10 and until == :too_few
+      played.play(if is_careful { advice(played.game) else move } else { move })
+    }
+
+    if outcome(played.game) == until { return played.save }
+  }
+
+  panic("No kitchen ended that way.")
+}
+
+test "a house ends when its player is stuck, or opens a door with too few cards for the next" {
+  set_time_limit(120s)
+  end = each(Outcome.stuck, Outcome.too_few)
+  save = careless_kitchen(end)
+  tab = finish(save)
+  expect tab.is_visible(if end == :stuck { "Stuck" } else { "Too few cards" })
+  expect tab.screen().lower_ascii().contains("stuck") == (end == :stuck)
+  expect tab.texts(css(".receipt .room")) == ["Cellar 555", "Kitchen {room_score(game_of(save))}"]
+  expect tab.is_visible("Try again") and not tab.is_visible("Go on")
+  tab.click("New house")
+  expect saved_in(tab).kind == :house and tally(tab)[..3] == ["0", "0 of 3", "0"]
+}
+
+test "when one tab goes on, the other follows" {
+  tabs = [open_saved(first_house(0)), open_saved(none)]
+  wait(2s)
+  expect tabs.all(tab => tab.is_visible("The door is open"))
+  tabs[1].click("Go on")
+  wait(200ms)
+  expect tabs.all(tab => shows(tab, go_on(first_cellar())) and not tab.is_visible(role(:dialog)))
+}
+
+test "Go on, in a tab that slept through the kitchen, neither deals it again nor leaves it" {
+  tab = finish(first_house(0))
+  later = first_house(1)
+  tab.store(:local, "game", json.encode(later), is_heard: false)
+  tab.click("Go on")
+  expect saved_in(tab) == later and shows(tab, game_of(later))
+}
