@@ -35,7 +35,9 @@ body {
 
 h1 {
   margin: 0 auto 0 0;
+  overflow: hidden;
   font-size: 1.5rem;
+  text-overflow: ellipsis;
   white-space: nowrap;
 }
 
@@ -91,6 +93,27 @@ h1 span {
   box-shadow: 0 0 0 2px var(--cellar);
 }
 
+.whereabouts {
+  display: flex;
+  flex-direction: column;
+  margin: 0;
+  color: #cfdad8;
+  font-size: 0.8rem;
+  line-height: 1.2;
+  white-space: nowrap;
+}
+
+.whereabouts b {
+  color: var(--lamp);
+  font-family: var(--font-heading);
+  font-size: 1.2em;
+}
+
+.whereabouts .short {
+  color: #ff9c84;
+  font-weight: 700;
+}
+
 .tally {
   display: flex;
   gap: 1.4rem;
@@ -138,7 +161,7 @@ h1 span {
 
 .game > footer .go-on {
   flex: none;
-  max-height: 100%;
+  height: 80%;
   min-height: 0;
 }
 
@@ -340,6 +363,15 @@ dialog h2 {
     padding-inline: 0.6rem;
   }
 
+  .whereabouts {
+    flex-direction: row;
+    align-items: baseline;
+    justify-content: space-between;
+    order: 1;
+    width: 100%;
+    padding-right: 0.4rem;
+  }
+
   .tally {
     order: 1;
     justify-content: space-between;
@@ -379,9 +411,22 @@ dialog h2 {
   }
 
   h1 {
-    overflow: hidden;
     font-size: 1rem;
-    text-overflow: ellipsis;
+  }
+
+  .whereabouts {
+    flex-direction: column;
+    order: 0;
+    width: auto;
+    padding: 0;
+    font-size: 0.7rem;
+  }
+
+  /* The tally's words go over its numbers, to make way for the room's name. */
+  .whereabouts + .tally div {
+    flex-direction: column;
+    gap: 0;
+    line-height: 1.1;
   }
 
   .tally {

@@ -3,7 +3,8 @@ import ./commands
 import ./ending { Ending, GoOn }
 import ./help { Help, Legend }
 import ./new_game { NewGame }
-import ./outcome { score }
+import ./outcome { cards_to_spare, score }
+import ./rooms { rooms_in_a_house }
 import ./saves { Playthrough }
 import ./session
 import ./sound
@@ -19,6 +20,7 @@ view Page() {
   <main class="game dark" on.keydown={commands.hear(event)}>
     <header>
       <h1>"Patience " <span>"on a Wet Floor"</span></h1>
+      if session.save.kind == :house { <Whereabouts/> }
       <Tally/>
       <Toolbar/>
     </header>
@@ -49,6 +51,20 @@ view Toolbar() {
 
 view Tool(runs: commands.Action, label: Str, children: view()) {
   <button class="ghost" on.click={commands.run(runs)}>children() <span>{label}</span></button>
+}
+
+view Whereabouts() {
+  live room = session.game.room
+  live spare = cards_to_spare(session.game)
+
+  <p class="whereabouts">
+    <span><b>{@room.title}</b> ", room {@room.place} of {rooms_in_a_house}"</span>
+    if @spare >= 0 {
+      <span>"{@spare.with_noun("card", "cards")} to spare"</span>
+    } else {
+      <span class="short">"Too few cards to win"</span>
+    }
+  </p>
 }
 
 view Tally() {

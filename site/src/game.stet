@@ -88,7 +88,9 @@ pub fn Game.in_next_room(self) -> Game? {
   claim if result is some(next) { points(next) == points(self) }
 
   room = try @next_room()
-  lay_out(@number, room, @wetness, @earlier + [RoomScore { room: @room, points: room_score(self) }])
+  var earlier = copy @earlier
+  earlier.push(RoomScore { room: @room, points: room_score(self) })
+  lay_out(@number, room, @wetness, earlier)
 }
 
 // Deals every card that isn't pulp.

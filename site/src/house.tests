@@ -30,12 +30,14 @@ fn finish(save: Save) -> BrowserTab {
   tab
 }
 
+fn whereabouts(tab: BrowserTab) -> List<Text> { tab.texts(css(".whereabouts > span")) }
 fn receipt(tab: BrowserTab) -> List<Text> { tab.texts(css(".receipt div")) }
 
 test "the cellar's door opens, its summary adds up, and Go on deals the kitchen" {
   set_time_limit(120s)
   tab = open_saved(none)
   tab.store(:local, "best", "90")
+  expect whereabouts(tab) == ["Cellar, room 1 of 3", "10 cards to spare"]
   play_by_hand(tab, Game.deal(1, kind: :house), through_cellar())
   wait(2s)
   expect receipt(tab)
@@ -49,6 +51,7 @@ test "the cellar's door opens, its summary adds up, and Go on deals the kitchen"
   wait(2s)
   tab.click("Go on")
   expect tally(tab) == ["555", "0 of 5", "1", "555"] and shows(tab, go_on(first_cellar()))
+  expect whereabouts(tab) == ["Kitchen, room 2 of 3", "9 cards to spare"]
   expect notice(tab).starts_with("The kitchen's door needs five runs.")
   wait(2s)
   expect not tab.is_visible(role(:dialog)) and not tab.is_visible("Go on")
@@ -92,6 +95,7 @@ test "the hall's door wins, the summary lists each room, and Try again starts fr
   (kitchen, hall) = (room_score(game_of(first_house(1))), room_score(game_of(save)))
   total = 555 + kitchen + hall
   tab = finish(save)
+  expect whereabouts(tab)[0] == "Hall, room 3 of 3"
   expect tab.is_visible("You're out!") and not tab.is_visible("Go on")
   expect tab.has_text(role(:dialog), "after {16 + save.earlier[1].size + save.moves.size} moves")
   expect tab.texts(css(".receipt .room, .receipt .total"))
@@ -145,4 +149,33 @@ test "Go on, in a tab that slept through the kitchen, neither deals it again nor
   tab.store(:local, "game", json.encode(later), is_heard: false)
   tab.click("Go on")
   expect saved_in(tab) == later and shows(tab, game_of(later))
+}
+
+test "the page says when the eleventh card is pulped, and play goes on" {
+  whole = careless_kitchen(:too_few)
+  var played = Playthrough.of(Save { ..whole, moves: [] })
+  while played.game.cards_lost() <= 10 { played.play(whole.moves[played.save.moves.size]) }
+
+  tab = finish(played.save)
+  expect notice(tab).contains("too few are left for the hall's door")
+  expect whereabouts(tab)[1] == "Too few cards to win" and not tab.is_visible(role(:dialog))
+  make(tab, played.game, whole.moves[played.save.moves.size])
+  expect saved_in(tab).moves.size == played.save.moves.size + 1
+}
+
+test "the room's name, the toolbar and Go on fit screens of all sizes" {
+  set_time_limit(120s)
+  tab = finish(first_house(1))
+  tab.store(:local, "house_best", "2000")
+  tab.click("Close")
+  for (width, height) in [
+    (320, 568), (390, 800), (528, 320), (568, 320), (740, 360), (930, 700), (1201, 700),
+    (1280, 800),
+  ] {
+    tab.resize(width, height)
+    expect not tab.overflows_horizontally(css("main > header"))
+    for box in tab.bounding_boxes(css(".whereabouts span, .tally div, nav button, .go-on")) {
+      expect box.x + box.width <= F64(width) and box.y + box.height <= F64(height)
+    }
+  }
 }

@@ -9,6 +9,8 @@ pub table Room | runs: Int | place: Int | title: Str {
   hall         | 7         | 3          | "Hall"
 }
 
+pub const rooms_in_a_house = 3
+
 pub table room_after(room: Room) -> Room? {
   :cellar  => :kitchen
   :kitchen => :hall
