@@ -20,13 +20,15 @@ test "a higher tile is painted paler" with test_tabs {
   }
 }
 
-test "the rules open from the toolbar, and give the real scoring" with test_tabs {
+test "the rules open from the toolbar, explain the house, and give the real scoring"
+    with test_tabs {
   tab = open_game()
   tab.click("How to play")
   expect tab.has_text(
     role(:dialog),
     "A run scores 40, plus 10 for each dry card and 5 for each damp one",
   )
+  expect tab.has_text(role(:dialog), "Their doors need 3, 5 and 7 runs")
   tab.click("Back to the cards")
   expect not tab.is_visible(role(:dialog))
 }

@@ -103,8 +103,7 @@ view CopyButton() {
   action copy_result() {
     skip if running
 
-    runs = session.game.runs_rescued()
-    text = "Patience on a Wet Floor, deal {session.save.deal}: {runs} of {session.game.room.runs} runs, {score(session.game)} points."
+    text = narration.result_to_share(session.game, session.save.hints)
     @label = if await Clipboard.write(text) { "Copied" } else { "Couldn't copy" }
   }
 

@@ -64,6 +64,9 @@ test "the eighth run opens the door, and the result adds up" {
 test "a game with hints sets no best score" {
   tab = finish(advised_moves(1), hints: 2)
   expect tab.has_text(role(:dialog), "You took 2 hints") and tally(tab)[3] == "0"
+  tab.click("Copy result")
+  expect tab.copied()
+    == "Patience on a Wet Floor, deal 1: 8 of 8 runs, {tally(tab)[0]} points, 2 hints."
 }
 
 test "a lower score leaves the best alone, and isn't called the best" {

@@ -45,9 +45,13 @@ pub view Help(on.close) {
     <h2 tabindex="-1" autofocus>"How to play"</h2>
     <p>
       "You're locked in with a leak. Build " <b>"runs of six"</b>
-      " that go down by one in alternating colors, from any rank. Each is rescued as soon as it tops a pile, and "
-      <b>"eight runs open the door"</b> ". That leaves four cards to spare."
+      " that go down by one in alternating colors, from any rank. Each is rescued as soon as it tops a pile, and draws one of the door's bolts."
     </p>
+    <p>
+      <b>"A house"</b>
+      " has three rooms: the cellar, the kitchen and the hall. Their doors need 3, 5 and 7 runs, and the hall's is the way out. You have one pack for all three. Every card comes along as wet as it was, and pulp stays behind, so you have ten cards to spare in all. The house ends if you're stuck, or if a door opens and too few cards remain for the next."
+    </p>
+    <p><b>"A single room"</b> " needs eight runs. That leaves four cards to spare."</p>
     <Legend/>
     <ul>
       <li>
@@ -67,7 +71,7 @@ pub view Help(on.close) {
       </li>
       <li>
         <b>"A run scores"</b>
-        " {points_for_a_run}, plus {points_for_a_card(:dry)} for each dry card and {points_for_a_card(:damp)} for each damp one. Get out, and each dry tile adds {points_for_a_dry_tile}. {cost_of_a_hint}"
+        " {points_for_a_run}, plus {points_for_a_card(:dry)} for each dry card and {points_for_a_card(:damp)} for each damp one. Open a door, and each dry tile adds {points_for_a_dry_tile}. {cost_of_a_hint}"
       </li>
     </ul>
     <details>

@@ -100,6 +100,8 @@ test "the hall's door wins, the summary lists each room, and Try again starts fr
   expect tab.has_text(role(:dialog), "after {16 + save.earlier[1].size + save.moves.size} moves")
   expect tab.texts(css(".receipt .room, .receipt .total"))
     == ["Cellar 555", "Kitchen {kitchen}", "Hall {hall}", "Total {total}"]
+  tab.click("Copy result")
+  expect tab.copied() == "Patience on a Wet Floor, house 1: 3 of 3 doors opened, {total} points."
   tab.click("Try again")
   expect shows(tab, Game.deal(1, kind: :house)) and tally(tab) == ["0", "0 of 3", "0", "{total}"]
 }

@@ -2,8 +2,10 @@
 import ./card { Card, Wetness, pack_size }
 import ./floor { Tile, tile_name, tiles_forecast }
 import ./game { Game, Move, Refusal }
-import ./outcome { cards_left, cards_to_spare, outcome, run_scores, runs_possible }
-import ./rooms { Room, room_after }
+import ./outcome {
+  cards_left, cards_to_spare, doors_opened, score, outcome, run_scores, runs_possible,
+}
+import ./rooms { Room, room_after, rooms_in_a_house }
 import ./rulebook { is_won, leads_on, cards_in_play, is_stuck, has_runs_for_door }
 import ./spots { Spot }
 import ./tableau { new_pack, run_length }
@@ -166,6 +168,17 @@ fn next_door(game: Game) -> Text {
   next = room_after(game.room) else panic("This door is the way out.")
   needed = next.runs * run_length
   "You're through the {game.room.name} with {pack_size - game.cards_lost()} cards. The {next.name}'s door needs {next.runs} runs, which take {needed}."
+}
+
+pub fn result_to_share(game: Game, hints: Size) -> Text {
+  reached = if game.room == :single {
+    "deal {game.number}: {game.runs_rescued()} of {game.room.runs} runs"
+  } else {
+    "house {game.number}: {doors_opened(game)} of {rooms_in_a_house} doors opened"
+  }
+
+  help = if hints > 0 { ", {hints.with_noun("hint", "hints")}" } else { "" }
+  "Patience on a Wet Floor, {reached}, {score(game)} points{help}."
 }
 
 pub fn describe(game: Game, spot: Spot) -> Text {

@@ -1,4 +1,4 @@
-import ./game { cleared, pass, staged }
+import ./game { cleared, first_cellar, go_on, pass, staged }
 
 // The news of each of the first six moves, while a pile on B1 is left to the water.
 fn news_of_losing(pile: Str) -> List<Text> {
@@ -52,4 +52,11 @@ test "a door with too few cards behind it ends the house, and nothing says stuck
     headline: "Too few cards",
     explanation: "You're through the cellar with 29 cards. The kitchen's door needs 5 runs, which take 30.",
   }
+}
+
+test "a house's result has its number, the doors that were opened, the total and any hints" {
+  expect result_to_share(go_on(first_cellar()), 1)
+    == "Patience on a Wet Floor, house 1: 1 of 3 doors opened, 555 points, 1 hint."
+  expect result_to_share(cleared(:cellar, 23, number: 77), 0)
+    == "Patience on a Wet Floor, house 77: 1 of 3 doors opened, 595 points."
 }
