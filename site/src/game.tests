@@ -28,6 +28,18 @@ pub fn cleared(room: Room, pulped: Int, number: Int = 1) -> Game {
   Game { number, room, floor: Floor([1; tile_count], 0), tableau, wetness }
 }
 
+// Only E4 isn't flooded, and it has two moves to go. Every card but its pile and the hand is pulp.
+pub fn cornered(pile: Str, hand: Str, room: Room) -> Game {
+  var floor = Floor([1; tile_count], 0), wetness = [Wetness.pulp; pack_size]
+  for _ in 0..18 * 3 + 1 { floor.spread() }
+  chosen = cards(pile) + cards(hand)
+  for card in chosen { wetness[card] = :dry }
+  var tableau = Tableau(chosen.reversed(), left_behind: new_pack.filter(it => not chosen.has(it)))
+  for _ in cards(pile) { tableau.deal_to(19) }
+  tableau.fill_hand()
+  Game { number: 1, room, floor, tableau, wetness }
+}
+
 // The cellar of house 1 as its door opens.
 pub fn first_cellar() -> Game {
   var game = Game.deal(1, kind: :house)

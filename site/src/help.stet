@@ -56,7 +56,7 @@ pub view Help(on.close) {
     <ul>
       <li>
         <b>"Lift"</b>
-        " any card, with those on top of it, by dragging or clicking. A run can go on a card that it fits. Anything can go on a bare tile that isn't flooded."
+        " any card, with those on top of it, by dragging or clicking. A run can go on a card that it fits. Anything can go on a bare tile that isn't flooded. A tile says “Dead end” if laying there would leave you with no move or draw."
       </li>
       <li>
         <b>"Draw"</b> " to fill your hand to four. That's one move, however many cards you take."

@@ -2,18 +2,29 @@
 import ./card { Card }
 import ./floor { Tile, tile_count }
 import ./game { Game }
-import ./outcome { run_scores }
-import ./rulebook { is_legal }
+import ./outcome { outcome, run_scores }
+import ./rulebook { is_legal, is_stuck }
 import ./tableau { run_length }
 
-// What becomes of the tile's pile. One move can rescue its top and pulp the rest.
-pub data Consequence { points: Int = 0, pulped: Int = 0, was_bare: Bool = false }
+// What becomes of the tile's pile. One move can rescue its top and pulp the rest. A dead end is a
+// lay that leaves the player stuck.
+pub data Consequence {
+  points: Int = 0,
+  pulped: Int = 0,
+  was_bare: Bool = false,
+  is_dead_end: Bool = false,
+}
+
 pub data Prospect { tile: Tile, consequence: Consequence }
 
 // There's one for each tile that will take the card.
 pub fn prospects(game: Game, card: Card) -> List<Prospect> {
   claim every tile: Tile {
     result.any(it => it.tile == tile) == is_legal(game, :lay(card, tile))
+  }
+
+  claim every it in result {
+    game.after(:lay(card, it.tile)) is some(after) and it.consequence.is_dead_end == is_stuck(after)
   }
 
   var all = List<Prospect>()
@@ -40,13 +51,17 @@ fn consequence(before: Game, after: Game, card: Card, tile: Tile) -> Consequence
     points,
     pulped: after.tableau.pulp[tile].size - before.tableau.pulp[tile].size,
     was_bare: before.pile(tile).is_empty(),
+    is_dead_end: outcome(after) == :stuck,
   }
 }
 
-// It has a line for the rescue and a line for the pulp.
+// It has a line for the rescue, a line for the pulp, and a line for a dead end.
 pub fn Consequence.caption(self) -> Text? {
+  claim (result is some(text) and text.contains("Dead end")) == @is_dead_end
+
   var lines = List<Text>()
   if @points > 0 { lines.push("Run +{@points}") }
   if @pulped > 0 { lines.push("Pulps {@pulped}") }
+  if @is_dead_end { lines.push("Dead end") }
   if lines.is_empty() { none } else { lines.join("\n") }
 }

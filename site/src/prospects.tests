@@ -1,9 +1,13 @@
 import random
 import test_tabs { BrowserTab, wait }
 import ./floor { tile_name, tiles }
-import ./game { pass, staged }
-import ./playing { click, in_hand, layout_of, open_game, scene }
-import ./staging { named }
+import ./game { cornered, pass, staged }
+import ./playing {
+  click, corner_of, in_hand, layout_of, make, notice, open_game, open_saved, scene,
+}
+import ./rooms { Room }
+import ./saves { Playthrough }
+import ./staging { named, through_cellar }
 
 test "each tile that takes a card says what would come of it" {
   var game = staged(["", "2c 2s", "Kd", "9c 8h 7s 6d 5c", "5s"], hand: "2d 4h")
@@ -43,7 +47,13 @@ fn what_comes_of(tile: Tile, game: Game, card: Card) -> Text {
   rescued = pile.filter(it => after.tableau.line.has(it))
   points = rescued.size / 6 * 100 - 5 * rescued.sum(it => Int(after.wetness[it]))
   pulped = pile.count(it => after.wetness[it] == :pulp)
-  "{if points > 0 { "Run +{points}" } else { "" }}\n{if pulped > 0 { "Pulps {pulped}" } else { "" }}".trim()
+  lines = [
+    (points > 0, "Run +{points}"),
+    (pulped > 0, "Pulps {pulped}"),
+    (after.legal_moves().is_empty() and not after.is_door_open(), "Dead end"),
+  ]
+
+  lines.filter(it => it.0).map(it => it.1).join("\n")
 }
 
 test "every caption in a game tells all that comes of its pile" (number: u16) {
@@ -67,6 +77,56 @@ test "a tile counts both its runs, when the water completes the one beneath" {
   var game = staged(["", "9c 8c 7c 6c 5c 4c Kd Qs Jh 10s 9h"], hand: "2d 8s")
   pass(edit game, 2)
   expect caption_on(1, game, named("8s")) == "Run +170"
+}
+
+test "a lay that would leave the player stuck says Dead end, and is still allowed" {
+  room = each(Room.single, Room.kitchen)
+  var game = cornered("Qd 3c 9s", "8h Kc Ks", room)
+  expect game.floor.forecast(3).map(it => (tile_name(it.tile), it.moves)) == [("E4", 2)]
+  expect caption_on(19, game, named("8h")) == "Dead end"
+  game.play(:lay(named("8h"), 19))
+  expect outcome(game) == :stuck
+  expect caption_on(19, cornered("Qd 3c 9s", "8h 7c Ks", room), named("8h")) == ""
+}
+
+test "a lay that opens a door is no dead end, though no move follows it" {
+  moves = through_cellar()
+  var game = Game.deal(1, kind: :house)
+  for move in moves[..15] { game.play(move) }
+  expect caption_on(1, game, named("3c")).starts_with("Run +")
+  expect prospects(game, named("3c")).all(it => not it.consequence.is_dead_end)
+}
+
+// A careless game of house 1, up to a lay that pulps nothing on its tile but is a dead end.
+fn before_a_dead_end() -> (Playthrough, Card, Tile) {
+  for seed in 0..200 {
+    var played = Playthrough(:house, 1), rng = random.new(seed)
+    while rng.choice(played.game.legal_moves()) is some(move) {
+      if move is :lay(card, tile) and what_comes_of(tile, played.game, card) == "Dead end" {
+        return (played, card, tile)
+      }
+
+      played.play(move)
+    }
+  }
+
+  panic("No game ended that way.")
+}
+
+test "a dead end's label is on the canvas, in the warning's color" with test_tabs {
+  (played, card, tile) = before_a_dead_end()
+  game = played.game
+  tab = open_saved(played.save)
+  wait(400ms)
+  expect tab.is_visible("Out of cards")
+  tab.click("Close")
+  click(tab, corner_of(tab, game, card))
+  wait(400ms)
+  foot = layout_of(tab).tile(tile).at(0.5, 1.0)
+  label = tab.color_at(scene, foot.x, foot.y - 4.0)
+  expect (label.r, label.g, label.b) == (255, 130, 100)
+  make(tab, game, :lay(card, tile))
+  expect notice(tab).ends_with("You're stuck, with no move or draw left.")
 }
 
 fn tiles_lit(tab: BrowserTab) -> List<Text> {

@@ -9,7 +9,7 @@ import ./shapes { Pen, fill_box, outline_box, write }
 
 // A loss outranks a rescue, since it's the one to be warned of.
 fn tint(consequence: Consequence) -> Str {
-  if consequence.pulped > 0 { return "255 130 100" }
+  if consequence.pulped > 0 or consequence.is_dead_end { return "255 130 100" }
   if consequence.points > 0 { return "255 210 90" }
   if consequence.was_bare { "255 244 214" } else { "150 240 140" }
 }
