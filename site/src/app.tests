@@ -1,15 +1,23 @@
-import test_tabs { css, role }
+import json
+import test_tabs { css, role, wait }
 import ./advisor { advised_moves }
 import ./floor { tiles }
-import ./game { Game }
 import ./layout { Layout }
-import ./playing { open_game, open_game_after }
+import ./playing { layout_of, open_game, open_game_after, open_saved }
+import ./saves { Save, first_house }
 
-test "a higher tile is painted paler" with test_tabs {
-  tab = open_game()
+// A single room, and then the three rooms of a house as each is entered.
+fn each_room() -> List<Save> {
+  whole = first_house(2)
+  [Save {}] + List.filled_by(3, left => Save { kind: :house, earlier: whole.earlier[..left] })
+}
+
+test "a higher tile is painted paler, in every room" with test_tabs {
+  save = each_room()[each(0..4)]
+  tab = open_saved(save)
   stage = tab.bounding_box(css("#room"))
   layout = Layout(stage.width, stage.height)
-  heights = Game.deal(1).floor.heights
+  heights = save.replay()?.floor.heights else panic("The save breaks the rules.")
   reds = tiles.map(tile => {
     center = layout.tile(tile).center()
     tab.color_at(css("#room"), center.x, center.y).r
@@ -17,6 +25,28 @@ test "a higher tile is painted paler" with test_tabs {
 
   for a in tiles {
     for b in tiles { expect heights[a] < heights[b] + 2 or reds[a] > reds[b] }
+  }
+}
+
+test "each room is painted in its own way, even if its floor has the last one's heights"
+    with test_tabs {
+  tab = open_game()
+  var looks = List<List<Int>>()
+  for save in each_room() {
+    tab.store(:local, "game", json.encode(save))
+    wait(400ms)
+    leak = save.replay()?.floor.leak() else panic("The save breaks the rules.")
+    layout = layout_of(tab)
+    looks.push([layout.wall.at(0.03, 0.4), layout.tile(leak).center()].map(at => {
+      color = tab.color_at(css("#room"), at.x, at.y)
+      Int(color.r) - color.g
+    }))
+  }
+
+  for later in 1..4 {
+    for earlier in 0..later {
+      expect [0, 1].any(i => (looks[later][i] - looks[earlier][i]).abs() >= 10)
+    }
   }
 }
 

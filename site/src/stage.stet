@@ -65,11 +65,13 @@ fn measure(stage: HTMLElement) {
   @pixel_ratio = window.device_pixel_ratio
 }
 
+live backdrop = (@layout, @pixel_ratio, session.game.room, session.game.floor.heights)
+
 fn keep_room_painted(canvas: HTMLCanvasElement) {
   loop {
-    painted = (@layout, @pixel_ratio, session.game.floor.heights)
-    room.paint(fresh_pen(canvas) else return, @layout, session.game.floor)
-    await until (@layout, @pixel_ratio, session.game.floor.heights) != painted
+    painted = copy @backdrop
+    room.paint(fresh_pen(canvas) else return, @layout, session.game.room, session.game.floor)
+    await until @backdrop != painted
   }
 }
 

@@ -3,34 +3,41 @@ import browser
 import ../floor { Floor, Tile, column_of, highest, row_of, tile_at, tile_name, tiles }
 import ../geometry { Area, Point, mix }
 import ../layout { Layout }
+import ../rooms { Room }
+import ./decor { Flooring }
 import ./shapes {
   Pen, draw_line, fill_box, fill_disc, glow, outline_box, scatter, shade_box, write,
 }
 
-pub fn paint(pen: Pen, layout: Layout, floor: Floor) {
+pub fn paint(pen: Pen, layout: Layout, room: Room, floor: Floor) {
   fill_box(pen, layout.floor, "#1b1512")
-  for tile in tiles { paint_tile(pen, layout, floor, tile) }
+  for tile in tiles { paint_tile(pen, layout, room, floor, tile) }
   glow(pen, layout.floor.center(), layout.floor.width * 0.6, "255 214 150", 0.1)
   paint_bench(pen, layout)
-  paint_wall(pen, layout)
+  decor.paint_wall(pen, layout, room)
   paint_pipe(pen, layout, floor.leak())
   paint_line(pen, layout)
 }
 
 // A higher tile is paler and thicker, and shades the lower ones beside it.
-fn paint_tile(pen: Pen, layout: Layout, floor: Floor, tile: Tile) {
+fn paint_tile(pen: Pen, layout: Layout, room: Room, floor: Floor, tile: Tile) {
   unit = layout.unit()
   height = floor.heights[tile]
   share = F64(height) / F64(highest)
-  hue = mix(12.0, 30.0, share)
+  Flooring { low_hue, high_hue, saturation } = decor.flooring(room)
+  hue = mix(low_hue, high_hue, share)
   lightness = mix(17.0, 54.0, share)
   slab = layout.tile(tile).inset(1.5 * unit)
   top = Area { ..slab, height: slab.height - mix(1.0, 12.0, share) * unit }
 
-  fill_box(pen, slab, "hsl({hue} 32% {lightness * 0.52}%)", radius: 7.0 * unit)
-  shades = ["hsl({hue} 34% {lightness + 2.0}%)", "hsl({hue} 36% {lightness - 2.0}%)"]
+  fill_box(pen, slab, "hsl({hue} {saturation - 2.0}% {lightness * 0.52}%)", radius: 7.0 * unit)
+  shades = [
+    "hsl({hue} {saturation}% {lightness + 2.0}%)",
+    "hsl({hue} {saturation + 2.0}% {lightness - 2.0}%)",
+  ]
   shade_box(pen, top, [shades[0], shades[1]], radius: 7.0 * unit)
   outline_box(pen, top.inset(unit), "rgb(255 230 190 / 0.1)", unit, radius: 6.0 * unit)
+  decor.paint_pattern(pen, room, top, tile % 2 == 0, unit)
   paint_wear(pen, top, tile, unit)
   paint_shadows(pen, top, floor, tile, unit)
   paint_label(pen, layout, top, tile, height)
@@ -102,22 +109,6 @@ fn paint_bench(pen: Pen, layout: Layout) {
       draw_line(pen, ends, "rgb(0 0 0 / 0.13)", 1.0)
     }
   }
-}
-
-fn paint_wall(pen: Pen, layout: Layout) {
-  fill_box(pen, layout.wall, "#0f1b1c")
-  height = layout.wall.height / 5.0
-  width = height * 2.6
-  for course in 0..5 {
-    for i in 0..(layout.width / width).to_int_clamped(0, 200) + 2 {
-      x = (F64(i) - F64(course % 2) / 2.0) * width
-      brick = Area { x, y: F64(course) * height, width, height }
-      lightness = mix(14.0, 19.0, scatter(course, i))
-      fill_box(pen, brick.inset(1.0), "hsl(178 24% {lightness}%)", radius: 2.0)
-    }
-  }
-
-  shade_box(pen, layout.wall, ["rgb(0 0 0 / 0.4)", "rgb(0 0 0 / 0)", "rgb(0 0 0 / 0.25)"])
 }
 
 fn paint_pipe(pen: Pen, layout: Layout, leak: Tile) {
