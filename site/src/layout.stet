@@ -1,7 +1,7 @@
 // Where everything goes on a canvas of any size. The wall is along the top, and the bench with the
 // deck and the hand is beside the floor on a wide canvas, or below it on a tall one.
 import ./floor { Tile, column_of, columns, row_of, rows }
-import ./geometry { Area, Point }
+import ./geometry { Area, Point, mix }
 
 // A card's height over its width.
 pub const card_shape = 1.4
@@ -67,7 +67,11 @@ pub fn Layout.along_line(self, share: F64) -> Point {
   Point { x: length * share, y: @wall.height * (0.08 + 0.4 * share * (1.0 - share)) }
 }
 
-pub fn Layout.peg(self, run: Int) -> Point { @along_line((F64(run) + 0.5) / F64(most_runs)) }
+// The pegs start a little way in, since a run fans out to both sides of its own.
+pub fn Layout.peg(self, run: Int) -> Point {
+  start = 0.01 + 10.0 / @along_line(1.0).x
+  @along_line(mix(start, 1.0, (F64(run) + 0.5) / F64(most_runs)))
+}
 
 // Piles fan out along whichever way a tile has more room.
 pub fn Layout.fans_across(self) -> Bool { @tile(0).width > @tile(0).height * 0.85 }

@@ -34,3 +34,25 @@ fn expect_cards_in_bounds(number: u16, moves: u8, width: Width, height: Height) 
     expect bounds.contains(pose.area.at(0.0, 0.0)) and bounds.contains(pose.area.at(1.0, 1.0))
   }
 }
+
+// How near the first rescued run comes to the canvas's left edge, with its cards' tilt.
+fn gap_at_left(width: Int, height: Int) -> F64 {
+  var gap = F64(width)
+  for index in 0..run_length {
+    Pose { area, angle, .. } = hanging(0, index, Layout(F64(width), F64(height)))
+    reach = (area.width * angle.cos() + area.height * angle.sin().abs()) / 2.0
+    gap = min(gap, area.center().x - reach)
+  }
+
+  gap
+}
+
+test "the first rescued run is clear of a phone's left edge, upright or sideways" {
+  for (width, height) in [(320, 430), (360, 600), (390, 660), (430, 800), (568, 250), (844, 320)] {
+    expect gap_at_left(width, height) >= 8.0
+  }
+}
+
+test "it's clear of the edge on a canvas of any size" (width: Width, height: Height) {
+  expect gap_at_left(width, height) >= 8.0
+}

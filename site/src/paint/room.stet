@@ -28,7 +28,7 @@ fn paint_tile(pen: Pen, layout: Layout, room: Room, floor: Floor, tile: Tile) {
   hue = mix(low_hue, high_hue, share)
   lightness = mix(17.0, 54.0, share)
   slab = layout.tile(tile).inset(1.5 * unit)
-  top = Area { ..slab, height: slab.height - mix(1.0, 12.0, share) * unit }
+  top = top_of(layout, floor, tile)
 
   fill_box(pen, slab, "hsl({hue} {saturation - 2.0}% {lightness * 0.52}%)", radius: 7.0 * unit)
   shades = [
@@ -40,19 +40,29 @@ fn paint_tile(pen: Pen, layout: Layout, room: Room, floor: Floor, tile: Tile) {
   decor.paint_pattern(pen, room, top, tile % 2 == 0, unit)
   paint_wear(pen, top, tile, unit)
   paint_shadows(pen, top, floor, tile, unit)
-  paint_label(pen, layout, top, tile, height)
+  ink = if height > 6 { "#33200f" } else { "#f0dcc0" }
+  for (text, center) in labels(layout, floor, tile) {
+    write(pen, text, center, label_size(layout), ink)
+  }
 }
 
-// The label goes in whichever margin the cards leave free.
-fn paint_label(pen: Pen, layout: Layout, top: Area, tile: Tile, height: Int) {
-  size = max(12.0 * layout.unit(), 8.5)
-  ink = if height > 6 { "#33200f" } else { "#f0dcc0" }
+// A tile's upper face. A higher tile is thicker, so more of its edge shows below that.
+fn top_of(layout: Layout, floor: Floor, tile: Tile) -> Area {
+  slab = layout.tile(tile).inset(1.5 * layout.unit())
+  thickness = mix(1.0, 12.0, F64(floor.heights[tile]) / F64(highest)) * layout.unit()
+  Area { ..slab, height: slab.height - thickness }
+}
+
+pub fn label_size(layout: Layout) -> F64 { max(12.0 * layout.unit(), 8.5) }
+
+// A tile's name and height, and their centers. They go in whichever margin the cards leave free.
+pub fn labels(layout: Layout, floor: Floor, tile: Tile) -> List<(Text, Point)> {
+  (top, size, height) = (top_of(layout, floor, tile), label_size(layout), floor.heights[tile])
   corner = Point { x: top.x + size, y: top.bottom() - size * 0.75 }
   if layout.fans_across() {
-    write(pen, "{tile_name(tile)} ▴{height}", corner + Point { x: size * 1.3 }, size, ink)
+    [("{tile_name(tile)} ▴{height}", corner + Point { x: size * 1.3 })]
   } else {
-    write(pen, tile_name(tile), Point { ..corner, y: top.y + size }, size, ink)
-    write(pen, "▴{height}", corner, size, ink)
+    [(tile_name(tile), Point { ..corner, y: top.y + size }), ("▴{height}", corner)]
   }
 }
 

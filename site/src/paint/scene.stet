@@ -33,6 +33,7 @@ pub fn Scene.paint(self, pen: Pen, motion: Motion, time: F64) {
     if effect.flourish is :ink(is_red) { paint_ink(pen, effect, is_red, @layout) }
   }
 
+  water.paint_labels(pen, @layout, @game.floor)
   water.paint_drip(pen, @layout, @game.floor, time)
   fittings.paint_door(pen, @layout, @game, motion.door)
   fittings.paint_bench(pen, @layout, @game)

@@ -2,8 +2,12 @@
 import test_tabs { BrowserTab, TestColor, wait }
 import ../advisor { advised_moves }
 import ../floor { tile_name, tiles }
-import ../playing { drag, in_hand, layout_of, middle, open_game, open_game_after, scene, tally }
+import ../playing {
+  drag, in_hand, layout_of, middle, open_game, open_game_after, open_saved, scene, tally,
+}
+import ../saves { Save, first_house }
 import ../staging { tile_named }
+import ./room { labels }
 
 with test_tabs
 
@@ -78,4 +82,27 @@ test "each rescued run fills a peg and draws a bolt" {
     mid_door = color(tab, layout.door().at(0.4, 0.046 + 0.954 * F64(i + 1) / 9.0))
     expect (mid_door.r > 180) == (i < runs)
   }
+}
+
+// Counts the bolts that stick out past the door's edge.
+fn shut_bolts(tab: BrowserTab) -> Int {
+  door = layout_of(tab).door()
+  is_steel = List.filled_by(40, i => color(tab, door.at(0.97, F64(i) / 40.0)).b > 80)
+  List.filled_by(39, i => is_steel[i + 1] and not is_steel[i]).count(it => it)
+}
+
+test "the doors of a house have three, five and seven bolts" {
+  set_time_limit(120s)
+  left = each(0..3)
+  tab = open_saved(Save { kind: :house, earlier: first_house(2).earlier[..left] })
+  expect shut_bolts(tab) == [3, 5, 7][left]
+}
+
+test "a flooded tile's label is written over the water, in white with a dark edge" {
+  set_time_limit(120s)
+  tab = open_game()
+  (_, center) = labels(layout_of(tab), Game.deal(1).floor, tile_named("D1"))[0]
+  across = List.filled_by(36, i => color(tab, center + Point { x: F64(i) - 18.0 }))
+  expect across.any(it => it.a == 255 and it.r > 220)
+  expect across.any(it => it.a == 255 and it.b < 70)
 }

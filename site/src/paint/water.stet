@@ -6,7 +6,8 @@ import ../geometry { Area, Point, mix }
 import ../layout { Layout }
 import ../puddle { pools }
 import ./cards { drop_shape, fill_shape }
-import ./shapes { Pen, scatter, stroke }
+import ./room { label_size, labels }
+import ./shapes { Pen, scatter, set_font, stroke }
 
 const seconds_between_drips = 1.7
 
@@ -36,6 +37,24 @@ pub fn paint(pen: Pen, layout: Layout, floor: Floor, water: F64, time: F64) {
   pen.fill_style = "rgb(0 0 0 / 0.66)"
   pen.fill_rect(layout.floor.x, layout.floor.y, layout.floor.width, layout.floor.height)
   pen.restore()
+}
+
+// The water dims the labels beneath it, so those of the tiles that it has reached go on top too.
+pub fn paint_labels(pen: Pen, layout: Layout, floor: Floor) {
+  size = label_size(layout)
+  set_font(pen, size)
+  pen.line_width = size * 0.3
+  pen.line_join = :round
+  pen.stroke_style = "#06222c"
+  pen.fill_style = "#f2fbff"
+  var reached = floor.puddle
+  if floor.creep > 0 and floor.next_tile() is some(next) { reached.push(next) }
+  for tile in reached {
+    for (text, center) in labels(layout, floor, tile) {
+      pen.stroke_text(text, center.x, center.y)
+      pen.fill_text(text, center.x, center.y)
+    }
+  }
 }
 
 // Goes clockwise round a rounded box, in short steps that `lap` can push about.
