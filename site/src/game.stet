@@ -42,6 +42,9 @@ pub type Game {
   pub readonly tableau: Tableau,
   pub readonly wetness: [Wetness; pack_size] = [:dry; pack_size],
 }
+  // Each card that isn't pulp is in the deck or the hand, on the floor or on the line, just once.
+  // No pulp is in any of those places.
+  claim every card in 0..pack_size { copies_of(card, @tableau) == Int(@wetness[card] != :pulp) }
   // Nothing hangs on the line but true runs, and they stay that way.
   claim every i in 1..@tableau.line.size {
     i % run_length == 0 or follows(@wetness, @tableau.line[i], @tableau.line[i - 1])
@@ -81,6 +84,10 @@ pub fn Game.in_next_room(self) -> Game? {
   }
 
   claim if result is some(next) {
+    every card: Card { copies_of(card, next.tableau) == copies_of(card, @tableau) }
+  }
+
+  claim if result is some(next) {
     next.floor.puddle.size == 1 and next.floor.creep == 0 and next.tableau.line.is_empty()
   }
 
@@ -100,6 +107,10 @@ fn lay_out(
   wetness: [Wetness; pack_size],
   take earlier: List<RoomScore>,
 ) -> Game {
+  claim result.number == number and result.earlier == old earlier and result.room == room
+  claim result.wetness == wetness and result.tableau.line.is_empty()
+  claim result.floor.puddle.size == 1 and result.floor.creep == 0
+
   var rng = random.stream(number, room.place - 1)
   floor = Floor.uneven(edit rng)
   var deck = new_pack.filter(card => wetness[card] != :pulp)
@@ -292,8 +303,7 @@ pub fn Game.play(edit self, move: Move) {
   proof @tableau.is_in_one_place()
   prove every card in old @tableau.deck { @tableau.deck.has(card) or @tableau.hand.has(card) }
   prove every card in old @tableau.line { @tableau.line.has(card) }
-  @soak()
-  @clear_pulp()
+  @wet_to(@wetness_after_soaking())
   @rescue_runs()
   proof points_follow_the_line(old self, self)
 }
@@ -380,17 +390,16 @@ pub fn Game.is_doomed(self, card: Card) -> Bool {
   @wetness[card] == :soaked and (@floor.is_flooded(tile) or goes_under)
 }
 
-fn Game.soak(edit self) {
+fn Game.wetness_after_soaking(self) -> [Wetness; pack_size] {
   claim every card: Card {
-    @wetness[card]
-      == if @lies_in_water(card) { wetter(old @wetness[card]) } else { old @wetness[card] }
+    result[card] == if @lies_in_water(card) { wetter(@wetness[card]) } else { @wetness[card] }
   }
 
-  claim every card in @tableau.deck { @wetness[card] == old @wetness[card] }
-  claim every card in @tableau.hand { @wetness[card] == old @wetness[card] }
-  claim every card in @tableau.line { @wetness[card] == old @wetness[card] }
+  claim every card in @tableau.deck { result[card] == @wetness[card] }
+  claim every card in @tableau.hand { result[card] == @wetness[card] }
+  claim every card in @tableau.line { result[card] == @wetness[card] }
   claim every tile: Tile {
-    @floor.is_flooded(tile) or every card in @pile(tile) { @wetness[card] == old @wetness[card] }
+    @floor.is_flooded(tile) or every card in @pile(tile) { result[card] == @wetness[card] }
   }
 
   proof @tableau.is_in_one_place()
@@ -399,20 +408,26 @@ fn Game.soak(edit self) {
     if @lies_in_water(card) { after[card] = wetter(@wetness[card]) }
   }
 
-  prove every card in @tableau.line { after[card] == @wetness[card] }
-
-  @wetness = after
+  after
 }
 
-fn Game.clear_pulp(edit self) {
+// The cards take on their new wetness, and those that it makes pulp drop out of their piles.
+fn Game.wet_to(edit self, wetness: [Wetness; pack_size]) {
+  proved require every card: Card {
+    wetness[card] == @wetness[card] or any pile in @tableau.piles { pile.has(card) }
+  }
+
+  claim @wetness == wetness
   claim places_in(@tableau) == places_in(old @tableau).after_pulp_drops(@wetness)
   claim @tableau.hand == old @tableau.hand
   claim every tile: Tile {
     every card in @pile(tile) { (old self).pile(tile).has(card) and @wetness[card] != :pulp }
   }
 
+  proof @tableau.is_in_one_place()
+  prove every card in @tableau.line { wetness[card] == @wetness[card] }
   spec before = @tableau
-  spec goal = places_in(@tableau).after_pulp_drops(@wetness)
+  spec goal = places_in(@tableau).after_pulp_drops(wetness)
   for tile in 0..tile_count {
     invariant every done in 0..tile {
       @tableau.piles[done] == goal.piles[done] and @tableau.pulp[done] == goal.pulp[done]
@@ -422,6 +437,26 @@ fn Game.clear_pulp(edit self) {
       @tableau.piles[later] == before.piles[later] and @tableau.pulp[later] == before.pulp[later]
     }
 
-    @tableau.dissolve(tile, @wetness)
+    @tableau.dissolve(tile, wetness)
   }
+
+  prove every card: Card {
+    every tile: Tile {
+      @tableau.piles[tile].count_of(card)
+        == if wetness[card] == :pulp { 0 } else { before.piles[tile].count_of(card) }
+    }
+  }
+
+  prove every card: Card {
+    @tableau.piles.sum(pile => pile.count_of(card))
+      == if wetness[card] == :pulp { 0 } else { before.piles.sum(pile => pile.count_of(card)) }
+  }
+
+  prove @tableau.deck == before.deck and @tableau.line == before.line
+  prove every card: Card {
+    wetness[card] != :pulp
+      or not (before.deck.has(card) or before.hand.has(card) or before.line.has(card))
+  }
+
+  @wetness = wetness
 }

@@ -139,6 +139,8 @@ pub data Summary { headline: Text, explanation: Text }
 pub fn summary(game: Game, moves: Size) -> Summary? {
   claim (result?.headline == "You're out!") == is_won(game)
   claim (result?.headline == "The door is open") == leads_on(game)
+  claim (result?.headline == "Too few cards")
+    == (has_runs_for_door(game) and not is_won(game) and not leads_on(game))
   claim (result?.headline == "Stuck") == is_stuck(game)
   claim (result is none)
     == (not has_runs_for_door(game) and not is_stuck(game) and cards_in_play(game) >= 6)
