@@ -79,7 +79,7 @@ test "the page fits screens of all sizes, with large numbers in its tally" with 
 
 test "random clicks and keys never break the page" with test_tabs {
   set_time_limit(120s)
-  tab = open_game()
+  tab = open_saved([Save {}, first_house(0)][each(0..2)])
   tab.run_random_steps(40)
   expect tab.count(css("#scene")) == 1
 }

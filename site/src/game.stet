@@ -6,7 +6,7 @@ import ./floor { Floor, Tile, moves_per_tile, tile_count, tiles }
 import ./outcome { room_score }
 import ./rooms { Kind, Room, room_after }
 import ./rulebook {
-  copies_of, leads_on, follows, is_legal, is_topped_by_run, is_true_of, may_lay, places_in, points,
+  copies_of, follows, is_legal, is_topped_by_run, is_true_of, leads_on, may_lay, places_in, points,
   points_follow_the_line, runs_from, without_runs,
 }
 import ./tableau { Tableau, hand_size, new_pack, run_length }
@@ -111,12 +111,13 @@ fn lay_out(
   claim result.wetness == wetness and result.tableau.line.is_empty()
   claim result.floor.puddle.size == 1 and result.floor.creep == 0
 
+  // Each room has its own stream of random numbers, and a single room shares the cellar's.
   var rng = random.stream(number, room.place - 1)
   floor = Floor.uneven(edit rng)
   var deck = new_pack.filter(card => wetness[card] != :pulp)
   rng.shuffle(edit deck)
 
-  // A short pack shortens the deck first, and then the piles.
+  // A short pack shortens the deck first, and then the last piles to be dealt, by a card each.
   for_piles = min(deck.size - hand_size, piles_dealt * cards_in_a_dealt_pile)
   var tableau = Tableau(deck, left_behind: new_pack.filter(card => wetness[card] == :pulp))
   for order, tile in rng.sample(tiles.filter(tile => tile != floor.leak()), piles_dealt) {
