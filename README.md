@@ -45,7 +45,8 @@ It's written in Stet, whose pages are experimental. It has only been tried in Ch
 ### The house
 
 - It has **three rooms**: the cellar, the kitchen and the hall. Their doors need 3, 5 and 7 runs, so
-  ten cards can be spared in all. You're told when the eleventh is pulped, and can play on.
+  ten cards can be spared in all. You're told when the eleventh is pulped, and can play on. From then
+  on, the page shows "Too few cards to win" in place of the cards to spare.
 - The cellar of house N is deal N. The other two rooms have their own floors and shuffles. The same
   number and moves always give the same house.
 - **"Go on"** deals the next room, with a one-tile puddle and an empty line. It isn't a move. It's in
@@ -57,7 +58,8 @@ It's written in Stet, whose pages are experimental. It has only been tried in Ch
 - **You win** at the hall's door. The house also ends when you're stuck, or when a door opens and too
   few cards remain for the next: 30 for the kitchen, or 42 for the hall. That isn't called stuck.
 - "Try again" starts from the cellar, with a dry pack. No later room can be restarted alone.
-- Score and Pulped cover the whole house. Runs and the bolts follow this room's door.
+- Score and Pulped cover the whole house. Runs and the bolts follow this room's door, so Runs can
+  read "4 of 3".
 
 ### Hints, best scores and saves
 
@@ -83,33 +85,44 @@ position and every move:
 - **Moves.** A move is made just when the rules allow it, and one that's refused changes nothing.
   Its cards end up on the tile or in the hand, in order. Two cards fit just as the rules say. The
   kind of refusal that's given is true of the move, though its wording is only tested.
-- **Wetting.** A deal starts dry. Each card that's in the water after the move's rescues gets one
+- **Wetting.** A new game starts dry. Each card that's in the water after the move's rescues gets one
   stage wetter, and no other card changes. So none recovers or skips a stage, and none is harmed in
   the hand, in the deck, on a dry tile or once it's rescued.
 - **Pulp and runs.** All pulp drops out of its pile, and nothing else does. Every run of six that
   tops a pile is rescued, both before the water's turn and after it, and nothing else is. No card
-  comes back from either, and each of the 52 is in exactly one place.
+  comes back from the pulp, or from the line while its room lasts. Each of the 52 is in exactly one
+  place.
+- **The pack.** In every room, each card that isn't pulp is in the deck or the hand, on the floor or
+  on the line, just once, and no pulp is. The pack that enters a room is just the one that left the
+  last, exactly as wet. Neither a move nor going on makes a card drier.
+- **Doors.** A door is open just when it has its 8, 3, 5 or 7 runs. You can go on just when the
+  cellar's is open with at most 22 cards pulped, or the kitchen's with at most 10. That leads to the
+  next room in order, with a one-tile puddle and an empty line. The cards to spare are ten less
+  those pulped.
 - **The water.** The puddle starts on one tile, is in one piece, and never shrinks. Every third move
   it takes the lowest tile that shares a side with it, or the first of those in reading order, until
   the floor is covered. It doesn't cross a corner, or wrap round from one row to the next.
-- **Stuck.** The outcome is "stuck" exactly when you haven't won and the rules allow no move or
-  draw. It's a win exactly when eight runs are rescued.
+- **Stuck.** The outcome is "stuck" exactly when this room's door is shut and the rules allow no move
+  or draw. It's a win exactly when a single room's door or the hall's is open.
 - **The score** is as the rules say, in all and for each run. It never falls, and it rises just when
-  a run is rescued.
+  a run is rescued. Going on leaves the total as it was.
 - **Help.** A hint is a legal move, and there's one whenever a move is left. The tiles that are
-  offered for a held card are just those that will take it.
+  offered for a held card are just those that will take it. A tile's caption has "Dead end" just when
+  laying there would leave you stuck.
 
 And of the page:
 
-- **Its game** is always what its deal and its list of legal moves give. The four functions that can
-  change it make a legal move, start a deal, count a hint, or load a save. The only save that's ever
-  loaded is the one in the browser's storage.
+- **Its game** is always what its number and each room's list of legal moves give. The five functions
+  that can change it make a legal move, go on, start a game, count a hint, or load a save. Going on
+  keeps the count of hints. The only save that's ever loaded is the one in the browser's storage.
 - **Its words.** The status line's text has the word "stuck" only when the game is stuck, and then
   the texts for a move and for a reload both have it. That they're the ones shown is only tested. The
-  summary's headline is "Stuck" exactly when the game is, and "You're out!" exactly when it's won.
+  summary's headline is "Stuck" exactly when the game is, "You're out!" exactly when it's won, "The
+  door is open" exactly when you can go on, and "Too few cards" exactly at any other open door.
 - **Pointing.** A point that's found to be on a tile is never taken for the deck or the hand.
 - **The best score** that's worked out after a move is the higher of the old best and this game's
-  score, or just the old best if a hint has been counted. Storing it is only tested.
+  score, or just the old best if a hint has been counted. Storing it, and keeping the two kinds'
+  bests apart, is only tested.
 
 ### Where the proofs stop
 
@@ -124,16 +137,20 @@ And of the page:
 
 ## What's only tested
 
-- That a deal has twelve piles of three on an uneven floor, and that a number keeps its deal.
-- That a game ends, that the countdowns, the pulp warnings and the previews' captions come true,
-  and that hints don't peek at the deck.
+- That a deal has twelve piles of three on an uneven floor, and how a short pack is shared out.
+- That a number keeps its deal and its house, that a house's cellar is its deal, and that its other
+  rooms differ. That an older save comes back as a single room.
+- That a game ends, that the countdowns, the pulp warnings and the previews' points and pulp come
+  true, and that you're told of the eleventh pulped card.
+- That hints make for the door, and don't peek at the deck.
 - The rest of the page: the pointer, touch, the keys, saving, two tabs on one game, that taking a
-  hint counts it, the other words, the dialogs and the picture. The water, the cards' colors, the
-  badges, the pegs and the bolts are read back from the canvas. The lettering on the canvas has only
+  hint counts it, the other words, the summary's figures, the dialogs and the picture. The water,
+  the cards' colors, the badges, the pegs, the bolts, and the colors of each room, of a flooded
+  tile's label and of a dead end are read back from the canvas. The lettering on the canvas has only
   been looked at, and nobody has listened to the sounds or tried a real screen reader.
 
-As a check on rulebook.stet itself, model.tests compares whole games, move by move, with a plain
-model that was written separately.
+As a check on rulebook.stet itself, model.tests compares whole games and houses, move by move, with
+a plain model that was written separately.
 
 ## The code
 
@@ -141,7 +158,7 @@ It's all in site/src.
 
 | Files | What they hold |
 |-|-|
-| card, floor, tableau, game, outcome | The rules and their claims |
+| card, floor, rooms, tableau, game, outcome | The rules and their claims |
 | rulebook | The rules again, as the claims state them. It never runs |
 | advisor, prospects, narration, saves | Plain functions of a game: hints, previews, words and saves |
 | geometry, layout, poses, spots, puddle, motion | Where things are on the canvas, and how they move |
@@ -151,4 +168,6 @@ It's all in site/src.
 
 The page uses Stet's look, icons, dialogs and shortcuts. It leaves out extra/sortable, which moves
 elements in lists and not cards on a canvas, and extra/undo, since there's no undo. It leaves out
-toasts and tooltips too, which would cover the cards, and has a status line.
+toasts and tooltips too, which would cover the cards, and has a status line. It leaves out tabs, since New
+game's choice of house or room is a setting of one form, and extra/data_table, since a summary's
+receipt is a few sums with nothing to sort or filter.
