@@ -11,7 +11,8 @@ runs to open three doors with one pack, or play a single room.
 
 Drag a card, or click it and then a tile. Click the deck to draw. The arrow keys and Enter do the
 same, and `?` shows the rules and the other keys. The game is saved after every move. New game
-offers a house or a single room, each random, today's, or by number, so that a friend can play yours.
+offers a house or a single room, each random, today's, or by number, so that a friend can play
+yours.
 
 It's written in Stet, whose pages are experimental. It has only been tried in Chromium.
 
@@ -45,18 +46,19 @@ It's written in Stet, whose pages are experimental. It has only been tried in Ch
 ### The house
 
 - It has **three rooms**: the cellar, the kitchen and the hall. Their doors need 3, 5 and 7 runs, so
-  ten cards can be spared in all. You're told when the eleventh is pulped, and can play on. From then
-  on, the page shows "Too few cards to win" in place of the cards to spare.
+  ten cards can be spared in all. You're told when the eleventh is pulped, and can play on. From
+  then on, the page shows "Too few cards to win" in place of the cards to spare.
 - The cellar of house N is deal N. The other two rooms have their own floors and shuffles. The same
   number and moves always give the same house.
-- **"Go on"** deals the next room, with a one-tile puddle and an empty line. It isn't a move. It's in
-  the summary, and beside the status line whenever that's closed.
-- **The pack** that enters a room is every card that isn't pulp, once, exactly as wet as it was. Pulp
-  stays behind. No card recovers, and no pulp returns, anywhere in a house.
+- **"Go on"** deals the next room, with a one-tile puddle and an empty line. It isn't a move. It's
+  in the summary, and beside the status line whenever that's closed.
+- **The pack** that enters a room is every card that isn't pulp, once, exactly as wet as it was.
+  Pulp stays behind. No card recovers, and no pulp returns, anywhere in a house.
 - A short pack shortens the deck. Below 40 cards, the hand gets four, and the twelve piles share the
   rest as evenly as they can.
-- **You win** at the hall's door. The house also ends when you're stuck, or when a door opens and too
-  few cards remain for the next: 30 for the kitchen, or 42 for the hall. That isn't called stuck.
+- **You win** at the hall's door. The house also ends when you're stuck, or when a door opens and
+  too few cards remain for the next: 30 for the kitchen, or 42 for the hall. That isn't called
+  stuck.
 - "Try again" starts from the cellar, with a dry pack. No later room can be restarted alone.
 - Score and Pulped cover the whole house. Runs and the bolts follow this room's door, so Runs can
   read "4 of 3".
@@ -85,9 +87,9 @@ position and every move:
 - **Moves.** A move is made just when the rules allow it, and one that's refused changes nothing.
   Its cards end up on the tile or in the hand, in order. Two cards fit just as the rules say. The
   kind of refusal that's given is true of the move, though its wording is only tested.
-- **Wetting.** A new game starts dry. Each card that's in the water after the move's rescues gets one
-  stage wetter, and no other card changes. So none recovers or skips a stage, and none is harmed in
-  the hand, in the deck, on a dry tile or once it's rescued.
+- **Wetting.** A new game starts dry. Each card that's in the water after the move's rescues gets
+  one stage wetter, and no other card changes. So none recovers or skips a stage, and none is harmed
+  in the hand, in the deck, on a dry tile or once it's rescued.
 - **Pulp and runs.** All pulp drops out of its pile, and nothing else does. Every run of six that
   tops a pile is rescued, both before the water's turn and after it, and nothing else is. No card
   comes back from the pulp, or from the line while its room lasts. Each of the 52 is in exactly one
@@ -102,23 +104,24 @@ position and every move:
 - **The water.** The puddle starts on one tile, is in one piece, and never shrinks. Every third move
   it takes the lowest tile that shares a side with it, or the first of those in reading order, until
   the floor is covered. It doesn't cross a corner, or wrap round from one row to the next.
-- **Stuck.** The outcome is "stuck" exactly when this room's door is shut and the rules allow no move
-  or draw. It's a win exactly when a single room's door or the hall's is open.
+- **Stuck.** The outcome is "stuck" exactly when this room's door is shut and the rules allow no
+  move or draw. It's a win exactly when a single room's door or the hall's is open.
 - **The score** is as the rules say, in all and for each run. It never falls, and it rises just when
   a run is rescued. Going on leaves the total as it was.
 - **Help.** A hint is a legal move, and there's one whenever a move is left. The tiles that are
-  offered for a held card are just those that will take it. A tile's caption has "Dead end" just when
-  laying there would leave you stuck.
+  offered for a held card are just those that will take it. A tile's caption has "Dead end" just
+  when laying there would leave you stuck.
 
 And of the page:
 
-- **Its game** is always what its number and each room's list of legal moves give. The five functions
-  that can change it make a legal move, go on, start a game, count a hint, or load a save. Going on
-  keeps the count of hints. The only save that's ever loaded is the one in the browser's storage.
+- **Its game** is always what its number and each room's list of legal moves give. The five
+  functions that can change it make a legal move, go on, start a game, count a hint, or load a save.
+  Going on keeps the count of hints. The only save that's ever loaded is the one in the browser's
+  storage.
 - **Its words.** The status line's text has the word "stuck" only when the game is stuck, and then
-  the texts for a move and for a reload both have it. That they're the ones shown is only tested. The
-  summary's headline is "Stuck" exactly when the game is, "You're out!" exactly when it's won, "The
-  door is open" exactly when you can go on, and "Too few cards" exactly at any other open door.
+  the texts for a move and for a reload both have it. That they're the ones shown is only tested.
+  The summary's headline is "Stuck" exactly when the game is, "You're out!" exactly when it's won,
+  "The door is open" exactly when you can go on, and "Too few cards" exactly at any other open door.
 - **Pointing.** A point that's found to be on a tile is never taken for the deck or the hand.
 - **The best score** that's worked out after a move is the higher of the old best and this game's
   score, or just the old best if a hint has been counted. Storing it, and keeping the two kinds'
@@ -168,6 +171,6 @@ It's all in site/src.
 
 The page uses Stet's look, icons, dialogs and shortcuts. It leaves out extra/sortable, which moves
 elements in lists and not cards on a canvas, and extra/undo, since there's no undo. It leaves out
-toasts and tooltips too, which would cover the cards, and has a status line. It leaves out tabs, since New
-game's choice of house or room is a setting of one form, and extra/data_table, since a summary's
-receipt is a few sums with nothing to sort or filter.
+toasts and tooltips too, which would cover the cards, and has a status line. It leaves out tabs,
+since New game's choice of house or room is a setting of one form, and extra/data_table, since a
+summary's receipt is a few sums with nothing to sort or filter.
