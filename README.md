@@ -16,6 +16,14 @@ yours.
 
 It's written in Stet, whose pages are experimental. It has only been tried in Chromium.
 
+## Questions for the owner
+
+- Should a lay be final if a card got wetter on that move? It is. The ticket for "Take back" doesn't
+  list that case, but SPEC.md says that cards never recover, and a lay goes back whole or not at
+  all. So a slip stands if any card, on any tile, was in the water for that move.
+- Should a lay be final if it only flooded a bare tile? It isn't. It no longer counts as a move, so
+  the water leaves that tile, which floods in 1 move again.
+
 ## The rules
 
 ### In every room
@@ -39,9 +47,23 @@ It's written in Stet, whose pages are experimental. It has only been tried in Ch
   door needs. An opened door adds 25 for each tile that isn't flooded.
 - You're **stuck** when the door is shut and there's no move or draw left. If too few cards remain
   for a run, "Out of cards" sums up the game though a move is left, and lets you play on.
-- There's no undo, since that would let a card recover. In its place, holding a card shows which
-  tiles would rescue a run, pulp their cards, or leave you stuck. That last says **"Dead end"**, and
-  is still allowed. A draw gets no warning.
+- Holding a card shows which tiles would rescue a run, pulp their cards, or leave you stuck. That
+  last says **"Dead end"**, and is still allowed. A draw gets no warning.
+
+### Taking back
+
+- **"Take back"**, or Z, works just when your last move in this room was a lay, no run was rescued
+  and no card got wetter on that move, and you haven't taken back since. So it can't take back a
+  draw or "Go on", and you must make another lay before you can use it again.
+- The lay's cards return to their pile in order, or to their place in the hand. It no longer counts
+  as a move, so the water goes back by one, even off a bare tile that it had just covered. Any card
+  that you're holding is put back.
+- It isn't a move, and being stuck doesn't prevent it. Z works while the summary is open too.
+- It's free. It never changes the deck, the score, your best or the count of hints.
+- When it can't be used, the button is dimmed. Pressing that or Z changes nothing but the status
+  line, which says why.
+- Reloads and other tabs agree on whether you can take back. A save from before there was "Take
+  back" can have its last lay taken back, by the same rule.
 
 ### The house
 
@@ -76,8 +98,9 @@ It's written in Stet, whose pages are experimental. It has only been tried in Ch
 - A save with a move that breaks the rules starts its deal over, or its house from the cellar, and
   doesn't say why. So does one that goes on from a room that doesn't lead on.
 - Tabs share one game, so a new game in any replaces it in all. A tab that has missed another's save
-  shows the newer game in place of the move, the hint or the "Go on" that you ask for.
-- A click or a drag is called off if a move is made or a dialog opens before you let go.
+  shows the newer game in place of the move, hint, "Take back" or "Go on" that you ask for.
+- A click or a drag is called off if a move is made or taken back, or a dialog opens, before you let
+  go.
 
 ## What's proved
 
