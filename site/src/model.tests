@@ -5,6 +5,7 @@ import ./advisor { advice }
 import ./game { Game, Move }
 import ./outcome { outcome, score }
 import ./rooms { Kind }
+import ./saves { Playthrough }
 
 data Paper { id: Int, wettings: Int = 0 }
 
@@ -182,4 +183,59 @@ test "a careless player's game matches the model" (number: u32) {
 test "a winning game matches the model" {
   set_time_limit(120s)
   expect compare(each(1, 2, 3), each(Kind.single, Kind.house), game => advice(game))
+}
+
+// Whether a move that led from one position to the other can be taken back.
+fn is_a_slip(move: Move, before: Model, after: Model) -> Bool {
+  move != :draw and after.line.size == before.line.size and after.pack() == before.pack()
+}
+
+test "a player who slips, and tries to take it back, matches the model" (number: u16) {
+  set_time_limit(120s)
+  var played = Playthrough(each(Kind.single, Kind.house), Int(number) + 1), rng = random.new(number)
+  door = played.game.room.runs
+  var model = snapshot(played.game, door, 0)
+  var way_back: Model? = none
+  loop {
+    expect (played.obstacle() is none) == (way_back is not none)
+    if rng.chance(0.3) {
+      if way_back.take() is some(before) {
+        played.take_back()
+        model = before
+      } else {
+        expect played.take_back() fails _
+      }
+    } else {
+      move = rng.choice(played.game.legal_moves()) else break
+      before = copy model
+      played.play(move)
+      model.play(move)
+      way_back = if is_a_slip(move, before, model) { before } else { none }
+    }
+
+    expect snapshot(played.game, door, played.save.move_count()) == model
+  }
+}
+
+test "each move of a winning house can be taken back just when the model says" {
+  set_time_limit(120s)
+  var played = Playthrough(:house, each(1, 2, 3)), slips = 0
+  for door in [3, 5, 7] {
+    var model = snapshot(played.game, door, 0)
+    while advice(played.game) is some(move) {
+      before = copy model
+      played.play(move)
+      model.play(move)
+      expect (played.obstacle() is none) == is_a_slip(move, before, model)
+      if played.obstacle() is not none { continue }
+      played.take_back()
+      expect snapshot(played.game, door, played.save.moves.size) == before
+      played.play(move)
+      slips += 1
+    }
+
+    _ = played.go_on()
+  }
+
+  expect outcome(played.game) == :escaped and slips > 0
 }

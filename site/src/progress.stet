@@ -28,7 +28,7 @@ pub fn play(move: Move) {
   }
 
   claim fails
-    or @current.save == Save { ..old @current.save, moves: old @current.save.moves + [move] }
+    or @current.save == Save { ..old @current.save, moves: old @current.save.moves + [move], has_taken_back: false }
 
   @current.play(move)
 }

@@ -14,13 +14,15 @@ pub type DealNumber = Int where 1 <= it <= 99_999_999, "Enter a number from 1 to
 pub const most_hints = 1 << 56
 
 // A save from before there were houses has no `kind`. `moves` are those of the room that's being
-// played, and `earlier` has the moves of each room that the player has gone on from.
+// played, and `earlier` has the moves of each room that the player has gone on from. A lay that's
+// taken back leaves `moves`, and `has_taken_back` is then true until the next move.
 pub data Save {
   deal: DealNumber = 1,
   moves: List<Move> = [],
   hints: Size = 0,
   kind: Kind = :single,
   earlier: List<List<Move>> = [],
+  has_taken_back: Bool = false,
 }
 
 pub Save is Json
@@ -102,6 +104,16 @@ fn opening(kind: Kind, deal: DealNumber) -> Game? {
   Game.deal(deal, kind: kind)
 }
 
+// Why the last move can't be taken back.
+pub table Obstacle | reason: Str {
+  no_move          | "There's nothing to take back."
+  taken_back       | "You can only take back one lay. Make another first."
+  went_on          | "“Go on” can't be taken back."
+  drew             | "A draw can't be taken back."
+  rescued          | "A lay that rescued a run can't be taken back."
+  wetted           | "That lay can't be taken back. A card got wetter, and cards never dry."
+}
+
 // A game in progress, and the save that brings it back.
 pub type Playthrough { pub readonly save: Save, pub readonly game: Game }
   // The game is just what its deal, some legal moves and going on have made it.
@@ -110,8 +122,8 @@ pub type Playthrough { pub readonly save: Save, pub readonly game: Game }
   claim every method {
     @save.kind == old @save.kind and @save.deal == old @save.deal and @save.hints >= old @save.hints
   }
-  // Nothing takes back a move, or goes back to a room.
-  claim every method {
+  // Nothing else takes back a move, and nothing goes back to a room.
+  claim every method except [take_back] {
     if @save.earlier == old @save.earlier {
       @save.moves.size >= old @save.moves.size
         and @save.moves[..old @save.moves.size] == old @save.moves
@@ -143,10 +155,36 @@ pub fn Playthrough.play(edit self, move: Move) {
   claim succeeds == is_legal(old @game, move)
   claim if fails { identical(self, old self) }
   claim fails or @game == (old @game).after(move)
-  claim fails or @save == Save { ..old @save, moves: old @save.moves + [move] }
+  claim fails
+    or @save == Save { ..old @save, moves: old @save.moves + [move], has_taken_back: false }
 
   @game.play(move)
   @save.moves.push(move)
+  @save.has_taken_back = false
+}
+
+fn Playthrough.before_last_move(self) -> Game {
+  shorter = Save { ..@save, moves: @save.moves[..@save.moves.size - 1] }
+  shorter.replay() else panic("These moves have been made once already.")
+}
+
+// Why the last move can't be taken back, or none if it can.
+pub fn Playthrough.obstacle(self) -> Obstacle? {
+  if @save.has_taken_back { return :taken_back }
+  last = @save.moves.last() else return if @save.earlier.is_empty() { :no_move } else { :went_on }
+  if last == :draw { return :drew }
+  before = @before_last_move()
+  if @game.runs_rescued() > before.runs_rescued() { return :rescued }
+
+  // Cards never recover, and going back past a wetting would dry one.
+  if @game.wetness != before.wetness { :wetted } else { none }
+}
+
+pub fn Playthrough.take_back(edit self) {
+  if @obstacle() is some(obstacle) { fail obstacle }
+  @game = @before_last_move()
+  _ = @save.moves.pop()
+  @save.has_taken_back = true
 }
 
 // Returns false if the room doesn't lead on.

@@ -7,7 +7,7 @@ import ./playing {
   click, drag, in_hand, make, middle, notice, open_game, open_game_after, open_saved, point, tally,
 }
 import ./spots { all_spots }
-import ./staging { through_cellar }
+import ./staging { through_cellar, written }
 
 with test_tabs
 
@@ -273,4 +273,55 @@ test "a save from before there were houses comes back as a single room" {
   tab.reload()
   expect tally(tab) == ["205", "3 of 8", "1", "830"]
   expect not notice(tab).contains("The door is open")
+}
+
+fn house_after(moves: Str) -> Playthrough {
+  var played = Playthrough(:house, 1)
+  for move in written(moves) { played.play(move) }
+  played
+}
+
+test "one lay is taken back, and no other until another is made, even after a hint or a reload" {
+  var played = house_after("8s>A1 7c>D3")
+  played.take_back()
+  expect played.game == house_after("8s>A1").game and played.save.move_count() == 1
+  played.count_hint()
+  expect played.play(written("7c>A1")[0]) fails _
+  expect read_back(played.save) == played
+  expect played.take_back() fails :taken_back
+  played.play(written("4s>E3")[0])
+  played.take_back()
+  expect played.game == house_after("8s>A1").game and played.save.hints == 1
+}
+
+test "each move that can't be taken back has its own reason" {
+  expect house_after("").obstacle() == :no_move
+  expect house_after("8s>A1 draw").obstacle() == :drew
+  var played = Playthrough.of(first_house(0))
+  expect played.obstacle() == :rescued
+  expect played.go_on() and played.obstacle() == :went_on
+}
+
+test "a lay stands if a card went damp, soaked or to pulp, however far away it was laid" {
+  for moves in ["", "Js>A4", "Js>A4 Js>A3"] {
+    var played = house_after("Js>A3 Js>A4 Js>A3 {moves}")
+    before = copy played
+    expect played.take_back() fails :wetted
+    expect played == before
+  }
+}
+
+test "a lay that only flooded a bare tile is taken back, and the water leaves that tile" {
+  var played = house_after("3d>A4 8s>A1 7c>D3")
+  expect played.game.floor.puddle == [3, 2]
+  played.take_back()
+  expect played.game == house_after("3d>A4 8s>A1").game and played.game.floor.puddle == [3]
+}
+
+test "a save from before there was Take back can have its last lay taken back" {
+  moves = json.encode(written("8s>A1"))
+  text = `{"deal":1,"moves":` + moves + `,"hints":2,"kind":"house","earlier":[]}`
+  var played = Playthrough.of(json.try_decode<Save>(text) else panic("It can't be read."))
+  played.take_back()
+  expect played.game == Game.deal(1, kind: :house) and played.save.hints == 2
 }
