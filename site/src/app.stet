@@ -10,10 +10,11 @@ import ./session
 import ./sound
 import ./stage { Stage }
 
-// A game with moves already made is loaded only from storage, and each move, and going on,
-// goes through the function that saves it.
+// A game with moves already made is loaded only from storage, and each move, taking back and going
+// on goes through the function that saves it.
 claim never uses Playthrough.of except [session.resume]
 claim never uses Playthrough.play except [session.play]
+claim never uses Playthrough.take_back except [session.take_back]
 claim never uses Playthrough.go_on except [session.go_on]
 
 view Page() {
@@ -40,6 +41,9 @@ view Page() {
 
 view Toolbar() {
   <nav aria-label="Game">
+    <Tool runs={:take_back} label="Take back" is_dimmed={not session.can_take_back}>
+      <Icon name={icons.undo_2}/>
+    </Tool>
     <Tool runs={:hint} label="Hint"><Icon name={icons.lightbulb}/></Tool>
     <Tool runs={:new_game} label="New game"><Icon name={icons.shuffle}/></Tool>
     <Tool runs={:help} label="How to play"><Icon name={icons.book_open}/></Tool>
@@ -49,8 +53,11 @@ view Toolbar() {
   </nav>
 }
 
-view Tool(runs: commands.Action, label: Str, children: view()) {
-  <button class="ghost" on.click={commands.run(runs)}>children() <span>{label}</span></button>
+// A dimmed tool can still be pressed, so that someone with no keyboard can ask why it's dimmed.
+view Tool(runs: commands.Action, label: Str, is_dimmed: Bool = false, children: view()) {
+  <button class="ghost" aria-disabled={is_dimmed} on.click={commands.run(runs)}>
+    children() <span>{label}</span>
+  </button>
 }
 
 view Whereabouts() {

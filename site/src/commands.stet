@@ -6,7 +6,16 @@ import ./session
 import ./sound
 import ./stage
 
-pub type Action = draw | lift_from_hand(Size) | put_back | hint | new_game | help | toggle_sound
+pub type Action =
+  | draw
+  | lift_from_hand(Size)
+  | put_back
+  | take_back
+  | hint
+  | new_game
+  | help
+  | toggle_sound
+
 pub type Panel = new_game | help
 
 // The dialog that the player has asked for.
@@ -21,6 +30,7 @@ pub const commands: List<Command<Action>> = [
   Command { id: :lift_from_hand(2), label: "Lift its third", keys: "3" },
   Command { id: :lift_from_hand(3), label: "Lift its fourth", keys: "4" },
   Command { id: :put_back, label: "Put the cards back", keys: "escape" },
+  Command { id: :take_back, label: "Take back", keys: "z" },
   Command { id: :hint, label: "Hint", keys: "h" },
   Command { id: :new_game, label: "New game", keys: "n" },
   Command { id: :toggle_sound, label: "Sound on or off", keys: "m" },
@@ -34,6 +44,7 @@ pub fn run(chosen: Action) {
     :draw => session.play(:draw)
     :lift_from_hand(index) => keyboard.activate(:hand(index))
     :put_back => session.put_back()
+    :take_back => session.take_back()
     :hint => session.hint()
     :new_game => @panel = :new_game
     :help => @panel = :help

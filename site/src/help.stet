@@ -67,7 +67,11 @@ pub view Help(on.close) {
       </li>
       <li>
         <b>"Cards in the water"</b>
-        " get one stage wetter with every move, and never dry. Let a pile soak and it fits anywhere, but lift it out on the very next move, or it's pulp. There's no undo."
+        " get one stage wetter with every move, and never dry. Let a pile soak and it fits anywhere, but lift it out on the very next move, or it's pulp."
+      </li>
+      <li>
+        <b>"Take back"</b>
+        " (Z) returns the cards of your last lay, and the water goes back one move. It's free, and works even if you're stuck. It goes back one lay only, so make another before you use it again. It can't take back a draw, “Go on”, a lay that rescued a run, or a lay on which any card got wetter, since cards never dry."
       </li>
       <li>
         <b>"A run scores"</b>

@@ -7,6 +7,7 @@ import ./outcome {
 }
 import ./rooms { Room, room_after, rooms_in_a_house }
 import ./rulebook { is_won, leads_on, cards_in_play, is_stuck, has_runs_for_door }
+import ./saves { Obstacle }
 import ./spots { Spot }
 import ./tableau { new_pack, run_length }
 
@@ -18,6 +19,8 @@ pub type Topic =
   | refusal(Refusal)
   | holding(Card)
   | put_back
+  | taken_back
+  | obstacle(Obstacle)
   | hint(Move)
   | no_hint
 
@@ -33,6 +36,8 @@ pub fn status(game: Game, topic: Topic) -> Text {
     :refusal(refusal) => refusal.reason
     :holding(card) => "Holding {handful(game, card)}."
     :put_back => "Put back. That wasn't a move."
+    :taken_back => "Taken back. {outlook(game) else ""}".trim()
+    :obstacle(obstacle) => obstacle.reason
     :hint(:draw) => "Try drawing from the deck."
     :hint(:lay(card, tile)) => "Try laying {handful(game, card)} on {tile_name(tile)}."
     :no_hint => "There's no move left to suggest."

@@ -68,7 +68,8 @@ pub fn release(event: PointerEvent, layout: Layout) {
     if not is_carrying(press) { return }
     if tile_under(at, layout) is some(tile) { session.lay_on(tile) } else { session.put_back() }
   } else if press.target is some(target) {
-    // There's no undo, so sliding off a spot before letting go calls the click off.
+    // Not every move can be taken back, so sliding off a spot before letting go calls the click
+    // off.
     if target_under(at, session.game, layout)?.spot == target.spot { session.choose(target) }
   } else {
     session.put_back()

@@ -28,10 +28,16 @@ pub fn play(move: Move) {
   }
 
   claim fails
-    or @current.save == Save { ..old @current.save, moves: old @current.save.moves + [move], has_taken_back: false }
+    or @current.save == Save {
+      ..old @current.save,
+      moves: old @current.save.moves + [move],
+      has_taken_back: false,
+    }
 
   @current.play(move)
 }
+
+pub fn take_back() { @current.take_back() }
 
 pub fn go_on() -> Bool {
   claim result == leads_on(old @current.game)

@@ -1,4 +1,5 @@
-// What would come of laying a card on each tile. There's no undo, so the player sees this first.
+// What would come of laying a card on each tile. Some lays are final, so the player sees this
+// first.
 import ./card { Card }
 import ./floor { Tile, tile_count }
 import ./game { Game }

@@ -23,6 +23,7 @@ pub live best: Int = match @save.kind {
 
 pub live save: Save = progress.current.save
 pub live game: Game = progress.current.game
+pub live can_take_back: Bool = progress.current.obstacle() is none
 
 var topic = Topic.opening
 pub live notice: Text = narration.status(@game, @topic)
@@ -128,6 +129,20 @@ pub fn play(move: Move) {
   sound.play_move(before, @game)
   show_briefly(before.halfway_through(move))
   @topic = :news(before)
+}
+
+pub fn take_back() {
+  if catch_up() { return }
+  progress.take_back() catch obstacle {
+    @topic = :obstacle(obstacle)
+    return
+  }
+
+  @stored.set(@save)
+  @held = none
+  @suggestion = none
+  @interlude = none
+  @topic = :taken_back
 }
 
 fn record_best() {
