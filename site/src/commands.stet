@@ -68,3 +68,10 @@ pub fn hear(key: KeyEvent) {
     run(chosen)
   }
 }
+
+// A dialog keeps its keys to itself, but the summary may have come up because of a slip.
+pub fn hear_in_summary(key: KeyEvent) {
+  if @listener.press(key, commands.filter(it => it.id == :take_back)) is some(chosen) {
+    run(chosen)
+  }
+}

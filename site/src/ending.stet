@@ -1,6 +1,7 @@
 // The summary that comes up when there's nothing more to score in a room.
 import widgets/dialog
 import ./card { Wetness }
+import ./commands
 import ./narration
 import ./new_game { start_random_deal }
 import ./outcome { escape_bonus, room_score, run_scores, score }
@@ -25,7 +26,12 @@ task open_when_settled {
 
 pub view Ending() {
   if @is_open and @summary is some(summary) {
-    <dialog.Dialog aria-label="Result" class="ending" on.close={@is_open = false}>
+    <dialog.Dialog
+      aria-label="Result"
+      class="ending"
+      on.close={@is_open = false}
+      on.keydown={commands.hear_in_summary(event)}
+    >
       // This opens unasked, so a key that was meant for the cards mustn't land on a button.
       <h2 tabindex="-1" autofocus>{summary.headline}</h2>
       <p>{summary.explanation}</p>

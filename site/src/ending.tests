@@ -5,7 +5,7 @@ import ./advisor { advised_moves }
 import ./game { Game, Move }
 import ./outcome { Outcome, cards_left, outcome }
 import ./playing { corner_of, layout_of, point, make, notice, open_game_after, tally }
-import ./saves { Save }
+import ./saves { Playthrough, Save, shows }
 
 with test_tabs
 
@@ -172,4 +172,39 @@ test "points from before the first hint stay in the best score, as the summary a
   tab.click("Close")
   tab.click("How to play")
   expect tab.has_text(role(:dialog), rule)
+}
+
+// A careless game of the first deal, whose last lay leaves the player stuck and wets nothing.
+fn stuck_by_a_slip() -> List<Move> {
+  for seed in 0..2000 {
+    var played = Playthrough(:single, 1), rng = random.new(seed)
+    while rng.choice(played.game.legal_moves()) is some(move) { played.play(move) }
+    if outcome(played.game) == :stuck and played.obstacle() is none { return played.save.moves }
+  }
+
+  panic("No game ended that way.")
+}
+
+test "a lay that left the player stuck is taken back, with the summary open or closed" {
+  set_time_limit(120s)
+  moves = stuck_by_a_slip()
+  tab = finish(moves)
+  expect tab.is_visible("Stuck")
+  if each(true, false) {
+    tab.press("z")
+  } else {
+    tab.click("Close")
+    tab.click("Take back")
+  }
+
+  expect shows(tab, game_after(moves[..moves.size - 1])) and notice(tab).starts_with("Taken back.")
+  always(() => not tab.screen().lower_ascii().contains("stuck"), () => wait(3s))
+}
+
+test "Z leaves an open door and its summary as they are" {
+  moves = advised_moves(1)
+  tab = finish(moves)
+  tab.press("z")
+  expect notice(tab) == "A lay that rescued a run can't be taken back."
+  expect tab.is_visible("You're out!") and tab.stored(:local, "game") == json.encode(Save { moves })
 }
