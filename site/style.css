@@ -335,6 +335,21 @@ dialog h2 {
   width: min(4.6rem, 15vw);
 }
 
+@media (max-width: 86rem) {
+  .game > header,
+  .tally {
+    column-gap: 0.9rem;
+  }
+
+  .game nav {
+    gap: 0;
+  }
+
+  .game nav button {
+    padding-inline: 0.55rem;
+  }
+}
+
 @media (max-width: 75rem) {
   footer .legend {
     display: none;
@@ -355,12 +370,10 @@ dialog h2 {
     padding: 0.2rem 0.4rem 0.3rem 0.75rem;
   }
 
+  /* The title gives way, so that the toolbar stays beside it. */
   h1 {
-    font-size: clamp(0.95rem, 4.6vw, 1.3rem);
-  }
-
-  .game nav button {
-    padding-inline: 0.6rem;
+    flex: 1;
+    font-size: clamp(0.8rem, 4.1vw, 1.3rem);
   }
 
   .whereabouts {
@@ -406,7 +419,7 @@ dialog h2 {
 
   .game > header {
     flex-wrap: nowrap;
-    gap: 0.75rem;
+    gap: 0.6rem;
     padding-block: 0;
   }
 

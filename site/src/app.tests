@@ -1,5 +1,5 @@
 import json
-import test_tabs { css, role, wait }
+import test_tabs { css, open_blank_tab, role, wait }
 import ./advisor { advised_moves }
 import ./floor { tiles }
 import ./layout { Layout }
@@ -74,6 +74,22 @@ test "the page fits screens of all sizes, with large numbers in its tally" with 
     expect not tab.overflows_horizontally(css(".tally"))
     footer = tab.bounding_box(css("main > footer"))
     expect not tab.overflows_horizontally(css("html")) and footer.y + footer.height <= F64(height)
+  }
+}
+
+test "the toolbar's five buttons fit beside the whole title, with a mouse or a touch screen"
+    with test_tabs {
+  tab = open_blank_tab()
+  if each(false, true) { tab.add_touch_screen() }
+  tab.visit("/")
+  for (width, height) in [(320, 568), (360, 640), (390, 844), (667, 375), (844, 390), (1280, 800)] {
+    tab.resize(width, height)
+    (title, buttons) = (tab.bounding_box(css("h1")), tab.bounding_boxes(css("nav button")))
+    expect buttons.size == 5 and not tab.overflows_horizontally(css("h1"))
+    for box in buttons {
+      expect box.x >= title.x + title.width and box.x + box.width <= F64(width)
+      expect box.y < title.y + title.height
+    }
   }
 }
 
