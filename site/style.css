@@ -176,6 +176,28 @@ dialog h2 {
   outline: none;
 }
 
+/* These dialogs' buttons stay in view, and the rest scrolls away under a shadow. */
+.ending,
+.help {
+  padding: 1.5rem 1.5rem 0;
+  scroll-padding-bottom: 5rem;
+}
+
+.choices {
+  position: sticky;
+  bottom: 0;
+  margin-inline: -1.5rem;
+  padding: 0.75rem 1.5rem;
+  border-top: 1px solid var(--border);
+  background: inherit;
+  box-shadow: 0 -0.5rem 1rem rgb(0 0 0 / 0.35);
+}
+
+/* The rules nearly always go on below, so their last line in view fades out. */
+.help .choices {
+  box-shadow: 0 -1rem 1.25rem rgb(0 0 0 / 0.7);
+}
+
 .new-game {
   width: min(22rem, 100vw - 2rem);
 }
@@ -451,5 +473,32 @@ dialog h2 {
   .game > footer {
     height: 2.2rem;
     font-size: 0.8rem;
+  }
+
+  /* The summary is wider and tighter, with its buttons in one row. */
+  .ending {
+    width: min(38rem, 100vw - 2rem);
+    padding-top: 0.75rem;
+  }
+
+  .ending > * {
+    margin-block: 0.35rem 0;
+  }
+
+  .ending h2 {
+    font-size: 1.5rem;
+  }
+
+  .ending .choices {
+    display: flex;
+    padding-block: 0.5rem;
+  }
+
+  .ending .choices button {
+    flex: 1;
+  }
+
+  .receipt div {
+    padding-block: 0.1rem;
   }
 }

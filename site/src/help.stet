@@ -85,6 +85,6 @@ pub view Help(on.close) {
       </p>
       <shortcuts.Sheet commands={commands.commands}/>
     </details>
-    <button class="primary" on.click={on.close()}>"Back to the cards"</button>
+    <div class="choices"><button class="primary" on.click={on.close()}>"Back to the cards"</button></div>
   </dialog.Dialog>
 }
