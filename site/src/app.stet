@@ -17,6 +17,9 @@ claim never uses Playthrough.play except [session.play]
 claim never uses Playthrough.take_back except [session.take_back]
 claim never uses Playthrough.go_on except [session.go_on]
 
+// Only a move records a best score, so taking back doesn't.
+claim never uses session.record_best except [session.play]
+
 view Page() {
   <main class="game dark" on.keydown={commands.hear(event)}>
     <header>

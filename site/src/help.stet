@@ -85,6 +85,8 @@ pub view Help(on.close) {
       </p>
       <shortcuts.Sheet commands={commands.commands}/>
     </details>
-    <div class="choices"><button class="primary" on.click={on.close()}>"Back to the cards"</button></div>
+    <div class="choices">
+      <button class="primary" on.click={on.close()}>"Back to the cards"</button>
+    </div>
   </dialog.Dialog>
 }

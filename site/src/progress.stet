@@ -3,7 +3,7 @@
 import ./game { Move }
 import ./rooms { Kind }
 import ./rulebook { is_legal, leads_on }
-import ./saves { DealNumber, Playthrough, Save, most_hints }
+import ./saves { DealNumber, Playthrough, Save, before_last_of, most_hints }
 
 pub var current = Playthrough(:house, 1)
 
@@ -37,7 +37,18 @@ pub fn play(move: Move) {
   @current.play(move)
 }
 
-pub fn take_back() { @current.take_back() }
+pub fn take_back() {
+  claim succeeds == (old @current).may_take_back()
+  claim if fails {
+    @current == old @current
+  } else {
+    @current.game == before_last_of(old @current.save)
+  }
+
+  claim @current.save.hints == old @current.save.hints
+
+  @current.take_back()
+}
 
 pub fn go_on() -> Bool {
   claim result == leads_on(old @current.game)

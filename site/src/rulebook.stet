@@ -85,6 +85,11 @@ pub spec fn is_stuck(game: Game) -> Bool {
   not has_runs_for_door(game) and every move: Move { not is_legal(game, move) }
 }
 
+// A lay can be taken back, unless a run was rescued or a card got wetter on that move.
+pub spec fn is_a_slip(move: Move, before: Game, after: Game) -> Bool {
+  move != :draw and after.tableau.line == before.tableau.line and after.wetness == before.wetness
+}
+
 pub spec fn cards_in_play(game: Game) -> Int {
   game.tableau.deck.size + game.tableau.hand.size + game.tableau.piles.sum(pile => pile.size)
 }

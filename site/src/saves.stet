@@ -6,7 +6,7 @@ import ./card { Card }
 import ./game { Game, Move }
 import ./outcome { score }
 import ./rooms { Kind }
-import ./rulebook { is_legal, leads_on, points }
+import ./rulebook { copies_of, is_a_slip, is_legal, leads_on, points }
 
 pub type DealNumber = Int where 1 <= it <= 99_999_999, "Enter a number from 1 to 99999999."
 
@@ -61,6 +61,13 @@ proof fn one_bad_room_spoils_all(start: Game, rooms: [List<Move>], count: Int) {
 
 pub spec fn after_all_of(save: Save, start: Game) -> Game? {
   after_moves(try after_rooms(start, save.earlier), save.moves)
+}
+
+// The position that this room's last move was made from, or none if it has had no move.
+pub spec fn before_last_of(save: Save) -> Game? {
+  if save.moves.is_empty() { return none }
+  entered = try after_rooms(Game.deal(save.deal, kind: save.kind), save.earlier)
+  after_moves(entered, save.moves[..save.moves.size - 1])
 }
 
 fn play_out(take game: Game, moves: [Move]) -> Game? {
@@ -122,7 +129,7 @@ pub type Playthrough { pub readonly save: Save, pub readonly game: Game }
   claim every method {
     @save.kind == old @save.kind and @save.deal == old @save.deal and @save.hints >= old @save.hints
   }
-  // Nothing else takes back a move, and nothing goes back to a room.
+  // Only take_back takes back a move, and nothing goes back to a room.
   claim every method except [take_back] {
     if @save.earlier == old @save.earlier {
       @save.moves.size >= old @save.moves.size
@@ -158,18 +165,35 @@ pub fn Playthrough.play(edit self, move: Move) {
   claim fails
     or @save == Save { ..old @save, moves: old @save.moves + [move], has_taken_back: false }
 
+  // This is the position that taking back returns to.
+  claim fails or before_last_of(@save) == old @game
+  claim fails or @may_take_back() == is_a_slip(move, old @game, @game)
+
   @game.play(move)
   @save.moves.push(move)
   @save.has_taken_back = false
 }
 
+pub spec fn Playthrough.may_take_back(self) -> Bool {
+  not @save.has_taken_back
+    and @save.moves.last() is some(move)
+    and before_last_of(@save) is some(before)
+    and is_a_slip(move, before, @game)
+}
+
 fn Playthrough.before_last_move(self) -> Game {
+  require not @save.moves.is_empty()
+  claim before_last_of(@save) == result
+  claim result.after(@save.moves[@save.moves.size - 1]) == @game
+
   shorter = Save { ..@save, moves: @save.moves[..@save.moves.size - 1] }
   shorter.replay() else panic("These moves have been made once already.")
 }
 
 // Why the last move can't be taken back, or none if it can.
 pub fn Playthrough.obstacle(self) -> Obstacle? {
+  claim (result is none) == @may_take_back()
+
   if @save.has_taken_back { return :taken_back }
   last = @save.moves.last() else return if @save.earlier.is_empty() { :no_move } else { :went_on }
   if last == :draw { return :drew }
@@ -181,6 +205,34 @@ pub fn Playthrough.obstacle(self) -> Obstacle? {
 }
 
 pub fn Playthrough.take_back(edit self) {
+  claim succeeds == (old self).may_take_back()
+
+  // A lay goes back whole or not at all, and the one before it then stands.
+  claim if fails { identical(self, old self) } else { @game == before_last_of(old @save) }
+  claim fails
+    or @save == Save {
+      ..old @save,
+      moves: old @save.moves[..old @save.moves.size - 1],
+      has_taken_back: true,
+    }
+
+  claim not @may_take_back()
+
+  // No card is lost or doubled, and none goes back to the deck or comes off the line.
+  claim every card: Card {
+    copies_of(card, @game.tableau) == copies_of(card, old @game.tableau)
+  }
+
+  claim @game.tableau.deck == old @game.tableau.deck
+    and @game.tableau.line == old @game.tableau.line
+
+  // The score stays as it was, and so does what it makes of any best score.
+  claim points(@game) == points(old @game)
+  claim every best: Int { @improve_on(best) == (old self).improve_on(best) }
+
+  // The water is one move behind where it was.
+  claim fails or (old @game).floor.is_one_move_after(@game.floor)
+
   if @obstacle() is some(obstacle) { fail obstacle }
   @game = @before_last_move()
   _ = @save.moves.pop()
