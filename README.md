@@ -10,9 +10,9 @@ runs to open three doors with one pack, or play a single room.
     stet release        # writes the site to site/dist
 
 Drag a card, or click it and then a tile. Click the deck to draw. The arrow keys and Enter do the
-same, and `?` shows the rules and the other keys. The game is saved after every move. New game
-offers a house or a single room, each random, today's, or by number, so that a friend can play
-yours.
+same, Z takes back a slip, and `?` shows the rules and the other keys. The game is saved after every
+move. New game offers a house or a single room, each random, today's, or by number, so that a friend
+can play yours.
 
 It's written in Stet, whose pages are experimental. It has only been tried in Chromium.
 
@@ -20,7 +20,8 @@ It's written in Stet, whose pages are experimental. It has only been tried in Ch
 
 - Should a lay be final if a card got wetter on that move? It is. The ticket for "Take back" doesn't
   list that case, but SPEC.md says that cards never recover, and a lay goes back whole or not at
-  all. So a slip stands if any card, on any tile, was in the water for that move.
+  all. So a slip stands if any card, on any tile, was in the water for that move. As the hints play
+  houses 1 to 20, that's about a quarter of the lays, and half can be taken back.
 - Should a lay be final if it only flooded a bare tile? It isn't. It no longer counts as a move, so
   the water leaves that tile, which floods in 1 move again.
 
@@ -124,31 +125,38 @@ position and every move:
   cellar's is open with at most 22 cards pulped, or the kitchen's with at most 10. That leads to the
   next room in order, with a one-tile puddle and an empty line. The cards to spare are ten less
   those pulped.
-- **The water.** The puddle starts on one tile, is in one piece, and never shrinks. Every third move
-  it takes the lowest tile that shares a side with it, or the first of those in reading order, until
-  the floor is covered. It doesn't cross a corner, or wrap round from one row to the next.
+- **The water.** The puddle starts on one tile and is in one piece, and no move shrinks it. Every
+  third move it takes the lowest tile that shares a side with it, or the first of those in reading
+  order, until the floor is covered. It doesn't cross a corner, or wrap round from one row to the
+  next.
 - **Stuck.** The outcome is "stuck" exactly when this room's door is shut and the rules allow no
   move or draw. It's a win exactly when a single room's door or the hall's is open.
 - **The score** is as the rules say, in all and for each run. It never falls, and it rises just when
   a run is rescued. Going on leaves the total as it was.
+- **Taking back** works just when the room's last move was a lay that rescued no run and made no
+  card wetter, and nothing has been taken back since. It gives exactly the position that the lay was
+  made from, water and all, and when it's refused it changes nothing. No card is lost, doubled or
+  dried. The deck, the line, the score and the count of hints stay as they were. Which reason is
+  given for a refusal is only tested.
 - **Help.** A hint is a legal move, and there's one whenever a move is left. The tiles that are
   offered for a held card are just those that will take it. A tile's caption has "Dead end" just
   when laying there would leave you stuck.
 
 And of the page:
 
-- **Its game** is always what its number and each room's list of legal moves give. The five
-  functions that can change it make a legal move, go on, start a game, count a hint, or load a save.
-  Going on keeps the count of hints. The only save that's ever loaded is the one in the browser's
-  storage.
+- **Its game** is always what its number and each room's list of legal moves give. The six
+  functions that can change it make a legal move, take back a lay, go on, start a game, count a
+  hint, or load a save. Going on keeps the count of hints. The only save that's ever loaded is the
+  one in the browser's storage.
 - **Its words.** The status line's text has the word "stuck" only when the game is stuck, and then
   the texts for a move and for a reload both have it. That they're the ones shown is only tested.
   The summary's headline is "Stuck" exactly when the game is, "You're out!" exactly when it's won,
   "The door is open" exactly when you can go on, and "Too few cards" exactly at any other open door.
 - **Pointing.** A point that's found to be on a tile is never taken for the deck or the hand.
 - **The best score** that's worked out after a move is the higher of the old best and this game's
-  score, or just the old best if a hint has been counted. Storing it, and keeping the two kinds'
-  bests apart, is only tested.
+  score, or just the old best if a hint has been counted. Taking back doesn't change that answer,
+  and never calls the function that records it. Storing it, and keeping the two kinds' bests apart,
+  is only tested.
 
 ### Where the proofs stop
 
@@ -169,6 +177,9 @@ And of the page:
 - That a game ends, that the countdowns, the pulp warnings and the previews' points and pulp come
   true, and that you're told of the eleventh pulped card.
 - That hints make for the door, and don't peek at the deck.
+- That "Take back" is dimmed just when it won't work, that it puts back a held card, and that
+  reloads and other tabs agree on it.
+- That the toolbar, and the buttons of the summary and of "How to play", are in view on a phone.
 - The rest of the page: the pointer, touch, the keys, saving, two tabs on one game, that taking a
   hint counts it, the other words, the summary's figures, the dialogs and the picture. The water,
   the cards' colors, the badges, the pegs, the bolts, and the colors of each room, of a flooded
@@ -176,7 +187,7 @@ And of the page:
   been looked at, and nobody has listened to the sounds or tried a real screen reader.
 
 As a check on rulebook.stet itself, model.tests compares whole games and houses, move by move, with
-a plain model that was written separately.
+a plain model that was written separately. It takes lays back too.
 
 ## The code
 
@@ -186,14 +197,15 @@ It's all in site/src.
 |-|-|
 | card, floor, rooms, tableau, game, outcome | The rules and their claims |
 | rulebook | The rules again, as the claims state them. It never runs |
-| advisor, prospects, narration, saves | Plain functions of a game: hints, previews, words and saves |
+| advisor, prospects, narration, saves | Plain functions of a game: hints, previews, words, saves and taking back |
 | geometry, layout, poses, spots, puddle, motion | Where things are on the canvas, and how they move |
 | paint/ | The drawing |
 | progress, session, pointer, keyboard, commands, sound | The page's state, and what changes it |
 | app, stage, help, new_game, ending | The views |
 
 The page uses Stet's look, icons, dialogs and shortcuts. It leaves out extra/sortable, which moves
-elements in lists and not cards on a canvas, and extra/undo, since there's no undo. It leaves out
-toasts and tooltips too, which would cover the cards, and has a status line. It leaves out tabs,
-since New game's choice of house or room is a setting of one form, and extra/data_table, since a
-summary's receipt is a few sums with nothing to sort or filter.
+elements in lists and not cards on a canvas, and extra/undo, whose copies last only as long as the
+page, while the save's moves let any tab take back after a reload. It leaves out toasts and tooltips
+too, which would cover the cards, and has a status line. It leaves out tabs, since New game's choice
+of house or room is a setting of one form, and extra/data_table, since a summary's receipt is a few
+sums with nothing to sort or filter.
