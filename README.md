@@ -105,69 +105,61 @@ It's written in Stet, whose pages are experimental. It has only been tried in Ch
 
 ## What's proved
 
-rulebook.stet states the rules above apart from the code, and the claims compare the two. For every
-position and every move:
+These hold for every position and every move. They're about the answers that the game works out.
+That the page asks for the right answer, and then shows and saves it, is only tested.
 
 - **Moves.** A move is made just when the rules allow it, and one that's refused changes nothing.
   Its cards end up on the tile or in the hand, in order. Two cards fit just as the rules say. The
-  kind of refusal that's given is true of the move, though its wording is only tested.
-- **Wetting.** A new game starts dry. Each card that's in the water after the move's rescues gets
+  reason that's worked out for refusing a move is true of it, though its wording is only tested.
+- **Wetting.** A new game starts dry. Once a move's runs are rescued, each card in the water gets
   one stage wetter, and no other card changes. So none recovers or skips a stage, and none is harmed
   in the hand, in the deck, on a dry tile or once it's rescued.
 - **Pulp and runs.** All pulp drops out of its pile, and nothing else does. Every run of six that
-  tops a pile is rescued, both before the water's turn and after it, and nothing else is. No card
-  comes back from the pulp, or from the line while its room lasts. Each of the 52 is in exactly one
-  place.
-- **The pack.** In every room, each card that isn't pulp is in the deck or the hand, on the floor or
-  on the line, just once, and no pulp is. The pack that enters a room is just the one that left the
-  last, exactly as wet. Neither a move nor going on makes a card drier.
+  tops a pile is rescued, both before the water's turn and after it, and nothing else is. Pulp never
+  comes back, and a rescued run stays on the washing line for the rest of its room.
+- **The pack.** Each of the 52 cards is in exactly one place, and no pulp is in play. The pack that
+  enters a room is just the one that left the last, exactly as wet.
 - **Doors.** A door is open just when it has its 8, 3, 5 or 7 runs. You can go on just when the
   cellar's is open with at most 22 cards pulped, or the kitchen's with at most 10. That leads to the
-  next room in order, with a one-tile puddle and an empty line. The cards to spare are ten less
+  next room in order, with a one-tile puddle and no runs rescued. The cards to spare are ten less
   those pulped.
 - **The water.** The puddle starts on one tile and is in one piece, and no move shrinks it. Every
-  third move it takes the lowest tile that shares a side with it, or the first of those in reading
-  order, until the floor is covered. It doesn't cross a corner, or wrap round from one row to the
-  next.
-- **Stuck.** The outcome is "stuck" exactly when this room's door is shut and the rules allow no
-  move or draw. It's a win exactly when a single room's door or the hall's is open.
+  third move it takes the lowest tile that shares a side with it, until the floor is covered. A tie
+  goes to the first in reading order. It doesn't cross a corner, or wrap round to the next row.
+- **Stuck or out.** You're stuck just when this room's door is shut and the rules allow no move or
+  draw. You win just when a single room's door or the hall's is open.
 - **The score** is as the rules say, in all and for each run. It never falls, and it rises just when
-  a run is rescued. Going on leaves the total as it was.
+  a run is rescued. Going on changes neither the total nor the count of hints.
+- **The best score** that a game earns is the higher of the old best and its own score. Once a hint
+  has been counted, it's the old best. That each kind of game keeps its own best, and that only a
+  move changes the one that's kept, is only tested.
 - **Taking back** works just when the room's last move was a lay that rescued no run and made no
-  card wetter, and nothing has been taken back since. It gives exactly the position that the lay was
-  made from, water and all, and when it's refused it changes nothing. No card is lost, doubled or
-  dried. The deck, the line, the score and the count of hints stay as they were. Which reason is
-  given for a refusal is only tested.
-- **Help.** A hint is a legal move, and there's one whenever a move is left. The tiles that are
-  offered for a held card are just those that will take it. A tile's caption has "Dead end" just
-  when laying there would leave you stuck.
-
-And of the page:
-
-- **Its game** is always what its number and each room's list of legal moves give. The six
-  functions that can change it make a legal move, take back a lay, go on, start a game, count a
-  hint, or load a save. Going on keeps the count of hints. The only save that's ever loaded is the
-  one in the browser's storage.
-- **Its words.** The status line's text has the word "stuck" only when the game is stuck, and then
-  the texts for a move and for a reload both have it. That they're the ones shown is only tested.
-  The summary's headline is "Stuck" exactly when the game is, "You're out!" exactly when it's won,
-  "The door is open" exactly when you can go on, and "Too few cards" exactly at any other open door.
-- **Pointing.** A point that's found to be on a tile is never taken for the deck or the hand.
-- **The best score** that's worked out after a move is the higher of the old best and this game's
-  score, or just the old best if a hint has been counted. Taking back doesn't change that answer,
-  and never calls the function that records it. Storing it, and keeping the two kinds' bests apart,
-  is only tested.
+  card wetter, and nothing has been taken back since. It restores the whole position, water and all,
+  or else changes nothing. No card is lost, doubled or dried. The deck, the rescued runs, the score,
+  the best that the game earns and the count of hints stay as they were. The reason that it gives
+  for refusing is only tested.
+- **A hint** is a legal move, and there's one whenever a move is left. Nothing proves that it's a
+  good one, and it can be a dead end in a game that could be won (see REVIEWS.md).
+- **A held card** is offered just the tiles that will take it. A tile says "Dead end" just when
+  laying there would leave you stuck.
+- **The game on the page** is always what its number and its legal moves give, even if it came from
+  a save.
+- **The status line** says "stuck" only when you are, and then its news of a move or a reload does.
+- **The summary's headline** is "Stuck" just when you are, "You're out!" just when you've won, "The
+  door is open" just when you can go on, and "Too few cards" at any other open door.
+- **A click** that's found to be on a tile is never taken for the deck or the hand. Finding the tile
+  and the card is only tested.
 
 ### Where the proofs stop
 
-- No claim says what a view or the canvas draws, or which move a click or a key asks for.
-- No code can make a position that the rules don't reach, but no claim stops new code from bringing
-  back an earlier one. It could store a shorter save and load that, or deal again and repeat moves.
 - Reading and writing the browser's storage isn't proved. Someone who edits it can load any legal
   game, or set any best score. If two tabs save within a few milliseconds, one move may be lost.
-- A claim says nothing about a call that panics or never ends. Indexes, sums, and that a pile has
-  six cards before a run is taken from it, are checked at run time wherever they aren't proved.
-- Claims about a page's state rest on Stet's model of a page, which is experimental.
+- No claim stops new code from going back to an earlier position, as by loading a shorter save.
+- A claim says nothing about code that crashes or never ends. Indexes, sums, and that a pile has six
+  cards before a run is taken from it, are checked as the game runs wherever they aren't proved.
+- The claims compare the code with rulebook.stet, which states the rules of play a second time. They
+  would miss a mistake that's made in both.
+- Claims about the game on the page rest on Stet's model of a page, which is experimental.
 
 ## What's only tested
 
@@ -176,7 +168,7 @@ And of the page:
   rooms differ. That an older save comes back as a single room.
 - That a game ends, that the countdowns, the pulp warnings and the previews' points and pulp come
   true, and that you're told of the eleventh pulped card.
-- That hints make for the door, and don't peek at the deck.
+- That hints reach the door in a few sample games, and don't peek at the deck.
 - That "Take back" is dimmed just when it won't work, that it puts back a held card, and that
   reloads and other tabs agree on it.
 - That the toolbar, and the buttons of the summary and of "How to play", are in view on a phone.
