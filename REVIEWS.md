@@ -69,3 +69,67 @@ At 667 by 375 or 844 by 390, with a touch screen, tap "New game".
 
 Of README.md's other gaps, the hints won houses and deals 1 to 150, so I met none that can't be won.
 I couldn't make two tabs save in the same few milliseconds.
+
+## 2027-01-09, at eb810ce
+
+I found two more bugs, and the first throws a game away. No proved rule failed. The code hasn't
+changed since the review above, so its two bugs still stand.
+
+I tried what that review didn't, on the released site in Chromium: a whole house by keys alone;
+taps and clicks as the summary opens; real saves from three older builds, with their tabs left
+open; blocked and cleared storage; the Back button; a reset of the graphics process; four time
+zones and languages; other keyboard layouts; forced colors, large text, and screens from 280 to
+3440 wide; and a hint's speed and the page's memory. Off the page, I compared each lay's preview
+with what came of it in 360 games. I had no real phone, screen reader or other browser.
+
+### Bugs
+
+**1. A tap that began on the floor presses the summary's "New deal", and the game is gone.**
+
+On a touch screen of 390 by 660, play the 55 moves of deal 1665 that are listed above. Lay the 9♦
+on E4, which leaves you stuck. About 1.7 seconds later, just before the summary opens, tap the top
+of B4, at (117, 450), for 0.15 seconds.
+
+- **Right:** the tap does nothing, and the summary stays up. README.md says that a click is called
+  off if "a dialog opens, before you let go", and with a mouse it is. The game isn't lost yet:
+  "Take back", `Kc>E4 Qh>E4` opens the door, for 640 points.
+- **Seen:** the finger went down on the canvas, the summary opened under it, and lifting it pressed
+  "New deal". A random deal replaced the save, and nothing brings it back. On D4, at (280, 450),
+  it pressed "Try again", which wiped the moves. That was six times out of six.
+
+"Out of cards" does the same, and there the player still has moves to tap on. A tap that begins a
+tenth of a second after the summary opens, too soon to have read it, replaces the game too.
+
+**2. After the browser resets its graphics, the floor is gone and stays gone.**
+
+Open house 1 in a Chromium that draws its canvases by the GPU process. I used `--enable-gpu
+--use-angle=swiftshader --enable-unsafe-swiftshader --ignore-gpu-blocklist
+--enable-gpu-rasterization`. Then send the DevTools command `Browser.crashGpuProcess`, which stands
+in for a driver's reset, or for a phone taking back its memory. Each canvas gets `contextlost` and
+then `contextrestored`.
+
+- **Right:** the whole room comes back, as the cards and the water do.
+- **Seen:** the cards float on black. There are no tiles, and the dry ones have no names or heights,
+  so a bare tile can't be seen and "C1 floods in 2 moves" names nothing on the screen. The legend's
+  four cards are blank too. It was the same after a move and 20 more seconds. Resizing the window
+  brings back the floor, and a reload brings back both. The save is unharmed.
+
+### For the owner to decide
+
+- **A preview tells only of its own tile, which can make the others look safe.** In house 1, lay
+  `8s>A1 7c>D3 Js>A4 4s>E3` and hold the J♠. C1 says "Pulps 3" and E1 says nothing, but laying on
+  E1 pulps the same three cards. The status line's "Last chance" goes as the card is lifted, though
+  C1 keeps its "!". A rescue can go untold too: in deal 256, after
+  `9c>A4 10h>D1 8c>B4 8c>D2 8s>B4 8d>D1`, no tile says "Run" for the A♣, yet `Ac>D4` scores 40.
+- **A screen reader isn't told of a preview.** With the 9♦ held in bug 1, "Dead end" is nowhere in
+  the accessibility tree, though "How to play" says that a tile gives that warning.
+- **A summary that's closed can't be opened again,** except by a reload. A tap outside it closes
+  it, and "Copy result" is nowhere else.
+- **A sideways phone with its browser's bars showing loses the status line.** The page needs 319
+  pixels of height. At 667 by 300 the line is cut off, and at 568 by 260 so is half of row 4. A
+  swipe on the canvas doesn't scroll, though one on the header does.
+- **At 667 by 375, a pile of three covers its tile's height,** and a taller one covers its name,
+  which the hints and the status line go by.
+- **With text at 150% on a phone 360 wide, the page is wider than the screen.** "Best" and the
+  summary's right side are cut off, and the header reads "room 2 of 310 cards to spare".
+- **The letter keys do nothing on a Russian layout.** I tried H. The toolbar still works.
