@@ -16,15 +16,6 @@ can play yours.
 
 It's written in Stet, whose pages are experimental. It has only been tried in Chromium.
 
-## Questions for the owner
-
-- Should a lay be final if a card got wetter on that move? It is. The ticket for "Take back" doesn't
-  list that case, but SPEC.md says that cards never recover, and a lay goes back whole or not at
-  all. So a slip stands if any card, on any tile, was in the water for that move. As the hints play
-  houses 1 to 20, that's about a quarter of the lays, and half can be taken back.
-- Should a lay be final if it only flooded a bare tile? It isn't. It no longer counts as a move, so
-  the water leaves that tile, which floods in 1 move again.
-
 ## The rules
 
 ### In every room
@@ -56,9 +47,10 @@ It's written in Stet, whose pages are experimental. It has only been tried in Ch
 - **"Take back"**, or Z, works just when your last move in this room was a lay, no run was rescued
   and no card got wetter on that move, and you haven't taken back since. So it can't take back a
   draw or "Go on", and you must make another lay before you can use it again.
+- A lay on which any card got wetter is final, wherever that card lies, since cards never recover.
+- A lay that only flooded a bare tile can be taken back, and the water leaves that tile.
 - The lay's cards return to their pile in order, or to their place in the hand. It no longer counts
-  as a move, so the water goes back by one, even off a bare tile that it had just covered. Any card
-  that you're holding is put back.
+  as a move, so the water goes back by one. Any card that you're holding is put back.
 - It isn't a move, and being stuck doesn't prevent it. Z works while the summary is open too.
 - It's free. It never changes the deck, the score, your best or the count of hints.
 - When it can't be used, the button is dimmed. Pressing that or Z changes nothing but the status
