@@ -2,9 +2,10 @@ import json
 import random
 import test_tabs
 import ./game { first_cellar, go_on, pass, staged, with_deck_shuffled }
-import ./playing { click, middle, notice, open_game, open_game_after }
+import ./outcome { outcome }
+import ./playing { click, middle, notice, open_game, open_game_after, open_saved, tally }
 import ./saves { Save }
-import ./staging { named }
+import ./staging { named, near_the_door, written }
 
 // The moves that the advisor makes when it's left to play a whole deal.
 pub fn advised_moves(number: Int) -> List<Move> { advised_from(Game.deal(number)) }
@@ -61,6 +62,33 @@ test "the first deal can be won" {
   var game = Game.deal(1)
   for move in advised_moves(1) { game.play(move) }
   expect game.is_door_open()
+}
+
+fn dead_ends(game: Game) -> List<Move> {
+  game.legal_moves().filter(move => {
+    move != :draw and game.after(move) is some(after) and outcome(after) == :stuck
+  })
+}
+
+test "in deal 346, the hint is neither of the two dead ends among 32 lays" {
+  moves = written("3d>D4 10d>C1 Ac>A3 6d>B3 Js>B2 5d>E3 8s>E4 3c>D3 3d>B4 7c>C3 2c>D2 4d>D4 10h>A4")
+    + written("2c>C4 4c>E3 8d>A2 6h>B2 10c>E4 10d>B2 6d>D2 10d>E4 Jd>C3 Kd>D2 3h>E3 2c>B4 draw")
+    + written("4h>E4 Jc>E2 2c>E4 4h>A3 8h>C2")
+  game = Save { deal: 346, moves }.replay() else panic("A move was refused.")
+  expect game.legal_moves().count(move => move != :draw) == 32
+  expect Set.of(dead_ends(game)) == Set.of(written("5c>E3 7h>A3"))
+  expect advice(game) is some(move) and not dead_ends(game).has(move)
+}
+
+test "two lays from the door of deal 1665, the hints pass over a dead end and win" with test_tabs {
+  tab = open_saved(Save { deal: 1665, moves: near_the_door() })
+  for card in ["king of clubs", "queen of hearts"] {
+    tab.click("Hint")
+    expect notice(tab) == "Try laying the {card} on E4."
+    click(tab, middle(tab, "E4"))
+  }
+
+  expect notice(tab).ends_with("The door is open!") and tally(tab)[0] == "640"
 }
 
 test "a hint picks up its card, so that one click on its tile makes the move" with test_tabs {
