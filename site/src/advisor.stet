@@ -3,18 +3,28 @@ import ./card { Card }
 import ./floor { Tile, tiles }
 import ./game { Game, Move }
 import ./outcome { score }
-import ./rulebook { is_legal }
+import ./rulebook { is_legal, is_stuck }
 
 const moves_ahead = 3
 const lines_followed = 5
 
 data Line { first: Move, game: Game, worth: Int }
 
+// A draw is never a dead end, since nobody can see what it will bring.
+spec fn is_dead_end(game: Game, move: Move) -> Bool {
+  move != :draw and game.after(move) is some(after) and is_stuck(after)
+}
+
 // It's none only if there's no legal move.
 pub fn advice(game: Game) -> Move? {
   claim match result {
     some(move) => is_legal(game, move)
     none => every move: Move { not is_legal(game, move) }
+  }
+
+  // A hint is a dead end only when every move is.
+  claim if result is some(hint) and is_dead_end(game, hint) {
+    every move: Move { not is_legal(game, move) or is_dead_end(game, move) }
   }
 
   var lines = best(game.legal_moves().map(move => line_after(game, move, move)))
