@@ -82,6 +82,10 @@ It's written in Stet, whose pages are experimental. It has only been tried in Ch
 
 - Hints are free. They aim for this room's door, and don't peek at the deck. "Copy result" counts
   them, if you took any.
+- A hint is never a dead end while you can draw, or make a lay that isn't one, even if the dead end
+  rescues a run. If only dead ends are left, it suggests one.
+- Hints look only three moves ahead, so they don't find every win. A draw never counts as a dead
+  end, so one that's suggested can still leave you stuck.
 - Houses have one best score, and single rooms another. From its first hint, the rest of a game or a
   house doesn't count toward it. A hint doesn't take back a best score that was set before it.
 - A deal or a house that's played again counts toward the best score, with its hints forgotten.
@@ -130,8 +134,8 @@ That the page asks for the right answer, and then shows and saves it, is only te
   or else changes nothing. No card is lost, doubled or dried. The deck, the rescued runs, the score,
   the best that the game earns and the count of hints stay as they were. The reason that it gives
   for refusing is only tested.
-- **A hint** is a legal move, and there's one whenever a move is left. Nothing proves that it's a
-  good one, and it can be a dead end in a game that could be won (see REVIEWS.md).
+- **A hint** is a legal move, and there's one whenever a move is left. It's a dead end, a lay that
+  leaves you stuck, only when every move is. Nothing proves that it's the best move.
 - **A held card** is offered just the tiles that will take it. A tile says "Dead end" just when
   laying there would leave you stuck.
 - **The game on the page** is always what its number and its legal moves give, even if it came from

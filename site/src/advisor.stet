@@ -2,7 +2,7 @@
 import ./card { Card }
 import ./floor { Tile, tiles }
 import ./game { Game, Move }
-import ./outcome { score }
+import ./outcome { outcome, score }
 import ./rulebook { is_legal, is_stuck }
 
 const moves_ahead = 3
@@ -27,15 +27,23 @@ pub fn advice(game: Game) -> Move? {
     every move: Move { not is_legal(game, move) or is_dead_end(game, move) }
   }
 
-  var lines = best(game.legal_moves().map(move => line_after(game, move, move)))
+  moves = candidates(game)
+  var lines = best(moves.map(move => line_after(game, move, move)))
   for _ in 1..moves_ahead {
-    invariant lines.is_empty() == game.legal_moves().is_empty()
-    invariant every line in lines { is_legal(game, line.first) }
+    invariant lines.is_empty() == moves.is_empty()
+    invariant every line in lines { moves.has(line.first) }
 
     lines = best(lines.flat_map(line => continuations(line, game.tableau.deck)))
   }
 
   lines.first()?.first
+}
+
+// The legal moves, without the dead ends unless there's nothing else.
+fn candidates(game: Game) -> List<Move> {
+  moves = game.legal_moves()
+  safe = moves.filter(move => move == :draw or outcome(played(game, move)) != :stuck)
+  if safe.is_empty() { moves } else { safe }
 }
 
 // The advisor doesn't peek, so it makes no plans for a card that was `hidden` when it was asked.
@@ -49,9 +57,12 @@ fn continuations(line: Line, hidden: [Card]) -> List<Line> {
 fn line_after(game: Game, move: Move, first: Move) -> Line {
   claim result.first == first
 
-  var after = game
-  after.play(move) catch _ { panic("A legal move was refused.") }
+  after = played(game, move)
   Line { first, worth: worth(after), game: after }
+}
+
+fn played(game: Game, move: Move) -> Game {
+  game.after(move) else panic("A legal move was refused.")
 }
 
 // Lines of equal worth tend to be one idea tried on different tiles, so only the first is kept.

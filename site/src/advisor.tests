@@ -1,7 +1,7 @@
 import json
 import random
 import test_tabs
-import ./game { first_cellar, go_on, pass, staged, with_deck_shuffled }
+import ./game { cornered, first_cellar, go_on, pass, staged, with_deck_shuffled }
 import ./outcome { outcome }
 import ./playing { click, middle, notice, open_game, open_game_after, open_saved, tally }
 import ./saves { Save }
@@ -78,6 +78,40 @@ test "in deal 346, the hint is neither of the two dead ends among 32 lays" {
   expect game.legal_moves().count(move => move != :draw) == 32
   expect Set.of(dead_ends(game)) == Set.of(written("5c>E3 7h>A3"))
   expect advice(game) is some(move) and not dead_ends(game).has(move)
+}
+
+test "a dead end that rescues a run is passed over too" {
+  moves = written("8h>C4 7d>D3 6c>C2 3s>C3 4h>A3 3s>E2 Kc>C3 Kd>D1 Qs>A4 2h>B2 9s>C4 Qh>C3 5s>E1")
+    + written("3s>E1 2d>D4 10c>D4 Kc>E1 Jh>C3 3c>A1 Jh>E1 10h>A2 9s>E1 2d>C2 2d>A3 Jh>C4 9s>D4")
+    + written("2d>E4 2d>B2 2d>C2 2d>A3 2d>E3 Jd>A4 3c>B4 4h>A1 Ac>B2 2d>E4 10h>A1 Jc>A2 9h>E4")
+    + written("2h>B4 Qs>B2 Jc>A4 Qs>A4 9h>B2 draw 10s>A4 7c>B4 2d>B4 draw")
+  game = Save { deal: 455, moves }.replay() else panic("A move was refused.")
+  rescue = written("Kh>E4")[0]
+  expect dead_ends(game).has(rescue) and played(game, rescue).runs_rescued() > game.runs_rescued()
+  expect advice(game) is some(move) and not dead_ends(game).has(move)
+}
+
+test "if only a dead end is left, that's the hint" {
+  game = cornered("Qd 3c 9s", "8h Kc Ks", :single)
+  expect dead_ends(game) == written("8h>E4") and advice(game) == dead_ends(game)[0]
+}
+
+test "the advisor doesn't peek to see whether a draw would leave the player stuck" {
+  var rng = random.new(1), gambles = 0
+  for number in 1..=40 {
+    var game = Game.deal(number)
+    while rng.choice(game.legal_moves()) is some(move) {
+      other = with_deck_shuffled(game, edit rng)
+      if game.allows(:draw) and outcome(played(game, :draw)) != outcome(played(other, :draw)) {
+        expect advice(game) == advice(other)
+        gambles += Int(game.legal_moves().size > 1)
+      }
+
+      game.play(move)
+    }
+  }
+
+  expect gambles >= 3
 }
 
 test "two lays from the door of deal 1665, the hints pass over a dead end and win" with test_tabs {
