@@ -6,8 +6,8 @@ import ./playing {
   click, corner_of, in_hand, layout_of, make, notice, open_game, open_saved, scene,
 }
 import ./rooms { Room }
-import ./saves { Playthrough }
-import ./staging { named, through_cellar }
+import ./saves { Playthrough, Save }
+import ./staging { named, through_cellar, written }
 
 test "each tile that takes a card says what would come of it" {
   var game = staged(["", "2c 2s", "Kd", "9c 8h 7s 6d 5c", "5s"], hand: "2d 4h")
@@ -38,6 +38,36 @@ test "a tile that would rescue a run still warns of the card that it would pulp"
   var game = staged(["", "9c 2h 7s Kd 5c", "", "", "Qh Js"])
   pass(edit game, 4)
   expect caption_on(1, game, named("Qh")) == "Run +60\nPulps 1"
+}
+
+fn game_after(save: Save) -> Game { save.replay() else panic("A move was refused.") }
+
+// What each tile that takes the card says, as in "C1 Pulps 3".
+fn captions(game: Game, card: Card) -> List<Text> {
+  prospects(game, card).map(it => "{tile_name(it.tile)} {it.consequence.caption() else "-"}")
+}
+
+fn on_each(names: Str, caption: Str) -> List<Text> {
+  names.words().list().map(name => "{name} {caption}")
+}
+
+test "every tile warns of the cards that the move would pulp on another" {
+  game = game_after(Save { kind: :house, moves: written("8s>A1 7c>D3 Js>A4 4s>E3") })
+  expect captions(game, named("Js")) == on_each("C1 E1 B2 D2 A3 B3 B4", "Pulps 3")
+  (for_top, for_all) = (captions(game, named("6h")), captions(game, named("3d")))
+  expect not for_top.is_empty() and for_top.all(it => it.ends_with(" Pulps 2"))
+  expect not for_all.is_empty() and for_all.all(it => not it.contains("Pulps"))
+}
+
+test "every tile tells of a run that the move would rescue on another" {
+  game = game_after(Save { deal: 256, moves: written("9c>A4 10h>D1 8c>B4 8c>D2 8s>B4 8d>D1") })
+  expect captions(game, named("Ac")) == on_each("B2 C2 E2 A3 B3 C4 D4", "Run +40")
+}
+
+test "a lay that opens the door tells of its run without the bonus, and of pulp elsewhere" {
+  game = game_after(Save { kind: :house, moves: through_cellar()[..15] })
+  expect captions(game, named("3c"))
+    == ["B1 Run +50\nPulps 1"] + on_each("E1 D2 A3 B3 A4", "Pulps 1")
 }
 
 // Makes the move, and reports on the cards that it put together on the tile.
