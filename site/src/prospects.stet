@@ -4,7 +4,7 @@ import ./card { Card }
 import ./floor { Tile, tile_count }
 import ./game { Game }
 import ./outcome { outcome, run_scores }
-import ./rulebook { is_legal, is_stuck }
+import ./rulebook { is_legal, is_stuck, points_for_runs }
 import ./tableau { run_length }
 
 // What becomes of the tile's pile. One move can rescue its top and pulp the rest. A dead end is a
@@ -26,6 +26,16 @@ pub fn prospects(game: Game, card: Card) -> List<Prospect> {
 
   claim every it in result {
     game.after(:lay(card, it.tile)) is some(after) and it.consequence.is_dead_end == is_stuck(after)
+  }
+
+  // The points and the pulp are just what laying there brings, over the whole floor.
+  claim every it in result {
+    game.after(:lay(card, it.tile)) is some(after)
+      and it.consequence.points
+        == points_for_runs(after.wetness, after.tableau.line[game.tableau.line.size..])
+      and it.consequence.pulped
+        == after.wetness.count(wetness => wetness == :pulp)
+          - game.wetness.count(wetness => wetness == :pulp)
   }
 
   var all = List<Prospect>()

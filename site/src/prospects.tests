@@ -8,6 +8,7 @@ import ./playing {
 import ./rooms { Room }
 import ./saves { Playthrough, Save }
 import ./staging { named, through_cellar, written }
+import ./tableau { new_pack }
 
 test "each tile that takes a card says what would come of it" {
   var game = staged(["", "2c 2s", "Kd", "9c 8h 7s 6d 5c", "5s"], hand: "2d 4h")
@@ -16,16 +17,18 @@ test "each tile that takes a card says what would come of it" {
   expect all[..4].map(it => it.tile) == [1, 3, 4, 5]
   expect all[..4].map(it => it.consequence) == [
     Consequence { pulped: 2 },
-    Consequence { points: 100 },
-    Consequence {},
-    Consequence { was_bare: true },
+    Consequence { points: 100, pulped: 2 },
+    Consequence { pulped: 2 },
+    Consequence { pulped: 2, was_bare: true },
   ]
 }
 
-test "a run that the water completes elsewhere isn't credited to the tile" {
+test "a run that the water completes elsewhere is credited to every tile" {
   var game = staged(["", "9c 8c 7c 6c 5c 4c"], hand: "2d Kh")
   pass(edit game, 2)
-  expect prospects(game, named("Kh")).all(it => it.consequence == Consequence { was_bare: true })
+  all = prospects(game, named("Kh"))
+  expect all.size == 17
+    and all.all(it => it.consequence == Consequence { points: 70, was_bare: true })
 }
 
 fn caption_on(tile: Tile, game: Game, card: Card) -> Text {
@@ -70,13 +73,12 @@ test "a lay that opens the door tells of its run without the bonus, and of pulp 
     == ["B1 Run +50\nPulps 1"] + on_each("E1 D2 A3 B3 A4", "Pulps 1")
 }
 
-// Makes the move, and reports on the cards that it put together on the tile.
+// Makes the move, and reports on every card of the pack.
 fn what_comes_of(tile: Tile, game: Game, card: Card) -> Text {
-  pile = game.pile(tile) + game.tableau.lifted_with(card)
   after = game.after(:lay(card, tile)) else panic("The move was refused.")
-  rescued = pile.filter(it => after.tableau.line.has(it))
+  rescued = after.tableau.line.filter(it => not game.tableau.line.has(it))
   points = rescued.size / 6 * 100 - 5 * rescued.sum(it => Int(after.wetness[it]))
-  pulped = pile.count(it => after.wetness[it] == :pulp)
+  pulped = new_pack.count(it => after.wetness[it] == :pulp and game.wetness[it] != :pulp)
   lines = [
     (points > 0, "Run +{points}"),
     (pulped > 0, "Pulps {pulped}"),
@@ -86,7 +88,7 @@ fn what_comes_of(tile: Tile, game: Game, card: Card) -> Text {
   lines.filter(it => it.0).map(it => it.1).join("\n")
 }
 
-test "every caption in a game tells all that comes of its pile" (number: u16) {
+test "every caption in a game tells all that comes of its move" (number: u16) {
   set_time_limit(120s)
   var game = Game.deal(number), rng = random.new(number)
   loop {
@@ -127,7 +129,7 @@ test "a lay that opens a door is no dead end, though no move follows it" {
   expect prospects(game, named("3c")).all(it => not it.consequence.is_dead_end)
 }
 
-// A careless game of house 1, up to a lay that pulps nothing on its tile but is a dead end.
+// A careless game of house 1, up to a lay that pulps nothing but is a dead end.
 fn before_a_dead_end() -> (Playthrough, Card, Tile) {
   for seed in 0..200 {
     var played = Playthrough(:house, 1), rng = random.new(seed)
