@@ -39,8 +39,10 @@ It's written in Stet, whose pages are experimental. It has only been tried in Ch
   door needs. An opened door adds 25 for each tile that isn't flooded.
 - You're **stuck** when the door is shut and there's no move or draw left. If too few cards remain
   for a run, "Out of cards" sums up the game though a move is left, and lets you play on.
-- Holding a card shows which tiles would rescue a run, pulp their cards, or leave you stuck. That
-  last says **"Dead end"**, and is still allowed. A draw gets no warning.
+- While you hold a card, each tile that will take it tells of the whole move. **"Pulps"** counts
+  every card that it would pulp, anywhere on the floor. **"Run"** adds up the points of every run
+  that it would rescue, without the door's bonus. **"Dead end"** means that it would leave you
+  stuck, and is still allowed. The tile's color follows its words. A draw gets no warning.
 
 ### Taking back
 
@@ -137,7 +139,8 @@ That the page asks for the right answer, and then shows and saves it, is only te
 - **A hint** is a legal move, and there's one whenever a move is left. It's a dead end, a lay that
   leaves you stuck, only when every move is. Nothing proves that it's the best move.
 - **A held card** is offered just the tiles that will take it. A tile says "Dead end" just when
-  laying there would leave you stuck.
+  laying there would leave you stuck. Its points and its pulp are just what laying there brings,
+  over the whole floor. Putting those two numbers into words is only tested.
 - **The game on the page** is always what its number and its legal moves give, even if it came from
   a save.
 - **The status line** says "stuck" only when you are, and then its news of a move or a reload does.
@@ -162,8 +165,8 @@ That the page asks for the right answer, and then shows and saves it, is only te
 - That a deal has twelve piles of three on an uneven floor, and how a short pack is shared out.
 - That a number keeps its deal and its house, that a house's cellar is its deal, and that its other
   rooms differ. That an older save comes back as a single room.
-- That a game ends, that the countdowns, the pulp warnings and the previews' points and pulp come
-  true, and that you're told of the eleventh pulped card.
+- That a game ends, that the countdowns and the pulp warnings come true, and that you're told of the
+  eleventh pulped card.
 - That hints reach the door in a few sample games, and don't peek at the deck.
 - That "Take back" is dimmed just when it won't work, that it puts back a held card, and that
   reloads and other tabs agree on it.

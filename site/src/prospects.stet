@@ -5,10 +5,9 @@ import ./floor { Tile, tile_count }
 import ./game { Game }
 import ./outcome { outcome, run_scores }
 import ./rulebook { is_legal, is_stuck, points_for_runs }
-import ./tableau { run_length }
 
-// What becomes of the tile's pile. One move can rescue its top and pulp the rest. A dead end is a
-// lay that leaves the player stuck.
+// What comes of the whole move, anywhere on the floor. `points` is for its runs, without the door's
+// bonus. A dead end is a lay that leaves the player stuck.
 pub data Consequence {
   points: Int = 0,
   pulped: Int = 0,
@@ -45,22 +44,29 @@ pub fn prospects(game: Game, card: Card) -> List<Prospect> {
     }
 
     after = game.after(:lay(card, tile)) else continue
-    all.push(Prospect { tile, consequence: consequence(game, after, card, tile) })
+    all.push(Prospect { tile, consequence: consequence(game, after, tile) })
   }
 
   all
 }
 
-fn consequence(before: Game, after: Game, card: Card, tile: Tile) -> Consequence {
-  pile = before.pile(tile) + before.tableau.lifted_with(card)
-  var points = 0
-  for run, score in run_scores(after) {
-    if pile.has(after.tableau.line[run * run_length]) { points += score }
-  }
+fn consequence(before: Game, after: Game, tile: Tile) -> Consequence {
+  spec earlier = before.tableau.line
+  spec later = after.tableau.line
 
+  proved require earlier.size <= later.size and later[..earlier.size] == earlier
+  proved require every card in earlier { after.wetness[card] == before.wetness[card] }
+
+  claim result.points == points_for_runs(after.wetness, later[earlier.size..])
+  claim result.pulped
+    == after.wetness.count(it => it == :pulp) - before.wetness.count(it => it == :pulp)
+  claim result.is_dead_end == is_stuck(after)
+
+  // The runs that were on the line keep their points, so the rise is the new runs'.
+  prove later == earlier + later[earlier.size..]
   Consequence {
-    points,
-    pulped: after.tableau.pulp[tile].size - before.tableau.pulp[tile].size,
+    points: run_scores(after).sum() - run_scores(before).sum(),
+    pulped: after.cards_lost() - before.cards_lost(),
     was_bare: before.pile(tile).is_empty(),
     is_dead_end: outcome(after) == :stuck,
   }

@@ -7,7 +7,7 @@ import ./playing {
 }
 import ./rooms { Room }
 import ./saves { Playthrough, Save }
-import ./staging { named, through_cellar, written }
+import ./staging { named, through_cellar, tile_named, written }
 import ./tableau { new_pack }
 
 test "each tile that takes a card says what would come of it" {
@@ -54,8 +54,16 @@ fn on_each(names: Str, caption: Str) -> List<Text> {
   names.words().list().map(name => "{name} {caption}")
 }
 
+fn before_pulp_on_c1() -> Save {
+  Save { kind: :house, moves: written("8s>A1 7c>D3 Js>A4 4s>E3") }
+}
+
+fn before_the_water_makes_a_run() -> Save {
+  Save { deal: 256, moves: written("9c>A4 10h>D1 8c>B4 8c>D2 8s>B4 8d>D1") }
+}
+
 test "every tile warns of the cards that the move would pulp on another" {
-  game = game_after(Save { kind: :house, moves: written("8s>A1 7c>D3 Js>A4 4s>E3") })
+  game = game_after(before_pulp_on_c1())
   expect captions(game, named("Js")) == on_each("C1 E1 B2 D2 A3 B3 B4", "Pulps 3")
   (for_top, for_all) = (captions(game, named("6h")), captions(game, named("3d")))
   expect not for_top.is_empty() and for_top.all(it => it.ends_with(" Pulps 2"))
@@ -63,7 +71,7 @@ test "every tile warns of the cards that the move would pulp on another" {
 }
 
 test "every tile tells of a run that the move would rescue on another" {
-  game = game_after(Save { deal: 256, moves: written("9c>A4 10h>D1 8c>B4 8c>D2 8s>B4 8d>D1") })
+  game = game_after(before_the_water_makes_a_run())
   expect captions(game, named("Ac")) == on_each("B2 C2 E2 A3 B3 C4 D4", "Run +40")
 }
 
@@ -145,6 +153,29 @@ fn before_a_dead_end() -> (Playthrough, Card, Tile) {
   panic("No game ended that way.")
 }
 
+// The color of the lowest label on a tile.
+fn label_on(tab: BrowserTab, tile: Tile) -> (Int, Int, Int) {
+  foot = layout_of(tab).tile(tile).at(0.5, 1.0)
+  label = tab.color_at(scene, foot.x, foot.y - 4.0)
+  (label.r, label.g, label.b)
+}
+
+const warning_color = (255, 130, 100)
+const rescue_color = (255, 210, 90)
+
+test "a tile is labeled on the canvas for pulp or a rescue elsewhere, in that one's color"
+    with test_tabs {
+  (save, card, tile, color) = [
+    (before_pulp_on_c1(), "Js", "E1", warning_color),
+    (before_the_water_makes_a_run(), "Ac", "D4", rescue_color),
+  ][each(0..2)]
+  game = game_after(save)
+  tab = open_saved(save)
+  click(tab, corner_of(tab, game, named(card)))
+  wait(400ms)
+  expect label_on(tab, tile_named(tile)) == color
+}
+
 test "a dead end's label is on the canvas, in the warning's color" with test_tabs {
   (played, card, tile) = before_a_dead_end()
   game = played.game
@@ -154,9 +185,7 @@ test "a dead end's label is on the canvas, in the warning's color" with test_tab
   tab.click("Close")
   click(tab, corner_of(tab, game, card))
   wait(400ms)
-  foot = layout_of(tab).tile(tile).at(0.5, 1.0)
-  label = tab.color_at(scene, foot.x, foot.y - 4.0)
-  expect (label.r, label.g, label.b) == (255, 130, 100)
+  expect label_on(tab, tile) == warning_color
   make(tab, game, :lay(card, tile))
   expect notice(tab).ends_with("You're stuck, with no move or draw left.")
 }
