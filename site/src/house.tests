@@ -5,7 +5,7 @@ import test_tabs { BrowserTab, css, role, wait }
 import ./advisor { advice, advised_from }
 import ./game { Game, Move, first_cellar, go_on }
 import ./outcome { Outcome, outcome, room_score, score }
-import ./playing { make, notice, open_saved, tally }
+import ./playing { make, notice, open_saved, shows_whole, tally }
 import ./saves { Playthrough, Save, first_house, saved_in, shows }
 import ./staging { through_cellar }
 
@@ -182,17 +182,6 @@ test "the room's name, the toolbar and Go on fit screens of all sizes" {
   }
 }
 
-// Whether the open dialog's buttons are all inside it and on the screen, each one whole.
-fn shows_its_buttons(tab: BrowserTab, width: Int, height: Int) -> Bool {
-  frame = tab.bounding_box(role(:dialog))
-  tab.bounding_boxes(css("dialog button")).all(box => {
-    max(frame.x, 0.0) <= box.x
-      and box.x + box.width <= min(frame.x + frame.width, F64(width))
-      and max(frame.y, 0.0) <= box.y
-      and box.y + box.height <= min(frame.y + frame.height, F64(height))
-  })
-}
-
 test "a summary's buttons are in view without scrolling, on a phone held either way" {
   set_time_limit(120s)
   is_won = each(false, true)
@@ -201,7 +190,7 @@ test "a summary's buttons are in view without scrolling, on a phone held either 
     == if is_won { "New house, Try again, Copy result, Close" } else { "Go on, Copy result, Close" }
   for (width, height) in [(667, 375), (844, 390), (568, 320), (480, 320), (320, 568)] {
     tab.resize(width, height)
-    expect shows_its_buttons(tab, width, height) and not tab.overflows_horizontally(role(:dialog))
+    expect shows_whole(tab, css("dialog button"), width, height) and not tab.overflows_horizontally(role(:dialog))
   }
 }
 
@@ -211,6 +200,6 @@ test "the button that closes How to play is in view without scrolling" {
   expect tab.texts(css("dialog button")) == ["Back to the cards"]
   for (width, height) in [(1280, 800), (667, 375), (844, 390), (320, 568)] {
     tab.resize(width, height)
-    expect shows_its_buttons(tab, width, height) and not tab.overflows_horizontally(role(:dialog))
+    expect shows_whole(tab, css("dialog button"), width, height) and not tab.overflows_horizontally(role(:dialog))
   }
 }

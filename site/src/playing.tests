@@ -23,8 +23,9 @@ pub const scene: Text = css("#scene")
 pub fn open_game() -> BrowserTab { open_saved(Save {}) }
 
 // With no save, it's a first visit.
-pub fn open_saved(save: Save?) -> BrowserTab {
+pub fn open_saved(save: Save?, is_phone: Bool = false) -> BrowserTab {
   tab = open_blank_tab()
+  if is_phone { tab.add_touch_screen() }
   tab.set_frame_rate(5)
   if save is some(it) { tab.store(:local, "game", json.encode(it)) }
   tab.visit("/")
@@ -90,4 +91,15 @@ pub fn make(tab: BrowserTab, game: Game, move: Move) {
   layout = layout_of(tab)
   :lay(card, to) = move else return click(tab, layout.deck().center())
   drag(tab, corner_of(tab, game, card), layout.tile(to).center())
+}
+
+// Whether every match is inside the open dialog and on the screen, each one whole.
+pub fn shows_whole(tab: BrowserTab, target: Str, width: Int, height: Int) -> Bool {
+  frame = tab.bounding_box(role(:dialog))
+  tab.bounding_boxes(target).all(box => {
+    max(frame.x, 0.0) <= box.x
+      and box.x + box.width <= min(frame.x + frame.width, F64(width))
+      and max(frame.y, 0.0) <= box.y
+      and box.y + box.height <= min(frame.y + frame.height, F64(height))
+  })
 }
