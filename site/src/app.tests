@@ -3,7 +3,7 @@ import test_tabs { css, open_blank_tab, role, wait }
 import ./advisor { advised_moves }
 import ./floor { tiles }
 import ./layout { Layout }
-import ./playing { layout_of, open_game, open_game_after, open_saved }
+import ./playing { layout_of, open_game, open_game_after, open_saved, shows_whole }
 import ./saves { Save, first_house }
 
 // A single room, and then the three rooms of a house as each is entered.
@@ -109,5 +109,21 @@ test "the toolbar is on the screen at every width, whether that's low or tall" w
     tab.resize(width, height)
     expect tab.bounding_boxes(css("nav button")).all(box => box.x + box.width <= F64(width))
     expect not tab.overflows_horizontally(css("html"))
+  }
+}
+
+test "every dialog's way out is in view without scrolling, on a screen of any shape"
+    with test_tabs {
+  set_time_limit(120s)
+  (tool, way_out) =
+    [("", "Close"), ("How to play", "Back to the cards"), ("New game", "Cancel")][each(0..3)]
+  tab = open_saved(first_house(2), is_phone: true)
+  if tool.is_empty() { wait(2s) } else { tab.tap(tool) }
+  for width in [320, 480, 568, 844] {
+    for height in [260, 320, 390, 481, 568] {
+      tab.resize(width, height)
+      expect shows_whole(tab, way_out, width, height)
+      expect not tab.overflows_horizontally(role(:dialog))
+    }
   }
 }
