@@ -170,7 +170,8 @@ That the page asks for the right answer, and then shows and saves it, is only te
 - That hints reach the door in a few sample games, and don't peek at the deck.
 - That "Take back" is dimmed just when it won't work, that it puts back a held card, and that
   reloads and other tabs agree on it.
-- That the toolbar, and the buttons of the summary and of "How to play", are in view on a phone.
+- That the toolbar, the buttons of the summary and of "How to play", and all of New game's choices
+  are in view on a phone held either way. On a shorter screen, that "Cancel" is.
 - The rest of the page: the pointer, touch, the keys, saving, two tabs on one game, that taking a
   hint counts it, the other words, the summary's figures, the dialogs and the picture. The water,
   the cards' colors, the badges, the pegs, the bolts, and the colors of each room, of a flooded

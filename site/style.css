@@ -176,9 +176,10 @@ dialog h2 {
   outline: none;
 }
 
-/* These dialogs' buttons stay in view, and the rest scrolls away under a shadow. */
+/* A dialog's last buttons stay in view, and the rest scrolls away under a shadow. */
 .ending,
-.help {
+.help,
+.new-game {
   padding: 1.5rem 1.5rem 0;
   scroll-padding-bottom: 5rem;
 }
@@ -221,6 +222,11 @@ dialog h2 {
   grid-template-columns: 1fr auto;
   align-items: end;
   gap: 0.5rem;
+}
+
+.new-game .choices {
+  margin-top: 0.75rem;
+  padding-block: 0.5rem;
 }
 
 .ending {
@@ -475,8 +481,9 @@ dialog h2 {
     font-size: 0.8rem;
   }
 
-  /* The summary is wider and tighter, with its buttons in one row. */
-  .ending {
+  /* The summary and New game are wider and tighter, with their buttons in rows. */
+  .ending,
+  .new-game {
     width: min(38rem, 100vw - 2rem);
     padding-top: 0.75rem;
   }
@@ -485,7 +492,8 @@ dialog h2 {
     margin-block: 0.35rem 0;
   }
 
-  .ending h2 {
+  .ending h2,
+  .new-game h2 {
     font-size: 1.5rem;
   }
 
@@ -495,6 +503,26 @@ dialog h2 {
   }
 
   .ending .choices button {
+    flex: 1;
+  }
+
+  .new-game > * {
+    margin-block: 0.5rem 0;
+  }
+
+  .new-game .stack {
+    display: grid;
+    grid-template-columns: repeat(3, 1fr);
+  }
+
+  .new-game label {
+    display: flex;
+    align-items: center;
+    gap: 0.75rem;
+    white-space: nowrap;
+  }
+
+  .new-game input {
     flex: 1;
   }
 

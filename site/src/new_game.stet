@@ -51,6 +51,8 @@ pub view NewGame(on.close) {
       </label>
       <button disabled={@number is none}>"Deal"</button>
     </form>
-    <button class="ghost" on.click={on.close()}>"Cancel"</button>
+    <div class="choices">
+      <button class="ghost" on.click={on.close()}>"Cancel"</button>
+    </div>
   </dialog.Dialog>
 }

@@ -18,7 +18,7 @@ test "all of New game's choices show whole on a phone held either way, and none 
     boxes = tab.bounding_boxes(choices)
     expect boxes.size == 8 and shows_whole(tab, choices, width, height)
     for i, box in boxes { expect boxes[..i].all(other => not box.overlaps(other)) }
-    expect not tab.bounding_box(css("dialog form")).overlaps(tab.bounding_box("Cancel"))
+    expect not tab.bounding_box(css("dialog form")).overlaps(tab.bounding_box(css(".choices")))
     tab.tap("Cancel")
   }
 }
