@@ -1,9 +1,9 @@
 // Taps and clicks as the summary opens.
-import test_tabs { BrowserTab, css, role, wait }
-import ./game { Game }
+import json
+import test_tabs { BoundingBox, BrowserTab, css, role, wait }
 import ./geometry { Point }
-import ./playing { make, open_saved, scene, tally }
-import ./saves { Save, saved_in }
+import ./playing { make, open_saved, tally }
+import ./saves { Save, first_house, saved_in }
 import ./staging { near_the_door, written }
 
 with test_tabs
@@ -47,10 +47,11 @@ fn release(tab: BrowserTab, device: Device) {
   if device == :finger { tab.finger_up() } else { tab.pointer_up() }
 }
 
-fn middle_of(tab: BrowserTab, target: Str) -> Point {
-  box = tab.bounding_box(target)
+fn middle(box: BoundingBox) -> Point {
   Point { x: box.x + box.width / 2.0, y: box.y + box.height / 2.0 }
 }
+
+fn middle_of(tab: BrowserTab, target: Str) -> Point { middle(tab.bounding_box(target)) }
 
 test "a tap on the floor just before the summary opens keeps the game, which can still be won" {
   tab = get_stuck()
@@ -76,4 +77,103 @@ test "New deal ignores a tap or a click after a tenth of a second, and takes one
   press(tab, device, new_deal)
   release(tab, device)
   expect saved_in(tab).deal != 1665 and saved_in(tab).moves.is_empty()
+}
+
+// It returns as the summary opens.
+fn open_summary(save: Save) -> BrowserTab {
+  tab = open_saved(none, is_phone: true)
+  tab.resize(390, 660)
+  tab.set_frame_rate(1)
+  tab.store(:local, "game", json.encode(save))
+  wait(until_the_summary + 10ms)
+  tab
+}
+
+const summary: Text = role(:dialog, "Result")
+
+test "no early press does anything, wherever it is and however long it's held" {
+  set_time_limit(240s)
+  device = each(Device.finger, Device.mouse)
+  var save = Save { ..[stuck(), first_house(0)][each(0..2)], hints: 2 }
+  tab = open_summary(save)
+
+  // "Hint" is behind the summary's backdrop.
+  places = tab.bounding_boxes(css("dialog button")).map(middle)
+    + [middle_of(tab, css("nav button", text: "Hint"))]
+  for at in places {
+    for (begins, lasts) in [(-50ms, 100ms), (-50ms, 1s), (10ms, 10ms), (490ms, 1s)] {
+      // Another tab's save closes the summary, which then opens again.
+      save.hints = 5 - save.hints
+      tab.store(:local, "game", json.encode(save))
+      wait(until_the_summary + begins)
+      expect tab.is_visible(summary) == (begins > 0ms)
+      press(tab, device, at)
+      wait(lasts)
+      release(tab, device)
+      expect saved_in(tab) == save and tab.is_visible(summary) and tab.copied() is none
+      expect tab.is_focused(css("dialog h2"))
+    }
+  }
+}
+
+test "after half a second, a press on Close or outside the summary closes it" {
+  device = each(Device.finger, Device.mouse)
+  tab = open_summary(stuck())
+  at = middle_of(tab, each("Close", css("h1")))
+  wait(500ms)
+  press(tab, device, at)
+  release(tab, device)
+  expect not tab.is_visible(summary) and saved_in(tab) == stuck()
+}
+
+test "the keys work at once, even after a stray tap" {
+  (keys, moves_left) =
+    [("z", 55), ("escape", 56), ("tab tab enter", 0), ("tab tab space", 0)][each(0..4)]
+  tab = open_summary(stuck())
+  press(tab, :finger, middle_of(tab, "New deal"))
+  release(tab, :finger)
+  for key in keys.words() { tab.press(key) }
+  expect not tab.is_visible(summary)
+  expect saved_in(tab).deal == 1665 and saved_in(tab).moves.size == moves_left
+}
+
+test "an early press stays stray though a key closes the summary, but the next one counts" {
+  tab = open_summary(stuck())
+  take_back = middle_of(tab, css("nav button", text: "Take back"))
+  press(tab, :finger, take_back)
+  tab.press("escape")
+  release(tab, :finger)
+  expect saved_in(tab) == stuck()
+  tab.tap("Take back")
+  expect saved_in(tab).moves == near_the_door()
+}
+
+test "an early click stays stray though a finger touches the summary in good time" {
+  tab = open_summary(stuck())
+  press(tab, :mouse, middle_of(tab, "New deal"))
+  wait(1s)
+  press(tab, :finger, middle_of(tab, css("dialog h2")))
+  release(tab, :mouse)
+  expect saved_in(tab) == stuck() and tab.is_visible(summary)
+}
+
+test "a summary that has waited behind another dialog gets its half second when that closes" {
+  tab = get_stuck()
+  tab.tap("How to play")
+  wait(3s)
+  tab.tap("Back to the cards")
+  wait(100ms)
+  tab.tap("New deal")
+  expect saved_in(tab) == stuck() and tab.is_visible(summary)
+}
+
+test "a finger that's down as a key opens New game presses nothing in it" {
+  tab = open_saved(Save { deal: 1665, moves: near_the_door() }, is_phone: true)
+  tab.tap("New game")
+  random_deal = middle_of(tab, "Random deal")
+  tab.tap("Cancel")
+  press(tab, :finger, random_deal)
+  tab.press("n")
+  release(tab, :finger)
+  expect saved_in(tab).moves == near_the_door() and tab.is_visible(role(:dialog, "New game"))
 }
