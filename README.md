@@ -98,8 +98,15 @@ It's written in Stet, whose pages are experimental. It has only been tried in Ch
   doesn't say why. So does one that goes on from a room that doesn't lead on.
 - Tabs share one game, so a new game in any replaces it in all. A tab that has missed another's save
   shows the newer game in place of the move, hint, "Take back" or "Go on" that you ask for.
-- A click or a drag is called off if a move is made or taken back, or a dialog opens, before you let
-  go.
+
+### Stray taps
+
+- A tap, a click or a drag is called off if a dialog opens or closes before you let go. One on the
+  cards is also called off if a move is made or taken back.
+- A tap or a click that begins in a summary's first half second does nothing, however long it's
+  held. It neither presses a button nor closes the summary. The keys work at once, and once one has
+  closed the summary, the next tap counts.
+- A summary that has waited behind another dialog has its half second when that closes.
 
 ## What's proved
 
@@ -170,6 +177,8 @@ That the page asks for the right answer, and then shows and saves it, is only te
 - That hints reach the door in a few sample games, and don't peek at the deck.
 - That "Take back" is dimmed just when it won't work, that it puts back a held card, and that
   reloads and other tabs agree on it.
+- That a tap or a click does nothing if it began before the summary opened, or in its first half
+  second.
 - That the toolbar, the buttons of the summary and of "How to play", and all of New game's choices
   are in view on a phone held either way. On a shorter screen, that "Cancel" is.
 - The rest of the page: the pointer, touch, the keys, saving, two tabs on one game, that taking a
@@ -192,7 +201,7 @@ It's all in site/src.
 | advisor, prospects, narration, saves | Plain functions of a game: hints, previews, words, saves and taking back |
 | geometry, layout, poses, spots, puddle, motion | Where things are on the canvas, and how they move |
 | paint/ | The drawing |
-| progress, session, pointer, keyboard, commands, sound | The page's state, and what changes it |
+| progress, session, pointer, stray_taps, keyboard, commands, sound | The page's state, and what changes it |
 | app, stage, help, new_game, ending | The views |
 
 The page uses Stet's look, icons, dialogs and shortcuts. It leaves out extra/sortable, which moves

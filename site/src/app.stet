@@ -9,6 +9,7 @@ import ./saves { Playthrough }
 import ./session
 import ./sound
 import ./stage { Stage }
+import ./stray_taps
 
 // A game with moves already made is loaded only from storage, and each move, taking back and going
 // on goes through the function that saves it.
@@ -21,7 +22,7 @@ claim never uses Playthrough.go_on except [session.go_on]
 claim never uses session.record_best except [session.play]
 
 view Page() {
-  <main class="game dark" on.keydown={commands.hear(event)}>
+  <main class="game dark" on.mount={stray_taps.ignore()} on.keydown={commands.hear(event)}>
     <header>
       <h1>"Patience " <span>"on a Wet Floor"</span></h1>
       if session.save.kind == :house { <Whereabouts/> }

@@ -14,6 +14,9 @@ live leads_on = session.game.next_room() is not none
 
 pub var is_open = false
 
+// The summary waits behind a dialog that the player has asked for.
+pub live is_shown: Bool = @is_open and commands.panel is none
+
 // The wait lets the last cards land and the door swing.
 task open_when_settled {
   restart on @headline, session.round

@@ -4,7 +4,9 @@ import test_tabs { BrowserTab, css, role, wait }
 import ./advisor { advised_moves }
 import ./game { Game, Move }
 import ./outcome { Outcome, cards_left, outcome }
-import ./playing { corner_of, layout_of, point, make, notice, open_game_after, tally }
+import ./playing {
+  corner_of, layout_of, point, make, notice, open_game_after, tally, wait_for_summary,
+}
 import ./saves { Playthrough, Save, shows }
 
 with test_tabs
@@ -18,7 +20,7 @@ fn finish(moves: [Move], hints: Size = 0) -> BrowserTab {
   wait(400ms)
   expect not tab.is_visible(role(:dialog))
   make(tab, game_after(earlier), moves[moves.size - 1])
-  wait(2s)
+  wait_for_summary()
   tab
 }
 
@@ -91,7 +93,7 @@ test "the player is told that they're stuck after the last legal move, and can t
   tab.click("Hint")
   expect notice(tab) == "There's no move left to suggest."
   tab.reload()
-  wait(2s)
+  wait_for_summary()
   expect notice(tab) == "Here's the game as you left it. You're stuck, with no move or draw left."
   tab.click("Try again")
   expect notice(tab).starts_with("Build runs of six") and not tab.is_visible(role(:dialog))
@@ -164,7 +166,7 @@ test "points from before the first hint stay in the best score, as the summary a
   earlier = moves[..moves.size - 1]
   tab.store(:local, "game", json.encode(Save { moves: earlier, hints: 1 }))
   make(tab, game_after(earlier), moves[moves.size - 1])
-  wait(2s)
+  wait_for_summary()
   expect tab.is_visible("You're out!") and tally(tab)[3] == "290"
 
   rule = "Points that you score after taking a hint don't count toward your best."

@@ -5,7 +5,7 @@ import test_tabs { BrowserTab, css, role, wait }
 import ./advisor { advice, advised_from }
 import ./game { Game, Move, first_cellar, go_on }
 import ./outcome { Outcome, outcome, room_score, score }
-import ./playing { make, notice, open_saved, shows_whole, tally }
+import ./playing { make, notice, open_saved, shows_whole, tally, wait_for_summary }
 import ./saves { Playthrough, Save, first_house, saved_in, shows }
 import ./staging { through_cellar }
 
@@ -26,7 +26,7 @@ fn finish(save: Save) -> BrowserTab {
   before = Save { ..save, moves: save.moves[..save.moves.size - 1] }
   tab = open_saved(before)
   make(tab, game_of(before), save.moves[save.moves.size - 1])
-  wait(2s)
+  wait_for_summary()
   tab
 }
 
@@ -39,7 +39,7 @@ test "the cellar's door opens, its summary adds up, and Go on deals the kitchen"
   tab.store(:local, "best", "90")
   expect whereabouts(tab) == ["Cellar, room 1 of 3", "10 cards to spare"]
   play_by_hand(tab, Game.deal(1, kind: :house), through_cellar())
-  wait(2s)
+  wait_for_summary()
   expect receipt(tab)
     == ["Cellar 555", "3 of 3 runs rescued 205", "14 tiles still dry 350", "Total 555"]
   expect tab.texts(css(".pack li")) == ["39 dry", "5 damp", "7 soaked", "1 pulp"]
@@ -48,7 +48,7 @@ test "the cellar's door opens, its summary adds up, and Go on deals the kitchen"
   expect not tab.is_visible("Try again")
 
   tab.reload()
-  wait(2s)
+  wait_for_summary()
   tab.click("Go on")
   expect tally(tab) == ["555", "0 of 5", "1", "555"] and shows(tab, go_on(first_cellar()))
   expect whereabouts(tab) == ["Kitchen, room 2 of 3", "9 cards to spare"]
@@ -190,7 +190,8 @@ test "a summary's buttons are in view without scrolling, on a phone held either 
     == if is_won { "New house, Try again, Copy result, Close" } else { "Go on, Copy result, Close" }
   for (width, height) in [(667, 375), (844, 390), (568, 320), (480, 320), (320, 568)] {
     tab.resize(width, height)
-    expect shows_whole(tab, css("dialog button"), width, height) and not tab.overflows_horizontally(role(:dialog))
+    expect shows_whole(tab, css("dialog button"), width, height)
+      and not tab.overflows_horizontally(role(:dialog))
   }
 }
 
@@ -200,6 +201,7 @@ test "the button that closes How to play is in view without scrolling" {
   expect tab.texts(css("dialog button")) == ["Back to the cards"]
   for (width, height) in [(1280, 800), (667, 375), (844, 390), (320, 568)] {
     tab.resize(width, height)
-    expect shows_whole(tab, css("dialog button"), width, height) and not tab.overflows_horizontally(role(:dialog))
+    expect shows_whole(tab, css("dialog button"), width, height)
+      and not tab.overflows_horizontally(role(:dialog))
   }
 }

@@ -35,6 +35,9 @@ pub fn open_saved(save: Save?, is_phone: Bool = false) -> BrowserTab {
   tab
 }
 
+// By then the summary has opened, and takes clicks.
+pub fn wait_for_summary() { wait(2400ms) }
+
 pub fn layout_of(tab: BrowserTab) -> Layout {
   canvas = tab.bounding_box(scene)
   Layout(canvas.width.round(), canvas.height.round())

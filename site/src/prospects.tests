@@ -4,6 +4,7 @@ import ./floor { tile_name, tiles }
 import ./game { cornered, pass, staged }
 import ./playing {
   click, corner_of, in_hand, layout_of, make, notice, open_game, open_saved, scene,
+  wait_for_summary,
 }
 import ./rooms { Room }
 import ./saves { Playthrough, Save }
@@ -180,7 +181,7 @@ test "a dead end's label is on the canvas, in the warning's color" with test_tab
   (played, card, tile) = before_a_dead_end()
   game = played.game
   tab = open_saved(played.save)
-  wait(400ms)
+  wait_for_summary()
   expect tab.is_visible("Out of cards")
   tab.click("Close")
   click(tab, corner_of(tab, game, card))

@@ -2,7 +2,9 @@
 import json
 import test_tabs { BrowserTab, css, role, wait }
 import ./game { Game }
-import ./playing { click, in_hand, make, middle, notice, open_saved, point, tally }
+import ./playing {
+  click, in_hand, make, middle, notice, open_saved, point, tally, wait_for_summary,
+}
 import ./rooms { Kind }
 import ./saves { Save, saved_in, shows }
 import ./staging { through_cellar, written }
@@ -102,7 +104,7 @@ test "a game with a lay taken back counts toward the best, and a rescue and Go o
   tab.press("z")
   expect notice(tab) == "A lay that rescued a run can't be taken back."
   expect tally(tab) == ["555", "3 of 3", "1", "555"] and tab.stored(:local, "house_best") == "555"
-  wait(2s)
+  wait_for_summary()
   tab.click("Go on")
   expect is_dimmed(tab)
   tab.press("z")
