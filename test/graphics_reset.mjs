@@ -1,0 +1,111 @@
+#!/usr/bin/env node
+// Crashes Chromium's graphics process, which wipes every canvas, and checks that the page comes back
+// looking just as it did. A page test can't do that, so this drives the browser by DevTools.
+import assert from "node:assert/strict";
+import { spawn } from "node:child_process";
+import { once } from "node:events";
+import { mkdir, mkdtemp, readFile, rm, writeFile } from "node:fs/promises";
+import { createServer } from "node:http";
+import { tmpdir } from "node:os";
+import { extname, join } from "node:path";
+import { setTimeout as sleep } from "node:timers/promises";
+
+const { SITE, PORT, CHROME_PATH = "chromium" } = process.env;
+const types = { ".html": "text/html", ".js": "text/javascript", ".css": "text/css" };
+
+const server = createServer(async (request, response) => {
+  const path = request.url === "/" ? "/index.html" : request.url;
+  const body = await readFile(join(SITE, path)).catch(() => null);
+  response.writeHead(body ? 200 : 404, { "content-type": types[extname(path)] ?? "" }).end(body);
+}).listen(PORT, "127.0.0.1");
+
+// The canvases have to be drawn by the graphics process. With reduced motion, the picture is still.
+const profile = await mkdtemp(join(tmpdir(), "wet-floor-"));
+const flags = `--headless --no-sandbox --remote-debugging-pipe --force-prefers-reduced-motion
+  --enable-gpu --use-angle=swiftshader --enable-unsafe-swiftshader --ignore-gpu-blocklist
+  --enable-gpu-rasterization --disable-gpu-process-crash-limit`.split(/\s+/);
+const browser = spawn(CHROME_PATH, [...flags, `--user-data-dir=${profile}`], {
+  stdio: ["ignore", "ignore", "ignore", "pipe", "pipe"],
+  timeout: 300_000,
+});
+
+const replies = new Map();
+let sessionId, unread = "";
+
+browser.stdio[4].setEncoding("utf8").on("data", (chunk) => {
+  const messages = (unread + chunk).split("\0");
+  unread = messages.pop();
+  for (const message of messages.map((text) => JSON.parse(text))) replies.get(message.id)?.(message);
+});
+
+const exited = once(browser, "exit");
+
+async function send(method, params = {}) {
+  const id = replies.size + 1;
+  const reply = new Promise((resolve) => replies.set(id, resolve));
+  const session = method.startsWith("Browser.") ? {} : { sessionId };
+  browser.stdio[3].write(JSON.stringify({ id, method, params, ...session }) + "\0");
+  const { result, error } = await Promise.race([reply, exited.then(() => ({ error: "It quit." }))]);
+  assert.ok(result && !result.exceptionDetails, `${method}: ${JSON.stringify(error ?? result)}`);
+  return result;
+}
+
+async function evaluate(expression) {
+  return (await send("Runtime.evaluate", { expression, awaitPromise: true })).result.value;
+}
+
+async function until(expression) {
+  for (let tries = 0; !(await evaluate(expression)); tries++) {
+    assert.ok(tries < 600, `Gave up waiting for ${expression}`);
+    await sleep(100);
+  }
+}
+
+// The page gets a second to settle, and a few frames however slow the machine is.
+async function look() {
+  await sleep(1000);
+  for (let frame = 0; frame < 5; frame++) await evaluate("new Promise(requestAnimationFrame)");
+  const { data } = await send("Page.captureScreenshot");
+  return { picture: data, save: await evaluate("JSON.stringify(localStorage)") };
+}
+
+async function resetGraphics() {
+  await evaluate(`
+    window.wiped = new Set(document.querySelectorAll("canvas"));
+    for (const canvas of wiped) canvas.oncontextrestored = () => wiped.delete(canvas);
+  `);
+  await send("Browser.crashGpuProcess");
+  await until("wiped.size === 0");
+}
+
+async function expectToLookLike(before, what) {
+  const after = await look();
+  assert.equal(after.save, before.save);
+  if (after.picture === before.picture) return;
+  await mkdir("tmp/screenshots", { recursive: true });
+  await writeFile("tmp/screenshots/before_reset.png", before.picture, "base64");
+  await writeFile("tmp/screenshots/after_reset.png", after.picture, "base64");
+  assert.fail(`${what} looks different after a reset. The pictures are in tmp/screenshots.`);
+}
+
+async function expectToOutlastReset(what) {
+  const before = await look();
+  await resetGraphics();
+  await expectToLookLike(before, what);
+}
+
+try {
+  const { targetId } = await send("Target.createTarget", { url: "about:blank" });
+  ({ sessionId } = await send("Target.attachToTarget", { targetId, flatten: true }));
+  const screen = { width: 1280, height: 800, deviceScaleFactor: 1, mobile: false };
+  await send("Emulation.setDeviceMetricsOverride", screen);
+  await send("Page.navigate", { url: `http://127.0.0.1:${PORT}/` });
+  await until(`document.querySelector("#scene") !== null`);
+
+  await expectToOutlastReset("House 1");
+} finally {
+  browser.kill();
+  server.close();
+  await exited;
+  await rm(profile, { recursive: true, force: true, maxRetries: 5 });
+}
