@@ -1,6 +1,6 @@
 #!/usr/bin/env node
-// Crashes Chromium's graphics process, which wipes every canvas, and checks that the page comes back
-// looking just as it did. A page test can't do that, so this drives the browser by DevTools.
+// Crashes Chromium's graphics process, which wipes every canvas, and checks that the page comes
+// back looking just as it did. A page test can't do that, so this drives the browser by DevTools.
 import assert from "node:assert/strict";
 import { spawn } from "node:child_process";
 import { once } from "node:events";
@@ -35,7 +35,7 @@ let sessionId, unread = "";
 browser.stdio[4].setEncoding("utf8").on("data", (chunk) => {
   const messages = (unread + chunk).split("\0");
   unread = messages.pop();
-  for (const message of messages.map((text) => JSON.parse(text))) replies.get(message.id)?.(message);
+  for (const reply of messages.map((text) => JSON.parse(text))) replies.get(reply.id)?.(reply);
 });
 
 const exited = once(browser, "exit");
@@ -78,31 +78,61 @@ async function resetGraphics() {
   await until("wiped.size === 0");
 }
 
-async function expectToLookLike(before, what) {
+async function expectToLookLike(before, name) {
   const after = await look();
   assert.equal(after.save, before.save);
   if (after.picture === before.picture) return;
   await mkdir("tmp/screenshots", { recursive: true });
-  await writeFile("tmp/screenshots/before_reset.png", before.picture, "base64");
-  await writeFile("tmp/screenshots/after_reset.png", after.picture, "base64");
-  assert.fail(`${what} looks different after a reset. The pictures are in tmp/screenshots.`);
+  await writeFile(`tmp/screenshots/${name}_before.png`, before.picture, "base64");
+  await writeFile(`tmp/screenshots/${name}_after.png`, after.picture, "base64");
+  console.error(`The page looks different after a reset. See tmp/screenshots/${name}_after.png.`);
+  process.exitCode = 1;
 }
 
-async function expectToOutlastReset(what) {
-  const before = await look();
-  await resetGraphics();
-  await expectToLookLike(before, what);
+async function resize(width, height) {
+  const screen = { width, height, deviceScaleFactor: 1, mobile: false };
+  await send("Emulation.setDeviceMetricsOverride", screen);
+}
+
+// Loads the page afresh, and clicks the buttons that have these labels.
+async function open(...labels) {
+  await resize(1280, 800);
+  await send("Page.navigate", { url: `http://127.0.0.1:${PORT}/` });
+  await until(`window.wiped === undefined && document.querySelector("#scene") !== null`);
+  for (const label of labels) {
+    const button = `[...document.querySelectorAll("button")]
+      .find((it) => it.innerText.trim() === "${label}")`;
+    await until(`${button} !== undefined`);
+    await evaluate(`${button}.click()`);
+  }
+
+  return await look();
 }
 
 try {
   const { targetId } = await send("Target.createTarget", { url: "about:blank" });
   ({ sessionId } = await send("Target.attachToTarget", { targetId, flatten: true }));
-  const screen = { width: 1280, height: 800, deviceScaleFactor: 1, mobile: false };
-  await send("Emulation.setDeviceMetricsOverride", screen);
-  await send("Page.navigate", { url: `http://127.0.0.1:${PORT}/` });
-  await until(`document.querySelector("#scene") !== null`);
 
-  await expectToOutlastReset("House 1");
+  const house = await open();
+  for (const name of ["house", "house_again"]) {
+    await resetGraphics();
+    await expectToLookLike(house, name);
+  }
+
+  // A narrow window hides the legend.
+  await resize(800, 600);
+  await resetGraphics();
+  await resize(1280, 800);
+  await expectToLookLike(house, "hidden_legend");
+
+  const help = await open("How to play");
+  await resetGraphics();
+  await expectToLookLike(help, "help");
+
+  // It's the floor of this game that comes back, and not the one that the page began with.
+  const laterGame = await open("New game", "Today's house");
+  await resetGraphics();
+  await expectToLookLike(laterGame, "later_game");
 } finally {
   browser.kill();
   server.close();
