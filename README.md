@@ -6,6 +6,7 @@ runs to open three doors with one pack, or play a single room.
 
     stet run --watch    # serves it at http://127.0.0.1:8080 (needs Node 22.15 or later)
     stet test           # runs the tests, many of them in Chromium
+    stet test --scripts # also crashes Chromium's graphics, to see that the picture comes back
     stet prove          # proves the claims
     stet release        # writes the site to site/dist
 
@@ -179,6 +180,8 @@ That the page asks for the right answer, and then shows and saves it, is only te
   reloads and other tabs agree on it.
 - That a tap or a click does nothing if it began before the summary opened, or in its first half
   second.
+- That the whole picture comes back by itself each time that the browser resets its graphics, in
+  "How to play" too.
 - That the toolbar, the buttons of the summary and of "How to play", and all of New game's choices
   are in view on a phone held either way. On a shorter screen, that "Cancel" is.
 - The rest of the page: the pointer, touch, the keys, saving, two tabs on one game, that taking a
@@ -192,7 +195,7 @@ a plain model that was written separately. It takes lays back too.
 
 ## The code
 
-It's all in site/src.
+It's all in site/src, apart from the script in test/.
 
 | Files | What they hold |
 |-|-|

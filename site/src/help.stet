@@ -26,12 +26,18 @@ pub view Legend() {
           width="156"
           height="216"
           aria-hidden="true"
-          on.mount={paint_sample(element, wetness)}
+          on.mount={keep_sample_painted(element, wetness)}
         ></canvas>
         <span><b>{wetness.name}</b> " " {effect_of(wetness)}</span>
       </li>
     }
   </ol>
+}
+
+// The browser wipes a canvas when it resets its graphics.
+fn keep_sample_painted(canvas: HTMLCanvasElement, wetness: Wetness) {
+  canvas.on_contextrestored(_ => paint_sample(canvas, wetness))
+  paint_sample(canvas, wetness)
 }
 
 fn paint_sample(canvas: HTMLCanvasElement, wetness: Wetness) {

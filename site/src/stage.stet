@@ -68,11 +68,17 @@ fn measure(stage: HTMLElement) {
 live backdrop = (@layout, @pixel_ratio, session.game.room, session.game.floor.heights)
 
 fn keep_room_painted(canvas: HTMLCanvasElement) {
+  // The browser wipes a canvas when it resets its graphics.
+  canvas.on_contextrestored(_ => paint_room(canvas))
   loop {
     painted = copy @backdrop
-    room.paint(fresh_pen(canvas) else return, @layout, session.game.room, session.game.floor)
+    paint_room(canvas)
     await until @backdrop != painted
   }
+}
+
+fn paint_room(canvas: HTMLCanvasElement) {
+  room.paint(fresh_pen(canvas) else return, @layout, session.game.room, session.game.floor)
 }
 
 fn animate(canvas: HTMLCanvasElement) {
