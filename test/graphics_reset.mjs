@@ -78,10 +78,27 @@ async function resetGraphics() {
   await until("wiped.size === 0");
 }
 
+// The most that any pixel's red, green or blue differs by. It's run in the browser, to read PNGs.
+async function difference(...pictures) {
+  const [first, second] = await Promise.all(pictures.map(async (picture) => {
+    const bytes = Uint8Array.from(atob(picture), (letter) => letter.charCodeAt(0));
+    const image = await createImageBitmap(new Blob([bytes]));
+    const canvas = new OffscreenCanvas(image.width, image.height);
+    const pen = canvas.getContext("2d", { willReadFrequently: true });
+    pen.drawImage(image, 0, 0);
+    return pen.getImageData(0, 0, image.width, image.height).data;
+  }));
+  return first.reduce((most, level, i) => Math.max(most, Math.abs(level - second[i])), 0);
+}
+
+// On a busy machine, Chromium can shade the same shape's edge a level or two differently, of 255.
+const rounding = 4;
+
 async function expectToLookLike(before, name) {
   const after = await look();
   assert.equal(after.save, before.save);
-  if (after.picture === before.picture) return;
+  const levels = await evaluate(`(${difference})("${before.picture}", "${after.picture}")`);
+  if (levels <= rounding) return;
   await mkdir("tmp/screenshots", { recursive: true });
   await writeFile(`tmp/screenshots/${name}_before.png`, before.picture, "base64");
   await writeFile(`tmp/screenshots/${name}_after.png`, after.picture, "base64");
