@@ -10,14 +10,15 @@ import { tmpdir } from "node:os";
 import { extname, join } from "node:path";
 import { setTimeout as sleep } from "node:timers/promises";
 
-const { SITE, PORT, CHROME_PATH = "chromium" } = process.env;
+const { SITE, CHROME = "chromium", CHROME_PATH = CHROME } = process.env;
 const types = { ".html": "text/html", ".js": "text/javascript", ".css": "text/css" };
 
 const server = createServer(async (request, response) => {
   const path = request.url === "/" ? "/index.html" : request.url;
   const body = await readFile(join(SITE, path)).catch(() => null);
   response.writeHead(body ? 200 : 404, { "content-type": types[extname(path)] ?? "" }).end(body);
-}).listen(PORT, "127.0.0.1");
+}).listen(0, "127.0.0.1");
+await once(server, "listening");
 
 // The canvases have to be drawn by the graphics process. With reduced motion, the picture is still.
 const profile = await mkdtemp(join(tmpdir(), "wet-floor-"));
@@ -114,7 +115,7 @@ async function resize(width, height) {
 // Loads the page afresh, and clicks the buttons that have these labels.
 async function open(...labels) {
   await resize(1280, 800);
-  await send("Page.navigate", { url: `http://127.0.0.1:${PORT}/` });
+  await send("Page.navigate", { url: `http://127.0.0.1:${server.address().port}/` });
   await until(`window.wiped === undefined && document.querySelector("#scene") !== null`);
   for (const label of labels) {
     const button = `[...document.querySelectorAll("button")]
