@@ -107,6 +107,8 @@ It's written in Stet, whose pages are experimental. It has only been tried in Ch
 - A tap or a click that begins in a summary's first half second does nothing, however long it's
   held. It neither presses a button nor closes the summary. The keys work at once, and once one has
   closed the summary, the next tap counts.
+- The half second is counted to when the page hears of a press. So on a page that lags, an early tap
+  can still count.
 - A summary that has waited behind another dialog has its half second when that closes.
 
 ## What's proved
