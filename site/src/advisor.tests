@@ -1,24 +1,12 @@
 import json
 import random
 import test_tabs
-import ./game { cornered, first_cellar, go_on, pass, staged, with_deck_shuffled }
+import ./game { cornered, staged, with_deck_shuffled }
+import ./helpers/games { advised_moves, first_cellar, go_on, near_the_door, pass }
+import ./helpers/notation { named, written }
+import ./helpers/playing { click, middle, notice, open_game, open_game_after, open_saved, tally }
 import ./outcome { outcome }
-import ./playing { click, middle, notice, open_game, open_game_after, open_saved, tally }
 import ./saves { Save }
-import ./staging { named, near_the_door, written }
-
-// The moves that the advisor makes when it's left to play a whole deal.
-pub fn advised_moves(number: Int) -> List<Move> { advised_from(Game.deal(number)) }
-
-pub fn advised_from(start: Game) -> List<Move> {
-  var game = start, moves = List<Move>()
-  while advice(game) is some(move) {
-    game.play(move)
-    moves.push(move)
-  }
-
-  moves
-}
 
 test "the advisor saves a pile that's about to be pulped" {
   var game = staged(["", "2c 9s Kd"])

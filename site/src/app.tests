@@ -1,15 +1,14 @@
 import json
 import test_tabs { css, open_blank_tab, role, wait }
-import ./advisor { advised_moves }
 import ./floor { tiles }
+import ./helpers/games { advised_moves, at_door_of, at_start_of }
+import ./helpers/playing { layout_of, open_game, open_game_after, open_saved, shows_whole }
 import ./layout { Layout }
-import ./playing { layout_of, open_game, open_game_after, open_saved, shows_whole }
-import ./saves { Save, first_house }
+import ./saves { Save }
 
 // A single room, and then the three rooms of a house as each is entered.
 fn each_room() -> List<Save> {
-  whole = first_house(2)
-  [Save {}] + List.filled_by(3, left => Save { kind: :house, earlier: whole.earlier[..left] })
+  [Save {}, at_start_of(:cellar), at_start_of(:kitchen), at_start_of(:hall)]
 }
 
 test "a higher tile is painted paler, in every room" with test_tabs {
@@ -95,7 +94,7 @@ test "the toolbar's five buttons fit beside the whole title, with a mouse or a t
 
 test "random clicks and keys never break the page" with test_tabs {
   set_time_limit(120s)
-  tab = open_saved([Save {}, first_house(0)][each(0..2)])
+  tab = open_saved([Save {}, at_door_of(:cellar)][each(0..2)])
   tab.run_random_steps(40)
   expect tab.count(css("#scene")) == 1
 }
@@ -117,7 +116,7 @@ test "every dialog's way out is in view without scrolling, on a screen of any sh
   set_time_limit(120s)
   (tool, way_out) =
     [("", "Close"), ("How to play", "Back to the cards"), ("New game", "Cancel")][each(0..3)]
-  tab = open_saved(first_house(2), is_phone: true)
+  tab = open_saved(at_door_of(:hall), is_phone: true)
   if tool.is_empty() { wait(2s) } else { tab.tap(tool) }
   for width in [320, 480, 568, 844] {
     for height in [260, 320, 390, 481, 568] {

@@ -1,13 +1,13 @@
 import json
 import random
 import test_tabs { BrowserTab, css, role, wait }
-import ./advisor { advised_moves }
 import ./game { Game, Move }
-import ./outcome { Outcome, cards_left, outcome }
-import ./playing {
-  corner_of, layout_of, point, make, notice, open_game_after, tally, wait_for_summary,
+import ./helpers/games { advised_moves }
+import ./helpers/playing {
+  corner_of, layout_of, make, notice, open_game_after, point, shows, tally, wait_for_summary,
 }
-import ./saves { Playthrough, Save, shows }
+import ./outcome { Outcome, cards_left, outcome }
+import ./saves { Playthrough, Save }
 
 with test_tabs
 

@@ -1,5 +1,6 @@
 import random
-import ./staging { cards, named, through_cellar }
+import ./helpers/games { first_cellar, go_on, pass, through_cellar }
+import ./helpers/notation { cards, named }
 import ./tableau { reshuffled }
 
 // A level floor with the leak at A1, so the water goes on to B1, C1 and so on in reading order.
@@ -40,26 +41,9 @@ pub fn cornered(pile: Str, hand: Str, room: Room) -> Game {
   Game { number: 1, room, floor, tableau, wetness }
 }
 
-// The cellar of house 1 as its door opens.
-pub fn first_cellar() -> Game {
-  var game = Game.deal(1, kind: :house)
-  for move in through_cellar() { game.play(move) }
-  game
-}
-
-pub fn go_on(game: Game) -> Game { game.in_next_room() else panic("There's no way on.") }
-
 // The same position, as far as a player can see.
 pub fn with_deck_shuffled(game: Game, edit rng: random.Rng) -> Game {
   Game { ..game, tableau: reshuffled(game.tableau, edit rng) }
-}
-
-// Spends moves on carrying a card from the hand to and fro, far from the water.
-pub fn pass(edit game: Game, moves: Int) {
-  card = game.pile(18).first() else game.pile(19).first() else game.tableau.hand[0]
-  for _ in 0..moves {
-    game.play(:lay(card, if game.pile(18).is_empty() { 18 } else { 19 }))
-  }
 }
 
 test "a deal has twelve dry piles of three, a hand of four, and nothing on the leak" (number: u32) {

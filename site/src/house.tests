@@ -2,12 +2,14 @@
 import json
 import random
 import test_tabs { BrowserTab, css, role, wait }
-import ./advisor { advice, advised_from }
-import ./game { Game, Move, first_cellar, go_on }
+import ./advisor { advice }
+import ./game { Game, Move }
+import ./helpers/games { advised_from, at_door_of, first_cellar, go_on, through_cellar }
+import ./helpers/playing {
+  make, notice, open_saved, saved_in, shows, shows_whole, tally, wait_for_summary,
+}
 import ./outcome { Outcome, outcome, room_score, score }
-import ./playing { make, notice, open_saved, shows_whole, tally, wait_for_summary }
-import ./saves { Playthrough, Save, first_house, saved_in, shows }
-import ./staging { through_cellar }
+import ./saves { Playthrough, Save }
 
 with test_tabs
 
@@ -60,7 +62,7 @@ test "the cellar's door opens, its summary adds up, and Go on deals the kitchen"
 }
 
 test "Go on stays within reach once the summary is closed, and the keys work after it" {
-  tab = finish(first_house(0))
+  tab = finish(at_door_of(:cellar))
   tab.click("Close")
   tab.press("d")
   expect notice(tab) == "The door is open, so this room is over."
@@ -91,8 +93,8 @@ test "a hint in the cellar stops the rest of the house counting toward the best"
 }
 
 test "the hall's door wins, the summary lists each room, and Try again starts from the cellar" {
-  save = first_house(2)
-  (kitchen, hall) = (room_score(game_of(first_house(1))), room_score(game_of(save)))
+  save = at_door_of(:hall)
+  (kitchen, hall) = (room_score(game_of(at_door_of(:kitchen))), room_score(game_of(save)))
   total = 555 + kitchen + hall
   tab = finish(save)
   expect whereabouts(tab)[0] == "Hall, room 3 of 3"
@@ -137,7 +139,7 @@ test "a house ends when its player is stuck, or opens a door with too few cards 
 }
 
 test "when one tab goes on, the other follows" {
-  tabs = [open_saved(first_house(0)), open_saved(none)]
+  tabs = [open_saved(at_door_of(:cellar)), open_saved(none)]
   wait(2s)
   expect tabs.all(tab => tab.is_visible("The door is open"))
   tabs[1].click("Go on")
@@ -146,8 +148,8 @@ test "when one tab goes on, the other follows" {
 }
 
 test "Go on, in a tab that slept through the kitchen, neither deals it again nor leaves it" {
-  tab = finish(first_house(0))
-  later = first_house(1)
+  tab = finish(at_door_of(:cellar))
+  later = at_door_of(:kitchen)
   tab.store(:local, "game", json.encode(later), is_heard: false)
   tab.click("Go on")
   expect saved_in(tab) == later and shows(tab, game_of(later))
@@ -167,7 +169,7 @@ test "the page says when the eleventh card is pulped, and play goes on" {
 
 test "the room's name, the toolbar and Go on fit screens of all sizes" {
   set_time_limit(120s)
-  tab = finish(first_house(1))
+  tab = finish(at_door_of(:kitchen))
   tab.store(:local, "house_best", "2000")
   tab.click("Close")
   for (width, height) in [
@@ -185,7 +187,7 @@ test "the room's name, the toolbar and Go on fit screens of all sizes" {
 test "a summary's buttons are in view without scrolling, on a phone held either way" {
   set_time_limit(120s)
   is_won = each(false, true)
-  tab = finish(first_house(if is_won { 2 } else { 0 }))
+  tab = finish(at_door_of(if is_won { :hall } else { :cellar }))
   expect tab.texts(css("dialog button")).join(", ")
     == if is_won { "New house, Try again, Copy result, Close" } else { "Go on, Copy result, Close" }
   for (width, height) in [(667, 375), (844, 390), (568, 320), (480, 320), (320, 568)] {

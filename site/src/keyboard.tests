@@ -1,5 +1,5 @@
 import test_tabs { BrowserTab, css }
-import ./playing { in_hand, middle, notice, open_game, point }
+import ./helpers/playing { in_hand, middle, notice, open_game, point }
 
 with test_tabs
 

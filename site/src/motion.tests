@@ -1,6 +1,7 @@
-import ./game { pass, staged }
+import ./game { staged }
+import ./helpers/games { pass }
+import ./helpers/notation { named }
 import ./poses { poses }
-import ./staging { named }
 
 const desk = Layout(1200.0, 700.0)
 

@@ -1,4 +1,5 @@
-import ./game { cleared, first_cellar, go_on, pass, staged }
+import ./game { cleared, staged }
+import ./helpers/games { first_cellar, go_on, pass }
 
 // The news of each of the first six moves, while a pile on B1 is left to the water.
 fn news_of_losing(pile: Str) -> List<Text> {

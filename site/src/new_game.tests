@@ -1,7 +1,7 @@
 import test_tabs { css, role }
-import ./playing { open_saved, shows_whole }
+import ./helpers/playing { open_saved, saved_in, shows_whole }
 import ./rooms { Kind }
-import ./saves { Save, saved_in }
+import ./saves { Save }
 
 with test_tabs
 

@@ -1,6 +1,7 @@
 import random
-import ./game { cleared, first_cellar, go_on, pass, staged }
-import ./staging { named }
+import ./game { cleared, staged }
+import ./helpers/games { first_cellar, go_on, pass }
+import ./helpers/notation { named }
 
 test "a run scores 40, and 10 more for each dry card" {
   var game = staged(["", "", "", "9c 8h 7s 6d 5c"], hand: "4h")

@@ -1,8 +1,8 @@
 import json
 import test_tabs { BrowserTab, role }
-import ./geometry { Point }
 import ./game { Move }
-import ./playing {
+import ./geometry { Point }
+import ./helpers/playing {
   click, corner, drag, in_hand, layout_of, middle, notice, open_game, open_game_after, point, scene,
   tally,
 }

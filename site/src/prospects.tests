@@ -1,14 +1,15 @@
 import random
 import test_tabs { BrowserTab, wait }
 import ./floor { tile_name, tiles }
-import ./game { cornered, pass, staged }
-import ./playing {
+import ./game { cornered, staged }
+import ./helpers/games { pass, through_cellar }
+import ./helpers/notation { named, tile_named, written }
+import ./helpers/playing {
   click, corner_of, in_hand, layout_of, make, notice, open_game, open_saved, scene,
   wait_for_summary,
 }
 import ./rooms { Room }
 import ./saves { Playthrough, Save }
-import ./staging { named, through_cellar, tile_named, written }
 import ./tableau { new_pack }
 
 test "each tile that takes a card says what would come of it" {

@@ -1,7 +1,7 @@
 import random
 import test_tabs { BrowserTab, wait }
 import ./floor { tile_name, tiles }
-import ./playing { drag, in_hand, layout_of, middle, open_game, scene }
+import ./helpers/playing { drag, in_hand, layout_of, middle, open_game, scene }
 
 test "the pools cover the flooded tiles, and touch no dry one but the next" (seed: u16, moves: u8) {
   var rng = random.new(seed)

@@ -1,13 +1,11 @@
 import random
 import test_tabs { BrowserTab, wait }
-import ./advisor { advised_from }
-import ./game { first_cellar, go_on }
-import ./narration { describe }
-import ./playing {
-  click, drag, in_hand, make, middle, notice, open_game, open_game_after, open_saved, point, tally,
+import ./helpers/games { advised_from, at_door_of, first_cellar, go_on, through_cellar }
+import ./helpers/notation { written }
+import ./helpers/playing {
+  click, drag, in_hand, make, middle, notice, open_game, open_game_after, open_saved, point,
+  saved_in, shows, tally,
 }
-import ./spots { all_spots }
-import ./staging { through_cellar, written }
 
 with test_tabs
 
@@ -99,13 +97,6 @@ test "the game goes on when nothing can be saved" {
   expect notice(tab) == "C1 floods in 1 move."
 }
 
-// Whether every pile, the hand, the deck and the tally are this game's.
-pub fn shows(tab: BrowserTab, game: Game) -> Bool {
-  figures = ["{score(game)}", "{game.runs_rescued()} of {game.room.runs}", "{game.cards_lost()}"]
-  screen = tab.screen()
-  tally(tab)[..3] == figures and all_spots.all(spot => screen.contains(describe(game, spot)))
-}
-
 test "a save that's damaged gives house 1, and one that goes wrong partway its own deal" {
   (text, kind) = [
     (`{"deal":7,"moves":[{"lay":[`, Kind.house),
@@ -167,10 +158,6 @@ test "a tab that slept through another's moves doesn't bring their pulp back" {
   expect tally(tab)[2] == "3" and notice(tab).starts_with("Here's the game as you left it.")
 }
 
-pub fn saved_in(tab: BrowserTab) -> Save {
-  json.try_decode<Save>(tab.stored(:local, "game") else "") else panic("There's no save.")
-}
-
 test "whatever a tab has missed, playing in it only ever adds to the saved game" {
   set_time_limit(120s)
   tab = open_game_after([])
@@ -221,17 +208,6 @@ test "moves that couldn't be saved aren't given up for the older save" {
   tab.set_storage_full(false)
   tab.press("d")
   expect saved_in(tab).moves.size == 4
-}
-
-// The save of house 1, with the advisor's moves through this many rooms after the cellar.
-pub fn first_house(later_rooms: Int) -> Save {
-  var played = Playthrough.of(Save { kind: :house, moves: through_cellar() })
-  for _ in 0..later_rooms {
-    if not played.go_on() { panic("There's no way on.") }
-    for move in advised_from(played.game) { played.play(move) }
-  }
-
-  played.save
 }
 
 fn read_back(save: Save) -> Playthrough {
@@ -297,7 +273,7 @@ test "one lay is taken back, and no other until another is made, even after a hi
 test "each move that can't be taken back has its own reason" {
   expect house_after("").obstacle() == :no_move
   expect house_after("8s>A1 draw").obstacle() == :drew
-  var played = Playthrough.of(first_house(0))
+  var played = Playthrough.of(at_door_of(:cellar))
   expect played.obstacle() == :rescued
   expect played.go_on() and played.obstacle() == :went_on
 }

@@ -1,7 +1,8 @@
 import test_tabs
-import ./game { pass, staged }
-import ./playing { open_game }
-import ./staging { named }
+import ./game { staged }
+import ./helpers/games { pass }
+import ./helpers/notation { named }
+import ./helpers/playing { open_game }
 
 test "only a move that rescues a run rings the chime" {
   before = staged(["", "", "", "9c 8h 7s 6d 5c"], hand: "2d 4h")

@@ -2,9 +2,10 @@
 import json
 import test_tabs { BoundingBox, BrowserTab, css, role, wait }
 import ./geometry { Point }
-import ./playing { make, open_saved, tally }
-import ./saves { Save, first_house, saved_in }
-import ./staging { near_the_door, written }
+import ./helpers/games { at_door_of, near_the_door }
+import ./helpers/notation { written }
+import ./helpers/playing { make, open_saved, saved_in, tally }
+import ./saves { Save }
 
 with test_tabs
 
@@ -94,7 +95,7 @@ const summary: Text = role(:dialog, "Result")
 test "no early press does anything, wherever it is and however long it's held" {
   set_time_limit(240s)
   device = each(Device.finger, Device.mouse)
-  var save = Save { ..[stuck(), first_house(0)][each(0..2)], hints: 2 }
+  var save = Save { ..[stuck(), at_door_of(:cellar)][each(0..2)], hints: 2 }
   tab = open_summary(save)
 
   // "Hint" is behind the summary's backdrop.

@@ -2,12 +2,13 @@
 import json
 import test_tabs { BrowserTab, css, role, wait }
 import ./game { Game }
-import ./playing {
-  click, in_hand, make, middle, notice, open_saved, point, tally, wait_for_summary,
+import ./helpers/games { through_cellar }
+import ./helpers/notation { written }
+import ./helpers/playing {
+  click, in_hand, make, middle, notice, open_saved, point, saved_in, shows, tally, wait_for_summary,
 }
 import ./rooms { Kind }
-import ./saves { Save, saved_in, shows }
-import ./staging { through_cellar, written }
+import ./saves { Save }
 
 with test_tabs
 

@@ -1,12 +1,12 @@
 // Reads the picture back from the canvas.
 import test_tabs { BrowserTab, TestColor, wait }
-import ../advisor { advised_moves }
 import ../floor { tile_name, tiles }
-import ../playing {
+import ../helpers/games { advised_moves, at_start_of }
+import ../helpers/notation { tile_named }
+import ../helpers/playing {
   drag, in_hand, layout_of, middle, open_game, open_game_after, open_saved, scene, tally,
 }
-import ../saves { Save, first_house }
-import ../staging { tile_named }
+import ../rooms { Room }
 import ./room { labels }
 
 with test_tabs
@@ -93,9 +93,8 @@ fn shut_bolts(tab: BrowserTab) -> Int {
 
 test "the doors of a house have three, five and seven bolts" {
   set_time_limit(120s)
-  left = each(0..3)
-  tab = open_saved(Save { kind: :house, earlier: first_house(2).earlier[..left] })
-  expect shut_bolts(tab) == [3, 5, 7][left]
+  (room, bolts) = [(Room.cellar, 3), (Room.kitchen, 5), (Room.hall, 7)][each(0..3)]
+  expect shut_bolts(open_saved(at_start_of(room))) == bolts
 }
 
 test "a flooded tile's label is written over the water, in white with a dark edge" {

@@ -1,12 +1,15 @@
 // Helpers for the page tests, which play on the canvas as a person would.
 import json
 import test_tabs { BrowserTab, css, open_blank_tab, role, wait }
-import ./card { Card }
-import ./game { Game, Move }
-import ./geometry { Point }
-import ./layout { Layout }
-import ./saves { Save }
-import ./staging { tile_named }
+import ../card { Card }
+import ../game { Game, Move }
+import ../geometry { Point }
+import ../layout { Layout }
+import ../narration { describe }
+import ../outcome { score }
+import ../saves { Save }
+import ../spots { all_spots }
+import ./notation { tile_named }
 
 pub const scene: Text = css("#scene")
 
@@ -21,6 +24,11 @@ pub const scene: Text = css("#scene")
 //
 // The hand is Js 4s 8s 7c.
 pub fn open_game() -> BrowserTab { open_saved(Save {}) }
+
+// Opens that room with these moves already made.
+pub fn open_game_after(moves: [Move], hints: Size = 0) -> BrowserTab {
+  open_saved(Save { moves, hints })
+}
 
 // With no save, it's a first visit.
 pub fn open_saved(save: Save?, is_phone: Bool = false) -> BrowserTab {
@@ -73,9 +81,15 @@ pub fn drag(tab: BrowserTab, from: Point, to: Point) {
 pub fn notice(tab: BrowserTab) -> Text { tab.texts(css("footer [role=status]")).join("") }
 pub fn tally(tab: BrowserTab) -> List<Text> { tab.texts(css(".tally dd")) }
 
-// Opens that room with these moves already made.
-pub fn open_game_after(moves: [Move], hints: Size = 0) -> BrowserTab {
-  open_saved(Save { moves, hints })
+// Whether every pile, the hand, the deck and the tally are this game's.
+pub fn shows(tab: BrowserTab, game: Game) -> Bool {
+  figures = ["{score(game)}", "{game.runs_rescued()} of {game.room.runs}", "{game.cards_lost()}"]
+  screen = tab.screen()
+  tally(tab)[..3] == figures and all_spots.all(spot => screen.contains(describe(game, spot)))
+}
+
+pub fn saved_in(tab: BrowserTab) -> Save {
+  json.try_decode<Save>(tab.stored(:local, "game") else "") else panic("There's no save.")
 }
 
 // The corner that shows of a card, wherever it is.
