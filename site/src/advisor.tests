@@ -2,7 +2,7 @@ import json
 import random
 import test_tabs
 import ./game { cornered, staged, with_deck_shuffled }
-import ./helpers/games { advised_moves, first_cellar, go_on, near_the_door, pass }
+import ./helpers/games { advised_moves, first_cellar, game_of, go_on, near_the_door, pass }
 import ./helpers/notation { named, written }
 import ./helpers/playing { click, middle, notice, open_game, open_game_after, open_saved, tally }
 import ./outcome { outcome }
@@ -62,7 +62,7 @@ test "in deal 346, the hint is neither of the two dead ends among 32 lays" {
   moves = written("3d>D4 10d>C1 Ac>A3 6d>B3 Js>B2 5d>E3 8s>E4 3c>D3 3d>B4 7c>C3 2c>D2 4d>D4 10h>A4")
     + written("2c>C4 4c>E3 8d>A2 6h>B2 10c>E4 10d>B2 6d>D2 10d>E4 Jd>C3 Kd>D2 3h>E3 2c>B4 draw")
     + written("4h>E4 Jc>E2 2c>E4 4h>A3 8h>C2")
-  game = Save { deal: 346, moves }.replay() else panic("A move was refused.")
+  game = game_of(Save { deal: 346, moves })
   expect game.legal_moves().count(move => move != :draw) == 32
   expect Set.of(dead_ends(game)) == Set.of(written("5c>E3 7h>A3"))
   expect advice(game) is some(move) and not dead_ends(game).has(move)
@@ -73,7 +73,7 @@ test "a dead end that rescues a run is passed over too" {
     + written("3s>E1 2d>D4 10c>D4 Kc>E1 Jh>C3 3c>A1 Jh>E1 10h>A2 9s>E1 2d>C2 2d>A3 Jh>C4 9s>D4")
     + written("2d>E4 2d>B2 2d>C2 2d>A3 2d>E3 Jd>A4 3c>B4 4h>A1 Ac>B2 2d>E4 10h>A1 Jc>A2 9h>E4")
     + written("2h>B4 Qs>B2 Jc>A4 Qs>A4 9h>B2 draw 10s>A4 7c>B4 2d>B4 draw")
-  game = Save { deal: 455, moves }.replay() else panic("A move was refused.")
+  game = game_of(Save { deal: 455, moves })
   rescue = written("Kh>E4")[0]
   expect dead_ends(game).has(rescue) and played(game, rescue).runs_rescued() > game.runs_rescued()
   expect advice(game) is some(move) and not dead_ends(game).has(move)

@@ -1,7 +1,7 @@
 import json
 import test_tabs { css, open_blank_tab, role, wait }
 import ./floor { tiles }
-import ./helpers/games { advised_moves, at_door_of, at_start_of }
+import ./helpers/games { advised_moves, at_door_of, at_start_of, game_of }
 import ./helpers/playing { layout_of, open_game, open_game_after, open_saved, shows_whole }
 import ./layout { Layout }
 import ./saves { Save }
@@ -16,7 +16,7 @@ test "a higher tile is painted paler, in every room" with test_tabs {
   tab = open_saved(save)
   stage = tab.bounding_box(css("#room"))
   layout = Layout(stage.width, stage.height)
-  heights = save.replay()?.floor.heights else panic("The save breaks the rules.")
+  heights = game_of(save).floor.heights
   reds = tiles.map(tile => {
     center = layout.tile(tile).center()
     tab.color_at(css("#room"), center.x, center.y).r
@@ -34,7 +34,7 @@ test "each room is painted in its own way, even if its floor has the last one's 
   for save in each_room() {
     tab.store(:local, "game", json.encode(save))
     wait(400ms)
-    leak = save.replay()?.floor.leak() else panic("The save breaks the rules.")
+    leak = game_of(save).floor.leak()
     layout = layout_of(tab)
     looks.push([layout.wall.at(0.03, 0.4), layout.tile(leak).center()].map(at => {
       color = tab.color_at(css("#room"), at.x, at.y)

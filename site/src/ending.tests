@@ -1,28 +1,16 @@
 import json
 import random
-import test_tabs { BrowserTab, css, role, wait }
+import test_tabs { css, role, wait }
 import ./game { Game, Move }
-import ./helpers/games { advised_moves }
+import ./helpers/games { advised_moves, game_of, without_last_move }
 import ./helpers/playing {
-  corner_of, layout_of, make, notice, open_game_after, point, shows, tally, wait_for_summary,
+  corner_of, finish, layout_of, make, notice, open_game_after, play, point, shows, tally,
+  wait_for_summary,
 }
 import ./outcome { Outcome, cards_left, outcome }
 import ./saves { Playthrough, Save }
 
 with test_tabs
-
-fn game_after(moves: [Move]) -> Game { Save { moves }.replay() else panic("A move was refused.") }
-
-// Plays the last of the moves by hand, after seeing that the game was still on before it.
-fn finish(moves: [Move], hints: Size = 0) -> BrowserTab {
-  earlier = moves[..moves.size - 1]
-  tab = open_game_after(earlier, hints: hints)
-  wait(400ms)
-  expect not tab.is_visible(role(:dialog))
-  make(tab, game_after(earlier), moves[moves.size - 1])
-  wait_for_summary()
-  tab
-}
 
 // Careless games of the first deal, up to where there's nothing more to score.
 fn careless_moves(until: Outcome, needs_a_lay: Bool = false) -> List<Move> {
@@ -43,13 +31,13 @@ fn careless_moves(until: Outcome, needs_a_lay: Bool = false) -> List<Move> {
 
 test "the eighth run opens the door, and the result adds up" {
   moves = advised_moves(1)
-  game = game_after(moves)
+  game = game_of(Save { moves })
   looks = game.tableau.line.map(card => game.wetness[card])
   for_runs = 8 * 40 + 10 * looks.count(it => it == :dry) + 5 * looks.count(it => it == :damp)
   dry_tiles = 19 - moves.size / 3
   total = for_runs + 25 * dry_tiles
 
-  tab = finish(moves)
+  tab = finish(Save { moves })
   expect notice(tab).ends_with("The door is open!") and tab.is_visible("You're out!")
   expect tab.texts(css(".receipt div")) == [
     "8 of 8 runs rescued {for_runs}",
@@ -64,7 +52,7 @@ test "the eighth run opens the door, and the result adds up" {
 }
 
 test "a game with hints sets no best score" {
-  tab = finish(advised_moves(1), hints: 2)
+  tab = finish(Save { moves: advised_moves(1), hints: 2 })
   expect tab.has_text(role(:dialog), "You took 2 hints") and tally(tab)[3] == "0"
   tab.click("Copy result")
   expect tab.copied()
@@ -73,10 +61,9 @@ test "a game with hints sets no best score" {
 
 test "a lower score leaves the best alone, and isn't called the best" {
   moves = advised_moves(1)
-  earlier = moves[..moves.size - 1]
-  tab = open_game_after(earlier)
+  tab = open_game_after(moves[..moves.size - 1])
   tab.store(:local, "best", "5000")
-  make(tab, game_after(earlier), moves[moves.size - 1])
+  play(tab, moves[moves.size - 1..])
   wait(2s)
   expect tab.is_visible("You're out!") and not tab.has_text(role(:dialog), "your best score")
   expect tally(tab)[3] == "5000" and tab.stored(:local, "best") == "5000"
@@ -84,11 +71,11 @@ test "a lower score leaves the best alone, and isn't called the best" {
 
 test "the player is told that they're stuck after the last legal move, and can try again" {
   moves = careless_moves(:stuck)
-  tab = finish(moves)
+  tab = finish(Save { moves })
   expect tab.is_visible("Stuck")
     and notice(tab).ends_with("You're stuck, with no move or draw left.")
   expect tab.is_visible("There's no move left to make, and no card that you can draw.")
-  expect tally(tab)[2] == "{game_after(moves).wetness.count(it => it == :pulp)}"
+  expect tally(tab)[2] == "{game_of(Save { moves }).wetness.count(it => it == :pulp)}"
   tab.click("Close")
   tab.click("Hint")
   expect notice(tab) == "There's no move left to suggest."
@@ -101,10 +88,10 @@ test "the player is told that they're stuck after the last legal move, and can t
 
 test "a player who's short of cards isn't called stuck, and may play on" {
   moves = careless_moves(:playing)
-  tab = finish(moves)
+  tab = finish(Save { moves })
   expect tab.is_visible("Out of cards") and not notice(tab).contains("stuck")
   tab.click("Close")
-  game = game_after(moves)
+  game = game_of(Save { moves })
   next = game.legal_moves()[0]
   make(tab, game, next)
   expect tab.stored(:local, "game") == json.encode(Save { moves: moves + [next] })
@@ -112,7 +99,7 @@ test "a player who's short of cards isn't called stuck, and may play on" {
 
 test "when another tab takes up a game that isn't stuck, this one stops saying so at once" {
   moves = careless_moves(:stuck)
-  tab = finish(moves)
+  tab = finish(Save { moves })
   expect tab.screen().contains("Stuck") and tab.screen().contains("stuck")
   tab.store(:local, "game", json.encode(Save { moves: moves[..moves.size - 1] }))
   wait(100ms)
@@ -121,7 +108,7 @@ test "when another tab takes up a game that isn't stuck, this one stops saying s
 
 test "an Enter that was meant for a card doesn't deal the game away as its summary comes up" {
   moves = careless_moves(:playing)
-  tab = finish(moves)
+  tab = finish(Save { moves })
   tab.press("enter")
   expect tab.stored(:local, "game") == json.encode(Save { moves })
   expect tab.is_visible("Out of cards")
@@ -131,7 +118,7 @@ test "however a game ends, no key that plays it leaves the summary, but Tab reac
   set_time_limit(120s)
   end = each(Outcome.escaped, Outcome.stuck, Outcome.playing)
   moves = if end == :escaped { advised_moves(1) } else { careless_moves(end) }
-  tab = finish(moves)
+  tab = finish(Save { moves })
   for key in "space enter left right up down 1 2 3 4 d h enter space".words() {
     tab.press(key)
     expect tab.is_visible(role(:dialog, "Result"))
@@ -144,11 +131,10 @@ test "however a game ends, no key that plays it leaves the summary, but Tab reac
 
 test "a summary that comes up in the middle of a drag calls it off" {
   moves = careless_moves(:playing, needs_a_lay: true)
-  earlier = moves[..moves.size - 1]
-  game = game_after(moves)
+  game = game_of(Save { moves })
   :lay(card, tile) = game.legal_moves().reversed()[0] else panic("There's only a draw.")
-  tab = open_game_after(earlier)
-  make(tab, game_after(earlier), moves[moves.size - 1])
+  tab = open_game_after(moves[..moves.size - 1])
+  play(tab, moves[moves.size - 1..])
   point(tab, corner_of(tab, game, card))
   tab.pointer_down()
   point(tab, layout_of(tab).tile(tile).center())
@@ -161,11 +147,10 @@ test "a summary that comes up in the middle of a drag calls it off" {
 test "points from before the first hint stay in the best score, as the summary and the rules say" {
   moves = advised_moves(1)
   tab = open_game_after(moves[..23])
-  make(tab, game_after(moves[..23]), moves[23])
+  play(tab, [moves[23]])
   expect tally(tab)[0] == "290"
-  earlier = moves[..moves.size - 1]
-  tab.store(:local, "game", json.encode(Save { moves: earlier, hints: 1 }))
-  make(tab, game_after(earlier), moves[moves.size - 1])
+  tab.store(:local, "game", json.encode(Save { moves: moves[..moves.size - 1], hints: 1 }))
+  play(tab, moves[moves.size - 1..])
   wait_for_summary()
   expect tab.is_visible("You're out!") and tally(tab)[3] == "290"
 
@@ -190,7 +175,7 @@ fn stuck_by_a_slip() -> List<Move> {
 test "a lay that left the player stuck is taken back, with the summary open or closed" {
   set_time_limit(120s)
   moves = stuck_by_a_slip()
-  tab = finish(moves)
+  tab = finish(Save { moves })
   expect tab.is_visible("Stuck")
   if each(true, false) {
     tab.press("z")
@@ -199,13 +184,14 @@ test "a lay that left the player stuck is taken back, with the summary open or c
     tab.click("Take back")
   }
 
-  expect shows(tab, game_after(moves[..moves.size - 1])) and notice(tab).starts_with("Taken back.")
+  expect shows(tab, game_of(without_last_move(Save { moves })))
+    and notice(tab).starts_with("Taken back.")
   always(() => not tab.screen().lower_ascii().contains("stuck"), () => wait(3s))
 }
 
 test "Z leaves an open door and its summary as they are" {
   moves = advised_moves(1)
-  tab = finish(moves)
+  tab = finish(Save { moves })
   tab.press("z")
   expect notice(tab) == "A lay that rescued a run can't be taken back."
   expect tab.is_visible("You're out!") and tab.stored(:local, "game") == json.encode(Save { moves })

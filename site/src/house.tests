@@ -3,34 +3,15 @@ import json
 import random
 import test_tabs { BrowserTab, css, role, wait }
 import ./advisor { advice }
-import ./game { Game, Move }
-import ./helpers/games { advised_from, at_door_of, first_cellar, go_on, through_cellar }
+import ./game { Game }
+import ./helpers/games { advised_from, at_door_of, first_cellar, game_of, go_on, through_cellar }
 import ./helpers/playing {
-  make, notice, open_saved, saved_in, shows, shows_whole, tally, wait_for_summary,
+  finish, make, notice, open_saved, play, saved_in, shows, shows_whole, tally, wait_for_summary,
 }
 import ./outcome { Outcome, outcome, room_score, score }
 import ./saves { Playthrough, Save }
 
 with test_tabs
-
-fn play_by_hand(tab: BrowserTab, start: Game, moves: [Move]) {
-  var game = start
-  for move in moves {
-    make(tab, game, move)
-    game.play(move)
-  }
-}
-
-fn game_of(save: Save) -> Game { save.replay() else panic("The save breaks the rules.") }
-
-// Makes a save's last move by hand, and waits for the summary.
-fn finish(save: Save) -> BrowserTab {
-  before = Save { ..save, moves: save.moves[..save.moves.size - 1] }
-  tab = open_saved(before)
-  make(tab, game_of(before), save.moves[save.moves.size - 1])
-  wait_for_summary()
-  tab
-}
 
 fn whereabouts(tab: BrowserTab) -> List<Text> { tab.texts(css(".whereabouts > span")) }
 fn receipt(tab: BrowserTab) -> List<Text> { tab.texts(css(".receipt div")) }
@@ -40,7 +21,7 @@ test "the cellar's door opens, its summary adds up, and Go on deals the kitchen"
   tab = open_saved(none)
   tab.store(:local, "best", "90")
   expect whereabouts(tab) == ["Cellar, room 1 of 3", "10 cards to spare"]
-  play_by_hand(tab, Game.deal(1, kind: :house), through_cellar())
+  play(tab, through_cellar())
   wait_for_summary()
   expect receipt(tab)
     == ["Cellar 555", "3 of 3 runs rescued 205", "14 tiles still dry 350", "Total 555"]
@@ -78,7 +59,7 @@ test "a hint in the cellar stops the rest of the house counting toward the best"
   tab = open_saved(none)
   tab.click("Hint")
   tab.press("escape")
-  play_by_hand(tab, Game.deal(1, kind: :house), through_cellar())
+  play(tab, through_cellar())
   expect tally(tab) == ["555", "3 of 3", "1", "0"]
   tab.click("Go on")
   var game = go_on(first_cellar())

@@ -2,6 +2,7 @@ import json
 import test_tabs { BrowserTab, role }
 import ./game { Move }
 import ./geometry { Point }
+import ./helpers/notation { written }
 import ./helpers/playing {
   click, corner, drag, in_hand, layout_of, middle, notice, open_game, open_game_after, point, scene,
   tally,
@@ -109,7 +110,7 @@ test "letting go of a card to read the rules doesn't lay it behind them" {
 }
 
 // After these, the next move pulps the pile on C1.
-const until_soaked: List<Move> = [:lay(10, 15), :lay(10, 10), :lay(10, 15), :lay(10, 10)]
+const until_soaked: List<Move> = written("Js>A4 Js>A3 Js>A4 Js>A3")
 
 test "a card that's pulped while it's pressed isn't lifted" {
   tab = open_game_after(until_soaked)

@@ -2,7 +2,7 @@ import random
 import test_tabs { BrowserTab, wait }
 import ./floor { tile_name, tiles }
 import ./game { cornered, staged }
-import ./helpers/games { pass, through_cellar }
+import ./helpers/games { game_of, house_with, pass, through_cellar }
 import ./helpers/notation { named, tile_named, written }
 import ./helpers/playing {
   click, corner_of, in_hand, layout_of, make, notice, open_game, open_saved, scene,
@@ -45,8 +45,6 @@ test "a tile that would rescue a run still warns of the card that it would pulp"
   expect caption_on(1, game, named("Qh")) == "Run +60\nPulps 1"
 }
 
-fn game_after(save: Save) -> Game { save.replay() else panic("A move was refused.") }
-
 // What each tile that takes the card says, as in "C1 Pulps 3".
 fn captions(game: Game, card: Card) -> List<Text> {
   prospects(game, card).map(it => "{tile_name(it.tile)} {it.consequence.caption() else "-"}")
@@ -56,16 +54,14 @@ fn on_each(names: Str, caption: Str) -> List<Text> {
   names.words().list().map(name => "{name} {caption}")
 }
 
-fn before_pulp_on_c1() -> Save {
-  Save { kind: :house, moves: written("8s>A1 7c>D3 Js>A4 4s>E3") }
-}
+fn before_pulp_on_c1() -> Save { house_with("8s>A1 7c>D3 Js>A4 4s>E3") }
 
 fn before_the_water_makes_a_run() -> Save {
   Save { deal: 256, moves: written("9c>A4 10h>D1 8c>B4 8c>D2 8s>B4 8d>D1") }
 }
 
 test "every tile warns of the cards that the move would pulp on another" {
-  game = game_after(before_pulp_on_c1())
+  game = game_of(before_pulp_on_c1())
   expect captions(game, named("Js")) == on_each("C1 E1 B2 D2 A3 B3 B4", "Pulps 3")
   (for_top, for_all) = (captions(game, named("6h")), captions(game, named("3d")))
   expect not for_top.is_empty() and for_top.all(it => it.ends_with(" Pulps 2"))
@@ -73,12 +69,12 @@ test "every tile warns of the cards that the move would pulp on another" {
 }
 
 test "every tile tells of a run that the move would rescue on another" {
-  game = game_after(before_the_water_makes_a_run())
+  game = game_of(before_the_water_makes_a_run())
   expect captions(game, named("Ac")) == on_each("B2 C2 E2 A3 B3 C4 D4", "Run +40")
 }
 
 test "a lay that opens the door tells of its run without the bonus, and of pulp elsewhere" {
-  game = game_after(Save { kind: :house, moves: through_cellar()[..15] })
+  game = game_of(Save { kind: :house, moves: through_cellar()[..15] })
   expect captions(game, named("3c"))
     == ["B1 Run +50\nPulps 1"] + on_each("E1 D2 A3 B3 A4", "Pulps 1")
 }
@@ -171,7 +167,7 @@ test "a tile is labeled on the canvas for pulp or a rescue elsewhere, in that on
     (before_pulp_on_c1(), "Js", "E1", warning_color),
     (before_the_water_makes_a_run(), "Ac", "D4", rescue_color),
   ][each(0..2)]
-  game = game_after(save)
+  game = game_of(save)
   tab = open_saved(save)
   click(tab, corner_of(tab, game, named(card)))
   wait(400ms)

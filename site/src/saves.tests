@@ -1,6 +1,6 @@
 import random
 import test_tabs { BrowserTab, wait }
-import ./helpers/games { advised_from, at_door_of, first_cellar, go_on, through_cellar }
+import ./helpers/games { advised_from, at_door_of, first_cellar, game_of, go_on, through_cellar }
 import ./helpers/notation { written }
 import ./helpers/playing {
   click, drag, in_hand, make, middle, notice, open_game, open_game_after, open_saved, point,
@@ -76,7 +76,7 @@ test "a move in another tab shows here, and calls off a drag that it interrupts"
   point(tab, in_hand(tab, 0))
   tab.pointer_down()
   point(tab, middle(tab, "A3"))
-  tab.store(:local, "game", json.encode(Save { moves: [:lay(10, 15)] }))
+  tab.store(:local, "game", json.encode(Save { moves: written("Js>A4") }))
   wait(100ms)
   tab.pointer_up()
   expect notice(tab) == "Here's the game as you left it. C1 floods in 2 moves."
@@ -98,19 +98,21 @@ test "the game goes on when nothing can be saved" {
 }
 
 test "a save that's damaged gives house 1, and one that goes wrong partway its own deal" {
+  // A4 is saved as tile 15, and there's no tile 20.
+  off_the_floor = json.encode(Save { moves: written("Js>A4") }).replace("15", "20")
   (text, kind) = [
     (`{"deal":7,"moves":[{"lay":[`, Kind.house),
     (`{"deal":0,"moves":[],"hints":0}`, Kind.house),
     (`{"deal":7,"moves":[],"hints":0,"kind":"castle"}`, Kind.house),
-    (json.encode(Save { moves: [:lay(10, 15)] }).replace("15", "20"), Kind.house),
-    (json.encode(Save { moves: [:lay(10, 15), :lay(3, 3), :draw], hints: 1 }), Kind.single),
+    (off_the_floor, Kind.house),
+    (json.encode(Save { moves: written("Js>A4 4s>D1 draw"), hints: 1 }), Kind.single),
   ][each(0..5)]
   tab = open_game()
   tab.store(:local, "game", text)
   tab.reload()
   expect shows(tab, Game.deal(1, kind: kind))
   drag(tab, in_hand(tab, 0), middle(tab, "B3"))
-  expect tab.stored(:local, "game") == json.encode(Save { kind, moves: [:lay(10, 11)] })
+  expect tab.stored(:local, "game") == json.encode(Save { kind, moves: written("Js>B3") })
 }
 
 test "two tabs take turns at one game, and only its legal moves change it" {
@@ -150,7 +152,7 @@ test "two tabs take turns at one game, and only its legal moves change it" {
 }
 
 test "a tab that slept through another's moves doesn't bring their pulp back" {
-  later = Save { moves: [:lay(10, 15), :lay(10, 10), :lay(10, 15), :lay(10, 10), :draw] }
+  later = Save { moves: written("Js>A4 Js>A3 Js>A4 Js>A3 draw") }
   tab = open_game()
   tab.store(:local, "game", json.encode(later), is_heard: false)
   drag(tab, in_hand(tab, 3), middle(tab, "D3"))
@@ -163,7 +165,7 @@ test "whatever a tab has missed, playing in it only ever adds to the saved game"
   tab = open_game_after([])
   var rng = random.new(each(1, 2)), moves_added = 0
   for _ in 0..16 {
-    seen = saved_in(tab).replay() else panic("The save breaks the rules.")
+    seen = game_of(saved_in(tab))
 
     // Another tab acts at the same moment, on two turns in three.
     var newest = saved_in(tab)
@@ -192,13 +194,13 @@ test "whatever a tab has missed, playing in it only ever adds to the saved game"
 test "a tab that's shown again takes up the moves that it missed" {
   tab = open_game()
   tab.hide()
-  tab.store(:local, "game", json.encode(Save { moves: [:lay(10, 15)] }), is_heard: false)
+  tab.store(:local, "game", json.encode(Save { moves: written("Js>A4") }), is_heard: false)
   tab.show()
   expect notice(tab) == "Here's the game as you left it. C1 floods in 2 moves."
 }
 
 test "moves that couldn't be saved aren't given up for the older save" {
-  tab = open_game_after([:lay(10, 15)])
+  tab = open_game_after(written("Js>A4"))
   tab.set_storage_full(true)
   drag(tab, in_hand(tab, 0), middle(tab, "A3"))
   tab.hide()

@@ -4,7 +4,7 @@ import test_tabs { BoundingBox, BrowserTab, css, role, wait }
 import ./geometry { Point }
 import ./helpers/games { at_door_of, near_the_door }
 import ./helpers/notation { written }
-import ./helpers/playing { make, open_saved, saved_in, tally }
+import ./helpers/playing { open_saved, play, saved_in, tally }
 import ./saves { Save }
 
 with test_tabs
@@ -15,17 +15,11 @@ fn stuck() -> Save {
   Save { deal: 1665, moves: near_the_door() + written("9d>E4") }
 }
 
-fn play(tab: BrowserTab, moves: Str) {
-  for move in written(moves) {
-    make(tab, saved_in(tab).replay() else panic("The save breaks the rules."), move)
-  }
-}
-
 // It returns as the last lay is made.
 fn get_stuck() -> BrowserTab {
   tab = open_saved(Save { deal: 1665, moves: near_the_door() }, is_phone: true)
   tab.resize(390, 660)
-  play(tab, "9d>E4")
+  play(tab, written("9d>E4"))
   tab
 }
 
@@ -62,7 +56,7 @@ test "a tap on the floor just before the summary opens keeps the game, which can
   release(tab, :finger)
   expect saved_in(tab) == stuck() and tab.is_visible("Stuck")
   tab.press("z")
-  play(tab, "Kc>E4 Qh>E4")
+  play(tab, written("Kc>E4 Qh>E4"))
   expect tally(tab)[..2] == ["640", "8 of 8"]
 }
 

@@ -1,23 +1,15 @@
 // Takes lays back on the page.
 import json
 import test_tabs { BrowserTab, css, role, wait }
-import ./game { Game }
-import ./helpers/games { through_cellar }
+import ./helpers/games { game_of, house_with, through_cellar }
 import ./helpers/notation { written }
 import ./helpers/playing {
-  click, in_hand, make, middle, notice, open_saved, point, saved_in, shows, tally, wait_for_summary,
+  click, in_hand, middle, notice, open_saved, play, point, saved_in, shows, tally, wait_for_summary,
 }
 import ./rooms { Kind }
 import ./saves { Save }
 
 with test_tabs
-
-fn house_with(moves: Str) -> Save { Save { kind: :house, moves: written(moves) } }
-fn game_of(save: Save) -> Game { save.replay() else panic("The save breaks the rules.") }
-
-fn play(tab: BrowserTab, moves: Str) {
-  for move in written(moves) { make(tab, game_of(saved_in(tab)), move) }
-}
 
 fn is_dimmed(tab: BrowserTab) -> Bool { tab.is_disabled("Take back") }
 
@@ -37,7 +29,7 @@ test "at first there's nothing to take back" {
 
 test "a card goes back to its place in the hand, and the countdown goes back up, in either kind" {
   tab = open_saved(Save { kind: each(Kind.house, Kind.single) })
-  play(tab, "8s>A1")
+  play(tab, written("8s>A1"))
   expect notice(tab) == "C1 floods in 2 moves." and not is_dimmed(tab)
   tab.click("Take back")
   expect hand(tab) == ["jack of spades", "4 of spades", "8 of spades", "7 of clubs"]
@@ -51,7 +43,7 @@ test "a card goes back to its place in the hand, and the countdown goes back up,
 
 test "only one lay goes back, even after a reload, until another is made" {
   tab = open_saved(house_with(""))
-  play(tab, "8s>A1 7c>D3")
+  play(tab, written("8s>A1 7c>D3"))
   tab.press("z")
   tab.press("z")
   expect notice(tab) == "You can only take back one lay. Make another first."
@@ -60,14 +52,14 @@ test "only one lay goes back, even after a reload, until another is made" {
   expect label(tab, "C1").contains("floods in 2 moves")
   tab.reload()
   expect is_dimmed(tab)
-  play(tab, "4s>E3")
+  play(tab, written("4s>E3"))
   tab.click("Take back")
   expect shows(tab, game_of(house_with("8s>A1")))
 }
 
 test "a whole pile goes back in order after a reload, and a second tab agrees" {
   tabs = [open_saved(house_with("")), open_saved(none)]
-  play(tabs[0], "3d>E1")
+  play(tabs[0], written("3d>E1"))
   tabs[0].reload()
   expect tabs.all(tab => not is_dimmed(tab))
   tabs[0].click("Take back")
@@ -80,7 +72,7 @@ test "a whole pile goes back in order after a reload, and a second tab agrees" {
 
 test "a draw can't be taken back" {
   tab = open_saved(house_with(""))
-  play(tab, "8s>A1 draw")
+  play(tab, written("8s>A1 draw"))
   expect is_dimmed(tab)
   tab.press("z")
   expect notice(tab) == "A draw can't be taken back."
@@ -91,7 +83,7 @@ test "a hint stays counted" {
   tab = open_saved(none)
   tab.click("Hint")
   tab.press("escape")
-  play(tab, "8s>A1")
+  play(tab, written("8s>A1"))
   tab.click("Take back")
   expect saved_in(tab) == Save { kind: :house, hints: 1, has_taken_back: true }
 }
@@ -99,9 +91,9 @@ test "a hint stays counted" {
 test "a game with a lay taken back counts toward the best, and a rescue and Go on stand" {
   set_time_limit(120s)
   tab = open_saved(house_with(""))
-  play(tab, "Js>E1")
+  play(tab, written("Js>E1"))
   tab.click("Take back")
-  for move in through_cellar() { make(tab, game_of(saved_in(tab)), move) }
+  play(tab, through_cellar())
   tab.press("z")
   expect notice(tab) == "A lay that rescued a run can't be taken back."
   expect tally(tab) == ["555", "3 of 3", "1", "555"] and tab.stored(:local, "house_best") == "555"

@@ -6,6 +6,15 @@ import ../rooms { Room }
 import ../saves { Playthrough, Save }
 import ./notation { written }
 
+pub fn game_of(save: Save) -> Game { save.replay() else panic("The save breaks the rules.") }
+
+pub fn without_last_move(save: Save) -> Save {
+  Save { ..save, moves: save.moves[..save.moves.size - 1] }
+}
+
+// House 1, with these moves made in its cellar.
+pub fn house_with(moves: Str) -> Save { Save { kind: :house, moves: written(moves) } }
+
 // The last of these opens the cellar's door in house 1.
 pub fn through_cellar() -> List<Move> {
   written("8s>A1 7c>D3 6h>D3 3d>B1 4s>E3 10d>B4 draw Ac>B1 5c>D3 9h>E2 4h>D3 3s>D3 10s>A2 9c>D3")

@@ -6,9 +6,10 @@ import ../game { Game, Move }
 import ../geometry { Point }
 import ../layout { Layout }
 import ../narration { describe }
-import ../outcome { score }
+import ../outcome { cards_left, score }
 import ../saves { Save }
 import ../spots { all_spots }
+import ./games { game_of, house_with, without_last_move }
 import ./notation { tile_named }
 
 pub const scene: Text = css("#scene")
@@ -108,6 +109,32 @@ pub fn make(tab: BrowserTab, game: Game, move: Move) {
   layout = layout_of(tab)
   :lay(card, to) = move else return click(tab, layout.deck().center())
   drag(tab, corner_of(tab, game, card), layout.tile(to).center())
+}
+
+// Makes legal moves with the pointer, and sees that each is saved.
+pub fn play(tab: BrowserTab, moves: [Move]) {
+  for move in moves {
+    // A first visit has saved nothing yet.
+    save = if tab.stored(:local, "game") is none { house_with("") } else { saved_in(tab) }
+    make(tab, game_of(save), move)
+    expect saved_in(tab).moves == save.moves + [move]
+  }
+}
+
+// Makes a save's last move with the pointer, and waits for any summary.
+pub fn finish(save: Save) -> BrowserTab {
+  before = without_last_move(save)
+  tab = open_saved(before)
+
+  // No summary comes before that move, unless the game is already out of cards.
+  if cards_left(game_of(before)) >= 6 {
+    wait(400ms)
+    expect not tab.is_visible(role(:dialog))
+  }
+
+  play(tab, save.moves[before.moves.size..])
+  wait_for_summary()
+  tab
 }
 
 // Whether every match is inside the open dialog and on the screen, each one whole.
