@@ -1,32 +1,23 @@
 import json
-import random
 import test_tabs { css, role, wait }
-import ./game { Game, Move }
-import ./helpers/games { advised_moves, game_of, without_last_move }
+import ./helpers/games { advised_moves, careless_game, game_of, without_last_move }
 import ./helpers/playing {
-  corner_of, finish, layout_of, make, notice, open_game_after, play, point, shows, tally,
-  wait_for_summary,
+  corner_of, finish, layout_of, make, notice, open_game_after, open_saved, play, point, shows,
+  tally, wait_for_summary,
 }
 import ./outcome { Outcome, cards_left, outcome }
-import ./saves { Playthrough, Save }
+import ./saves { Save }
 
 with test_tabs
 
-// Careless games of the first deal, up to where there's nothing more to score.
-fn careless_moves(until: Outcome, needs_a_lay: Bool = false) -> List<Move> {
-  for seed in 0..200 {
-    var game = Game.deal(1), moves = List<Move>(), rng = random.new(seed)
-    while cards_left(game) >= 6 {
-      move = rng.choice(game.legal_moves()) else break
-      game.play(move)
-      moves.push(move)
-    }
-
-    if needs_a_lay and game.legal_moves().all(move => move == :draw) { continue }
-    if outcome(game) == until { return moves }
-  }
-
-  panic("No game ended that way.")
+// A careless game of the first deal, up to where there's nothing more to score.
+fn careless_ending(end: Outcome, needs_a_lay: Bool = false) -> Save {
+  careless_game(
+    Save {},
+    it => outcome(it.game) == end
+      and (not needs_a_lay or it.game.legal_moves().any(move => move != :draw)),
+    steer: (game, move) => if cards_left(game) >= 6 { move } else { none },
+  )
 }
 
 test "the eighth run opens the door, and the result adds up" {
@@ -70,12 +61,12 @@ test "a lower score leaves the best alone, and isn't called the best" {
 }
 
 test "the player is told that they're stuck after the last legal move, and can try again" {
-  moves = careless_moves(:stuck)
-  tab = finish(Save { moves })
+  save = careless_ending(:stuck)
+  tab = finish(save)
   expect tab.is_visible("Stuck")
     and notice(tab).ends_with("You're stuck, with no move or draw left.")
   expect tab.is_visible("There's no move left to make, and no card that you can draw.")
-  expect tally(tab)[2] == "{game_of(Save { moves }).wetness.count(it => it == :pulp)}"
+  expect tally(tab)[2] == "{game_of(save).wetness.count(it => it == :pulp)}"
   tab.click("Close")
   tab.click("Hint")
   expect notice(tab) == "There's no move left to suggest."
@@ -87,42 +78,42 @@ test "the player is told that they're stuck after the last legal move, and can t
 }
 
 test "a player who's short of cards isn't called stuck, and may play on" {
-  moves = careless_moves(:playing)
-  tab = finish(Save { moves })
+  save = careless_ending(:playing)
+  tab = finish(save)
   expect tab.is_visible("Out of cards") and not notice(tab).contains("stuck")
   tab.click("Close")
-  game = game_of(Save { moves })
+  game = game_of(save)
   next = game.legal_moves()[0]
   make(tab, game, next)
-  expect tab.stored(:local, "game") == json.encode(Save { moves: moves + [next] })
+  expect tab.stored(:local, "game") == json.encode(Save { moves: save.moves + [next] })
 }
 
 test "when another tab takes up a game that isn't stuck, this one stops saying so at once" {
-  moves = careless_moves(:stuck)
-  tab = finish(Save { moves })
+  save = careless_ending(:stuck)
+  tab = finish(save)
   expect tab.screen().contains("Stuck") and tab.screen().contains("stuck")
-  tab.store(:local, "game", json.encode(Save { moves: moves[..moves.size - 1] }))
+  tab.store(:local, "game", json.encode(without_last_move(save)))
   wait(100ms)
   always(() => not tab.screen().lower_ascii().contains("stuck"), () => wait(3s))
 }
 
 test "an Enter that was meant for a card doesn't deal the game away as its summary comes up" {
-  moves = careless_moves(:playing)
-  tab = finish(Save { moves })
+  save = careless_ending(:playing)
+  tab = finish(save)
   tab.press("enter")
-  expect tab.stored(:local, "game") == json.encode(Save { moves })
+  expect tab.stored(:local, "game") == json.encode(save)
   expect tab.is_visible("Out of cards")
 }
 
 test "however a game ends, no key that plays it leaves the summary, but Tab reaches its buttons" {
   set_time_limit(120s)
   end = each(Outcome.escaped, Outcome.stuck, Outcome.playing)
-  moves = if end == :escaped { advised_moves(1) } else { careless_moves(end) }
-  tab = finish(Save { moves })
+  save = if end == :escaped { Save { moves: advised_moves(1) } } else { careless_ending(end) }
+  tab = finish(save)
   for key in "space enter left right up down 1 2 3 4 d h enter space".words() {
     tab.press(key)
     expect tab.is_visible(role(:dialog, "Result"))
-    expect tab.stored(:local, "game") == json.encode(Save { moves })
+    expect tab.stored(:local, "game") == json.encode(save)
   }
 
   tab.press("tab")
@@ -130,18 +121,18 @@ test "however a game ends, no key that plays it leaves the summary, but Tab reac
 }
 
 test "a summary that comes up in the middle of a drag calls it off" {
-  moves = careless_moves(:playing, needs_a_lay: true)
-  game = game_of(Save { moves })
+  save = careless_ending(:playing, needs_a_lay: true)
+  game = game_of(save)
   :lay(card, tile) = game.legal_moves().reversed()[0] else panic("There's only a draw.")
-  tab = open_game_after(moves[..moves.size - 1])
-  play(tab, moves[moves.size - 1..])
+  tab = open_saved(without_last_move(save))
+  play(tab, save.moves[save.moves.size - 1..])
   point(tab, corner_of(tab, game, card))
   tab.pointer_down()
   point(tab, layout_of(tab).tile(tile).center())
   expect notice(tab).starts_with("Holding")
   wait(2s)
   tab.pointer_up()
-  expect tab.stored(:local, "game") == json.encode(Save { moves })
+  expect tab.stored(:local, "game") == json.encode(save)
 }
 
 test "points from before the first hint stay in the best score, as the summary and the rules say" {
@@ -161,21 +152,10 @@ test "points from before the first hint stay in the best score, as the summary a
   expect tab.has_text(role(:dialog), rule)
 }
 
-// A careless game of the first deal, whose last lay leaves the player stuck and wets nothing.
-fn stuck_by_a_slip() -> List<Move> {
-  for seed in 0..2000 {
-    var played = Playthrough(:single, 1), rng = random.new(seed)
-    while rng.choice(played.game.legal_moves()) is some(move) { played.play(move) }
-    if outcome(played.game) == :stuck and played.obstacle() is none { return played.save.moves }
-  }
-
-  panic("No game ended that way.")
-}
-
 test "a lay that left the player stuck is taken back, with the summary open or closed" {
   set_time_limit(120s)
-  moves = stuck_by_a_slip()
-  tab = finish(Save { moves })
+  save = careless_game(Save {}, it => outcome(it.game) == :stuck and it.obstacle() is none)
+  tab = finish(save)
   expect tab.is_visible("Stuck")
   if each(true, false) {
     tab.press("z")
@@ -184,8 +164,7 @@ test "a lay that left the player stuck is taken back, with the summary open or c
     tab.click("Take back")
   }
 
-  expect shows(tab, game_of(without_last_move(Save { moves })))
-    and notice(tab).starts_with("Taken back.")
+  expect shows(tab, game_of(without_last_move(save))) and notice(tab).starts_with("Taken back.")
   always(() => not tab.screen().lower_ascii().contains("stuck"), () => wait(3s))
 }
 

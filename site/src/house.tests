@@ -1,10 +1,11 @@
 // Plays a house on the page.
 import json
-import random
 import test_tabs { BrowserTab, css, role, wait }
 import ./advisor { advice }
 import ./game { Game }
-import ./helpers/games { advised_from, at_door_of, first_cellar, game_of, go_on, through_cellar }
+import ./helpers/games {
+  advised_from, at_door_of, careless_game, first_cellar, game_of, go_on, through_cellar,
+}
 import ./helpers/playing {
   finish, make, notice, open_saved, play, saved_in, shows, shows_whole, tally, wait_for_summary,
 }
@@ -91,19 +92,16 @@ test "the hall's door wins, the summary lists each room, and Try again starts fr
 
 // The kitchen of house 1, played at random. To reach its door, the advisor takes over once eleven
 // cards are lost.
-fn careless_kitchen(until: Outcome) -> Save {
-  for seed in 0..500 {
-    var played = Playthrough.of(Save { kind: :house, earlier: [through_cellar()] })
-    var rng = random.new(seed)
-    while rng.choice(played.game.legal_moves()) is some(move) {
-      is_careful = played.game.cards_lost() > 10 and until == :too_few
-      played.play(if is_careful { advice(played.game) else move } else { move })
-    }
-
-    if outcome(played.game) == until { return played.save }
-  }
-
-  panic("No kitchen ended that way.")
+fn careless_kitchen(end: Outcome) -> Save {
+  careless_game(
+    Save { kind: :house, earlier: [through_cellar()] },
+    it => outcome(it.game) == end,
+    steer: (game, move) => if game.cards_lost() > 10 and end == :too_few {
+      advice(game)
+    } else {
+      move
+    },
+  )
 }
 
 test "a house ends when its player is stuck, or opens a door with too few cards for the next" {

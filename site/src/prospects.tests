@@ -2,7 +2,9 @@ import random
 import test_tabs { BrowserTab, wait }
 import ./floor { tile_name, tiles }
 import ./game { cornered, staged }
-import ./helpers/games { game_of, house_with, pass, through_cellar }
+import ./helpers/games {
+  careless_game, game_of, house_with, pass, through_cellar, without_last_move,
+}
 import ./helpers/notation { named, tile_named, written }
 import ./helpers/playing {
   click, corner_of, in_hand, layout_of, make, notice, open_game, open_saved, scene,
@@ -135,20 +137,10 @@ test "a lay that opens a door is no dead end, though no move follows it" {
   expect prospects(game, named("3c")).all(it => not it.consequence.is_dead_end)
 }
 
-// A careless game of house 1, up to a lay that pulps nothing but is a dead end.
-fn before_a_dead_end() -> (Playthrough, Card, Tile) {
-  for seed in 0..200 {
-    var played = Playthrough(:house, 1), rng = random.new(seed)
-    while rng.choice(played.game.legal_moves()) is some(move) {
-      if move is :lay(card, tile) and what_comes_of(tile, played.game, card) == "Dead end" {
-        return (played, card, tile)
-      }
-
-      played.play(move)
-    }
-  }
-
-  panic("No game ended that way.")
+// Whether the last move was a dead end that rescued nothing and pulped nothing.
+fn ends_in_a_plain_dead_end(played: Playthrough) -> Bool {
+  played.save.moves.last() is some(:lay(card, tile))
+    and what_comes_of(tile, game_of(without_last_move(played.save)), card) == "Dead end"
 }
 
 // The color of the lowest label on a tile.
@@ -175,9 +167,10 @@ test "a tile is labeled on the canvas for pulp or a rescue elsewhere, in that on
 }
 
 test "a dead end's label is on the canvas, in the warning's color" with test_tabs {
-  (played, card, tile) = before_a_dead_end()
-  game = played.game
-  tab = open_saved(played.save)
+  save = careless_game(house_with(""), ends_in_a_plain_dead_end)
+  some(:lay(card, tile)) = save.moves.last() else panic("It doesn't end with a lay.")
+  game = game_of(without_last_move(save))
+  tab = open_saved(without_last_move(save))
   wait_for_summary()
   expect tab.is_visible("Out of cards")
   tab.click("Close")

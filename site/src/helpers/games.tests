@@ -1,5 +1,6 @@
 // Games for the tests to start from. Positions that no deal gives are made in game.tests, since
 // only that file may fill in a Game's fields.
+import random
 import ../advisor { advice }
 import ../game { Game, Move }
 import ../rooms { Room }
@@ -64,6 +65,27 @@ pub fn at_door_of(room: Room) -> Save {
 
 // That same house as this room is dealt.
 pub fn at_start_of(room: Room) -> Save { Save { ..at_door_of(room), moves: [] } }
+
+// Plays on from `start` at random, with one seed after another, until a game ends as it's wanted.
+// `steer` sees each move first. It can put another in its place, or end the game with none.
+pub fn careless_game(
+  start: Save,
+  is_wanted: fn(Playthrough) -> Bool,
+  steer: fn(Game, Move) -> Move? = unsteered,
+) -> Save {
+  for seed in 0..2000 {
+    var played = Playthrough.of(start), rng = random.new(seed)
+    while rng.choice(played.game.legal_moves()) is some(move) {
+      played.play(steer(played.game, move) else break)
+    }
+
+    if is_wanted(played) { return played.save }
+  }
+
+  panic("No game ended that way.")
+}
+
+pub fn unsteered(_: Game, move: Move) -> Move? { move }
 
 // Spends moves on carrying a card from the hand to and fro, far from the water.
 pub fn pass(edit game: Game, moves: Int) {
