@@ -2,9 +2,13 @@ import json
 import random
 import test_tabs
 import ./game { cornered, staged, with_deck_shuffled }
-import ./helpers/games { advised_moves, first_cellar, game_of, go_on, near_the_door, pass }
+import ./helpers/games {
+  advised_from, advised_moves, first_cellar, game_of, go_on, near_the_door, pass,
+}
 import ./helpers/notation { named, written }
-import ./helpers/playing { click, middle, notice, open_game, open_game_after, open_saved, tally }
+import ./helpers/playing {
+  click, middle, notice, open_game, open_game_after, open_saved, saved_in, tally,
+}
 import ./outcome { outcome }
 import ./saves { Save }
 
@@ -50,6 +54,22 @@ test "the first deal can be won" {
   var game = Game.deal(1)
   for move in advised_moves(1) { game.play(move) }
   expect game.is_door_open()
+}
+
+test "the hints of house 1 and of deal 1 are those that they always have been" {
+  expect advised_from(Game.deal(1, kind: :house)) == written(
+    "4s>E3 8s>A1 7c>D3 9h>E2 3d>D3 Js>D3 4h>C3 10d>E2 3s>C3 5c>E4 10h>A2 draw Jc>E1 4d>E4"
+  )
+  var game = Game.deal(1, kind: :house)
+  for (move_count, total) in [(14, 595), (16, 1320), (33, 2035)] {
+    moves = advised_from(game)
+    for move in moves { game.play(move) }
+    expect moves.size == move_count and score(game) == total
+    if game.in_next_room() is some(next) { game = next }
+  }
+
+  expect outcome(game) == :escaped and game.cards_lost() == 0
+  expect advised_moves(1).size == 47 and score(game_of(Save { moves: advised_moves(1) })) == 705
 }
 
 fn dead_ends(game: Game) -> List<Move> {
@@ -127,6 +147,21 @@ test "a hint is counted once, however often it's shown" with test_tabs {
   tab.press("escape")
   tab.click("Hint")
   expect tab.stored(:local, "game") == json.encode(Save { hints: 1 })
+}
+
+test "the same hint counts again after a refused move, or a lay that's taken back" with test_tabs {
+  tab = open_saved(none)
+  hint = "Try laying the 4 of spades on E3."
+  for (key, count) in [("h", 1), ("escape", 1), ("h", 1), ("d", 1), ("h", 2)] {
+    tab.press(key)
+    expect saved_in(tab).hints == count and (notice(tab) == hint) == (key == "h")
+  }
+
+  click(tab, middle(tab, "E3"))
+  expect saved_in(tab).moves == written("4s>E3")
+  tab.press("z")
+  tab.press("h")
+  expect saved_in(tab).hints == 3 and notice(tab) == hint
 }
 
 test "a save with the most hints that can be counted still gets another" with test_tabs {

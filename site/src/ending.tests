@@ -1,6 +1,7 @@
 import json
 import test_tabs { css, role, wait }
 import ./helpers/games { advised_moves, careless_game, game_of, without_last_move }
+import ./helpers/notation { written }
 import ./helpers/playing {
   corner_of, finish, layout_of, make, notice, open_game_after, open_saved, play, point, shows,
   tally, wait_for_summary,
@@ -86,6 +87,24 @@ test "a player who's short of cards isn't called stuck, and may play on" {
   next = game.legal_moves()[0]
   make(tab, game, next)
   expect tab.stored(:local, "game") == json.encode(Save { moves: save.moves + [next] })
+}
+
+test "a closed summary stays closed, until the game ends in another way" {
+  moves = written("9s>A4 Qh>A3 8c>A1 5h>E1 Ks>B4 Qh>B1 Js>B3 Qs>E2 Ks>B2 4s>A3 4s>E2 8s>A3 3c>C3")
+    + written("5d>D2 Qh>D3 5s>A1 4c>D4 5h>B4 Qs>C4 Ah>E2 2d>E2 3h>E4 9h>E2 7d>A3 5h>C4 10c>B4")
+    + written("3c>E3 7d>C3 4s>C4 4s>B4 10s>B4 5c>B3 5c>E4 Js>E4 10s>B3 Kd>B4 3h>E3 4h>B4 draw")
+    + written("7d>A3 Ac>E3 5h>C3 8h>A4 7c>A4 draw 9d>B3 2c>B4 draw Qc>B4 9s>B3 Qc>A4 Jh>A4 9c>C3")
+    + written("8s>C3 draw Qc>C3 6c>A4 draw")
+  tab = finish(Save { kind: :house, moves })
+  expect tab.is_visible("Out of cards")
+  expect tab.is_visible("You can still move, but 5 cards won't make a run.")
+  tab.click("Close")
+  always(() => not tab.is_visible(role(:dialog)), () => wait(3s))
+  play(tab, written("2s>A4"))
+  wait_for_summary()
+  expect tab.is_visible("Stuck")
+  tab.click("Copy result")
+  expect tab.copied() == "Patience on a Wet Floor, house 1: 0 of 3 doors opened, 140 points."
 }
 
 test "when another tab takes up a game that isn't stuck, this one stops saying so at once" {

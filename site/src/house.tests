@@ -5,9 +5,12 @@ import ./advisor { advice }
 import ./game { Game }
 import ./helpers/games {
   advised_from, at_door_of, careless_game, first_cellar, game_of, go_on, through_cellar,
+  without_last_move,
 }
+import ./helpers/notation { written }
 import ./helpers/playing {
-  finish, make, notice, open_saved, play, saved_in, shows, shows_whole, tally, wait_for_summary,
+  click, drag, finish, make, middle, notice, open_saved, play, saved_in, shows, shows_whole, tally,
+  wait_for_summary,
 }
 import ./outcome { Outcome, outcome, room_score, score }
 import ./saves { Playthrough, Save }
@@ -53,6 +56,30 @@ test "Go on stays within reach once the summary is closed, and the keys work aft
   expect saved_in(tab) == Save { kind: :house, earlier: [through_cellar()] }
   tab.press("1")
   expect notice(tab) == "Holding the 8 of clubs."
+}
+
+test "once the door is open, nothing can be lifted and no hint is counted" {
+  tab = finish(at_door_of(:cellar))
+  tab.click("Close")
+  news = notice(tab)
+  tab.press("1")
+  expect notice(tab) == news
+  click(tab, middle(tab, "C4"))
+  expect notice(tab) == news
+  drag(tab, middle(tab, "C4"), middle(tab, "A4"))
+  expect notice(tab) == news
+  tab.press("h")
+  expect notice(tab) == "There's no move left to suggest."
+  expect saved_in(tab) == at_door_of(:cellar) and tab.is_visible("Go on")
+}
+
+test "Go on leaves the footer when the summary is due, even if that waits behind another dialog" {
+  tab = open_saved(without_last_move(at_door_of(:cellar)))
+  play(tab, written("3c>B1"))
+  tab.click("How to play")
+  expect tab.count(css("footer .go-on")) == 1
+  wait_for_summary()
+  expect tab.count(css("footer .go-on")) == 0 and not tab.is_visible(role(:dialog, "Result"))
 }
 
 test "a hint in the cellar stops the rest of the house counting toward the best" {

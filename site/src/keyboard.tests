@@ -1,5 +1,5 @@
 import test_tabs { BrowserTab, css }
-import ./helpers/playing { in_hand, middle, notice, open_game, point }
+import ./helpers/playing { click, in_hand, middle, notice, open_game, open_saved, point }
 
 with test_tabs
 
@@ -32,6 +32,16 @@ test "each Enter on a pile lifts one more card, and then puts them back" {
   expect notice(tab) == "Holding the 3 of clubs and 2 more."
   tab.press("enter")
   expect notice(tab) == "Put back. That wasn't a move."
+}
+
+test "a draw that's refused puts back the card that was held" {
+  tab = open_saved(none)
+  tab.press("4")
+  expect notice(tab) == "Holding the 7 of clubs."
+  tab.press("d")
+  expect notice(tab) == "Your hand is full. Lay a card before you draw."
+  click(tab, middle(tab, "D3"))
+  expect notice(tab) == "Holding the 8 of diamonds." and tab.stored(:local, "game") is none
 }
 
 test "Escape calls off a drag" {

@@ -199,3 +199,43 @@ test "holding a black 7 lights up the red 8 and the bare, dry tiles" with test_t
   click(tab, in_hand(tab, 3))
   expect tiles_lit(tab) == ["E1", "B2", "D2", "A3", "B3", "D3", "A4", "B4"]
 }
+
+// The line round a tile, as it looks along a short stretch of its right side.
+fn outline_of(tab: BrowserTab, name: Str) -> (Str, (Int, Int, Int)) {
+  layout = layout_of(tab)
+  start = layout.tile(tile_named(name)).inset(4.0 * layout.unit()).at(1.0, 0.2)
+  stretch = List.filled_by(8, i => tab.color_at(scene, start.x, start.y + 2.0 * F64(i)))
+  boldest = stretch.max_by(it => it.a) else panic("The stretch is empty.")
+  style = if stretch.all(it => it.a == 255) {
+    "solid"
+  } else if boldest.a > 128 and stretch.any(it => it.a < 64) {
+    "dashed"
+  } else {
+    "neither"
+  }
+
+  (style, (boldest.r, boldest.g, boldest.b))
+}
+
+test "a pile that fits has a solid green outline, and a bare tile a dashed cream one"
+    with test_tabs {
+  set_time_limit(120s)
+  tab = open_saved(none)
+  tab.press("4")
+  wait(400ms)
+  expect outline_of(tab, "D3") == ("solid", (150, 240, 140))
+  for name in "E1 B2 D2 A3 B3 A4 B4".words() {
+    // A canvas rounds a see-through color, by up to two levels.
+    (style, (r, g, b)) = outline_of(tab, name)
+    expect style == "dashed" and [r - 255, g - 244, b - 214].all(it => it.abs() <= 2)
+  }
+}
+
+test "a bare tile that has a warning has a solid outline, in the warning's color" with test_tabs {
+  game = game_of(before_pulp_on_c1())
+  expect game.pile(tile_named("E1")).is_empty()
+  tab = open_saved(before_pulp_on_c1())
+  click(tab, corner_of(tab, game, named("Js")))
+  wait(400ms)
+  expect outline_of(tab, "E1") == ("solid", warning_color)
+}

@@ -79,6 +79,15 @@ test "a draw can't be taken back" {
   expect hand(tab)[3] == "8 of hearts" and tab.is_visible("Deck: 11 cards")
 }
 
+test "a draw that pulped cards is refused as a draw, and not for the wetting" {
+  tab = open_saved(none)
+  play(tab, written("8s>A1 7c>D3 Js>A4 4s>E3 draw"))
+  expect notice(tab) == "3 cards turned to pulp. C2 floods in 1 move."
+  expect tab.is_visible("7 cards to spare")
+  tab.press("z")
+  expect notice(tab) == "A draw can't be taken back."
+}
+
 test "a hint stays counted" {
   tab = open_saved(none)
   tab.click("Hint")
