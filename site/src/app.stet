@@ -4,8 +4,8 @@ import ./ending { Ending, GoOn }
 import ./help { Help, Legend }
 import ./new_game { NewGame }
 import ./outcome { cards_to_spare, score }
+import ./playthrough { Playthrough }
 import ./rooms { rooms_in_a_house }
-import ./saves { Playthrough }
 import ./session
 import ./sound
 import ./stage { Stage }

@@ -13,7 +13,8 @@ import ./helpers/playing {
   wait_for_summary,
 }
 import ./outcome { Outcome, outcome, room_score, score }
-import ./saves { Playthrough, Save }
+import ./playthrough { Playthrough }
+import ./saves { Save }
 
 with test_tabs
 

@@ -4,8 +4,8 @@ import random
 import ./advisor { advice }
 import ./game { Game, Move }
 import ./outcome { outcome, score }
+import ./playthrough { Playthrough }
 import ./rooms { Kind }
-import ./saves { Playthrough }
 
 data Paper { id: Int, wettings: Int = 0 }
 

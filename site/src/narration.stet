@@ -5,9 +5,9 @@ import ./game { Game, Move, Refusal }
 import ./outcome {
   cards_left, cards_to_spare, doors_opened, score, outcome, run_scores, runs_possible,
 }
+import ./playthrough { Obstacle }
 import ./rooms { Room, room_after, rooms_in_a_house }
 import ./rulebook { is_won, leads_on, cards_in_play, is_stuck, has_runs_for_door }
-import ./saves { Obstacle }
 import ./spots { Spot }
 import ./tableau { new_pack, run_length }
 

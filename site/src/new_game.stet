@@ -1,12 +1,16 @@
 // The dialog in which the player picks a house or a single room.
 import locale
+import time
 import widgets/dialog
 import ./rooms { Kind }
-import ./saves { DealNumber, deal_of }
+import ./saves { DealNumber }
 import ./session
 
 // Random deals are kept short enough to read out to a friend.
 pub fn start_random_deal(kind: Kind) { session.start(kind, 1 + Random.below(99_999)) }
+
+// Everyone gets the same deal on the same date.
+fn deal_of(day: time.Date) -> DealNumber { day.year * 10_000 + day.month * 100 + day.day }
 
 pub view NewGame(on.close) {
   var kind = session.save.kind

@@ -1,9 +1,10 @@
 // The game on the page, which no other file can change. Keep ports out of this file, since a proof
 // forgets what a var holds at each call of one.
 import ./game { Move }
+import ./playthrough { Playthrough, before_last_of, most_hints }
 import ./rooms { Kind }
 import ./rulebook { is_legal, leads_on }
-import ./saves { DealNumber, Playthrough, Save, before_last_of, most_hints }
+import ./saves { DealNumber, Save }
 
 pub var current = Playthrough(:house, 1)
 

@@ -10,8 +10,9 @@ import ./helpers/playing {
   click, corner_of, in_hand, layout_of, make, notice, open_game, open_saved, scene,
   wait_for_summary,
 }
+import ./playthrough { Playthrough }
 import ./rooms { Room }
-import ./saves { Playthrough, Save }
+import ./saves { Save }
 import ./tableau { new_pack }
 
 test "each tile that takes a card says what would come of it" {

@@ -5,9 +5,10 @@ import ./card { Card }
 import ./floor { Tile }
 import ./game { Game, Move }
 import ./narration { Topic }
+import ./playthrough { Playthrough }
 import ./progress
 import ./rooms { Kind }
-import ./saves { DealNumber, Playthrough, Save }
+import ./saves { DealNumber, Save }
 import ./sound
 import ./spots { Target }
 

@@ -3,8 +3,9 @@
 import random
 import ../advisor { advice }
 import ../game { Game, Move }
+import ../playthrough { Playthrough }
 import ../rooms { Room }
-import ../saves { Playthrough, Save }
+import ../saves { Save }
 import ./notation { written }
 
 pub fn game_of(save: Save) -> Game { save.replay() else panic("The save breaks the rules.") }
