@@ -6,6 +6,8 @@ import ./new_game { NewGame }
 import ./outcome { cards_to_spare, score }
 import ./playthrough { Playthrough }
 import ./rooms { rooms_in_a_house }
+import ./saved_best
+import ./saved_game
 import ./session
 import ./sound
 import ./stage { Stage }
@@ -13,13 +15,13 @@ import ./stray_taps
 
 // A game with moves already made is loaded only from storage, and each move, taking back and going
 // on goes through the function that saves it.
-claim never uses Playthrough.of except [session.resume]
+claim never uses Playthrough.of except [saved_game.resume]
 claim never uses Playthrough.play except [session.play]
 claim never uses Playthrough.take_back except [session.take_back]
 claim never uses Playthrough.go_on except [session.go_on]
 
 // Only a move records a best score, so taking back doesn't.
-claim never uses session.record_best except [session.play]
+claim never uses saved_best.record except [session.play]
 
 view Page() {
   <main class="game dark" on.mount={stray_taps.ignore()} on.keydown={commands.hear(event)}>
@@ -83,6 +85,6 @@ view Tally() {
     <div><dt>"Score"</dt><dd>{score(session.game)}</dd></div>
     <div><dt>"Runs"</dt><dd>"{session.game.runs_rescued()} of {session.game.room.runs}"</dd></div>
     <div><dt>"Pulped"</dt><dd>{session.game.cards_lost()}</dd></div>
-    <div><dt>"Best"</dt><dd>{session.best}</dd></div>
+    <div><dt>"Best"</dt><dd>{saved_best.score}</dd></div>
   </dl>
 }

@@ -5,6 +5,7 @@ import ./commands
 import ./narration
 import ./new_game { start_random_deal }
 import ./outcome { escape_bonus, room_score, run_scores, score }
+import ./saved_best
 import ./session
 
 live summary = narration.summary(session.game, session.save.move_count())
@@ -100,7 +101,7 @@ view Receipt() {
     "{session.save.kind.heading} {session.save.deal}, with {@game.cards_lost().with_noun("card", "cards")} pulped. "
     if session.save.hints > 0 {
       "You took {session.save.hints.with_noun("hint", "hints")}. {narration.cost_of_a_hint}"
-    } else if score(@game) > 0 and score(@game) >= session.best {
+    } else if score(@game) > 0 and score(@game) >= saved_best.score {
       "It's your best score so far."
     }
   </p>

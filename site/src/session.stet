@@ -1,26 +1,16 @@
 // The game that's being played, and the cards that the player has picked up.
-import storage
 import ./advisor { advice }
 import ./card { Card }
 import ./floor { Tile }
 import ./game { Game, Move }
 import ./narration { Topic }
-import ./playthrough { Playthrough }
 import ./progress
 import ./rooms { Kind }
+import ./saved_best
+import ./saved_game
 import ./saves { DealNumber, Save }
 import ./sound
 import ./spots { Target }
-
-live stored = storage.slot("game", Save { kind: :house }, on.outside_change: resume())
-live stored_single_best = storage.slot("best", 0)
-live stored_house_best = storage.slot("house_best", 0)
-
-// The highest score that was reached without a hint, in this kind of game.
-pub live best: Int = match @save.kind {
-  :house => @stored_house_best.value
-  :single => @stored_single_best.value
-}
 
 pub live save: Save = progress.current.save
 pub live game: Game = progress.current.game
@@ -57,34 +47,9 @@ action show_briefly(game: Game) {
   @interlude = none
 }
 
-task resume_at_first { resume() }
-
-// Takes up the saved game, which another tab may have moved on.
-fn resume() {
-  claim before Playthrough.of(save) { save == old @stored.value }
-
-  progress.load(@stored.value)
-  begin_round()
-}
-
-// A tab that was frozen, or left by the Back button, hears nothing of what the others have saved.
-task catch_up_on_return {
-  loop {
-    await Window.wait_for(["visibilitychange"])
-    @stored.read_again()
-  }
-}
-
-// Whether there was a newer save, in which case the player was looking at a game that has gone.
-fn catch_up() -> Bool {
-  known = copy @stored.value
-  @stored.read_again()
-  @stored.value != known
-}
-
 pub fn start(kind: Kind, deal: DealNumber) {
   progress.start(kind, deal)
-  @stored.set(@save)
+  saved_game.update()
   begin_round()
 }
 
@@ -92,12 +57,12 @@ pub fn start(kind: Kind, deal: DealNumber) {
 pub fn start_over() { start(@save.kind, @save.deal) }
 
 pub fn go_on() {
-  if catch_up() or not progress.go_on() { return }
-  @stored.set(@save)
+  if saved_game.catch_up() or not progress.go_on() { return }
+  saved_game.update()
   begin_round()
 }
 
-fn begin_round() {
+pub fn begin_round() {
   @topic = if @save.moves.is_empty() { :opening } else { :welcome_back }
   @held = none
   @suggestion = none
@@ -116,7 +81,7 @@ pub fn put_back() {
 }
 
 pub fn play(move: Move) {
-  if catch_up() { return }
+  if saved_game.catch_up() { return }
   @held = none
   @suggestion = none
   before = copy @game
@@ -125,34 +90,25 @@ pub fn play(move: Move) {
     return
   }
 
-  @stored.set(@save)
-  record_best()
+  saved_game.update()
+  saved_best.record()
   sound.play_move(before, @game)
   show_briefly(before.halfway_through(move))
   @topic = :news(before)
 }
 
 pub fn take_back() {
-  if catch_up() { return }
+  if saved_game.catch_up() { return }
   progress.take_back() catch obstacle {
     @topic = :obstacle(obstacle)
     return
   }
 
-  @stored.set(@save)
+  saved_game.update()
   @held = none
   @suggestion = none
   @interlude = none
   @topic = :taken_back
-}
-
-fn record_best() {
-  current = copy progress.current
-  if current.improve_on(@best) == @best { return }
-  match @save.kind {
-    :house => @stored_house_best.change(it => it = current.improve_on(it))
-    :single => @stored_single_best.change(it => it = current.improve_on(it))
-  }
 }
 
 pub fn lay_on(tile: Tile) {
@@ -171,7 +127,7 @@ pub fn choose(target: Target) {
 }
 
 pub fn hint() {
-  if catch_up() { return }
+  if saved_game.catch_up() { return }
   move = advice(@game) else {
     @topic = :no_hint
     return
@@ -179,7 +135,7 @@ pub fn hint() {
 
   if @suggestion != move {
     progress.count_hint()
-    @stored.set(@save)
+    saved_game.update()
   }
 
   @suggestion = move
