@@ -1,4 +1,5 @@
-// The game that's being played, and the cards that the player has picked up.
+// What the player does to the game, and what goes with it on the page: the held card, the hint and
+// the status line.
 import ./advisor { advice }
 import ./card { Card }
 import ./floor { Tile }
@@ -26,7 +27,8 @@ pub var round = 0
 pub var held: Card? = none
 pub live lifted: List<Card> = if @held is some(card) { @game.tableau.lifted_with(card) } else { [] }
 
-// The move that was last suggested, for as long as its card is held.
+// The move that was last suggested. It outlasts putting its card back, so that asking for the same
+// hint again isn't counted.
 var suggestion: Move? = none
 
 pub live suggested_tile: Tile? = if @suggestion is some(:lay(card, tile)) and @held == card {
@@ -47,6 +49,17 @@ action show_briefly(game: Game) {
   @interlude = none
 }
 
+fn drop_card_and_hint() {
+  @held = none
+  @suggestion = none
+}
+
+// For when the position changes with no move to show. Nothing of the old one may linger.
+fn forget_old_position() {
+  drop_card_and_hint()
+  @interlude = none
+}
+
 pub fn start(kind: Kind, deal: DealNumber) {
   progress.start(kind, deal)
   saved_game.update()
@@ -64,9 +77,7 @@ pub fn go_on() {
 
 pub fn begin_round() {
   @topic = if @save.moves.is_empty() { :opening } else { :welcome_back }
-  @held = none
-  @suggestion = none
-  @interlude = none
+  forget_old_position()
   @round += 1
 }
 
@@ -82,8 +93,10 @@ pub fn put_back() {
 
 pub fn play(move: Move) {
   if saved_game.catch_up() { return }
-  @held = none
-  @suggestion = none
+
+  // Even a move that's refused uses up the held card and the hint. It leaves the last move's
+  // interlude to play out, since the position is the same.
+  drop_card_and_hint()
   before = copy @game
   progress.play(move) catch refusal {
     @topic = :refusal(refusal)
@@ -97,6 +110,7 @@ pub fn play(move: Move) {
   @topic = :news(before)
 }
 
+// Unlike a move, this leaves the held card and the hint alone if it's refused.
 pub fn take_back() {
   if saved_game.catch_up() { return }
   progress.take_back() catch obstacle {
@@ -105,9 +119,7 @@ pub fn take_back() {
   }
 
   saved_game.update()
-  @held = none
-  @suggestion = none
-  @interlude = none
+  forget_old_position()
   @topic = :taken_back
 }
 
