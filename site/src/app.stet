@@ -1,5 +1,6 @@
 import icons { Icon }
 import ./commands
+import ./dialogs
 import ./ending { Ending, GoOn }
 import ./help { Help, Legend }
 import ./new_game { NewGame }
@@ -24,7 +25,7 @@ claim never uses Playthrough.go_on except [session.go_on]
 claim never uses saved_best.record except [session.play]
 
 view Page() {
-  <main class="game dark" on.mount={stray_taps.ignore()} on.keydown={commands.hear(event)}>
+  <main class="game dark" on.mount={stray_taps.add_listeners()} on.keydown={commands.hear(event)}>
     <header>
       <h1>"Patience " <span>"on a Wet Floor"</span></h1>
       if session.save.kind == :house { <Whereabouts/> }
@@ -34,13 +35,15 @@ view Page() {
     <Stage/>
     <footer>
       <p role="status">{session.notice}</p>
-      if not ending.is_open { <GoOn/> }
+      if not ending.is_due { <GoOn/> }
       <Legend/>
     </footer>
-    match commands.panel {
-      some(:new_game) => <NewGame on.close={commands.close_panel()}/>
-      some(:help) => <Help on.close={commands.close_panel()}/>
-      none => <Ending/>
+    if dialogs.shown is some(dialog) {
+      match dialog {
+        :panel(:new_game) => <NewGame on.close={dialogs.close_panel()}/>
+        :panel(:help) => <Help on.close={dialogs.close_panel()}/>
+        :summary => <Ending/>
+      }
     }
   </main>
 }

@@ -1,5 +1,6 @@
 // What the toolbar and the keyboard's shortcuts can do.
 import widgets/shortcuts { Command }
+import ./dialogs
 import ./geometry { Point }
 import ./keyboard
 import ./session
@@ -15,13 +16,6 @@ pub type Action =
   | new_game
   | help
   | toggle_sound
-
-pub type Panel = new_game | help
-
-// The dialog that the player has asked for.
-pub var panel: Panel? = none
-
-pub fn close_panel() { @panel = none }
 
 pub const commands: List<Command<Action>> = [
   Command { id: :draw, label: "Draw", keys: "d" },
@@ -46,8 +40,8 @@ pub fn run(chosen: Action) {
     :put_back => session.put_back()
     :take_back => session.take_back()
     :hint => session.hint()
-    :new_game => @panel = :new_game
-    :help => @panel = :help
+    :new_game => dialogs.open_panel(:new_game)
+    :help => dialogs.open_panel(:help)
     :toggle_sound => sound.toggle()
   }
 }

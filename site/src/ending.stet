@@ -13,27 +13,26 @@ live headline = @summary?.headline
 
 live leads_on = session.game.next_room() is not none
 
-pub var is_open = false
-
-// The summary waits behind a dialog that the player has asked for.
-pub live is_shown: Bool = @is_open and commands.panel is none
+// Whether the summary's time has come, and the player hasn't closed it. It may be waiting behind
+// another dialog, so it's dialogs.shown that says whether it's on the screen.
+pub var is_due = false
 
 // The wait lets the last cards land and the door swing.
-task open_when_settled {
+task fall_due_when_settled {
   restart on @headline, session.round
 
-  @is_open = false
+  @is_due = false
   if @summary is none { return }
   await sleep(1800ms)
-  @is_open = true
+  @is_due = true
 }
 
 pub view Ending() {
-  if @is_open and @summary is some(summary) {
+  if @summary is some(summary) {
     <dialog.Dialog
       aria-label="Result"
       class="ending"
-      on.close={@is_open = false}
+      on.close={@is_due = false}
       on.keydown={commands.hear_in_summary(event)}
     >
       // This opens unasked, so a key that was meant for the cards mustn't land on a button.
@@ -50,7 +49,7 @@ pub view Ending() {
           <button on.click={session.start_over()}>"Try again"</button>
         }
         <CopyButton/>
-        <button class="ghost" on.click={@is_open = false}>"Close"</button>
+        <button class="ghost" on.click={@is_due = false}>"Close"</button>
       </div>
     </dialog.Dialog>
   }

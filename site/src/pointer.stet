@@ -1,6 +1,5 @@
 // Turns a mouse or a finger on the canvas into clicks and drags.
-import ./commands
-import ./ending
+import ./dialogs
 import ./geometry { Point }
 import ./layout { Layout }
 import ./session
@@ -23,9 +22,11 @@ pub live carried_by = if @current is some(press) and is_carrying(press) {
 // A key may have put the dragged card back, or lifted another, since the drag began.
 fn is_carrying(press: Press) -> Bool { press.is_drag and press.target?.card == session.held }
 
-// A press is meant for the position that it began on, and mustn't end behind a dialog.
+// A press is meant for the position that it began on, and mustn't end behind a dialog. The canvas
+// acts on the pointer's own events and not on the browser's click, which is all that stray_taps
+// stops. So without this, a card that's being dragged would still be laid.
 task forget_press {
-  restart on session.round, session.save.moves.size, commands.panel, ending.is_open
+  restart on session.round, session.save.moves.size, dialogs.shown
 
   call_off()
 }

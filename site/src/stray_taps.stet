@@ -1,8 +1,7 @@
 // Keeps a tap or a click from landing on something that it wasn't meant for. A press is stray if a
 // dialog opens or closes before it ends, or if it begins in the summary's first half second.
 import browser
-import ./commands
-import ./ending
+import ./dialogs
 
 const time_to_notice = 500ms
 
@@ -14,18 +13,20 @@ var meant = Set<Int>()
 // Whether the press that last began or ended is stray. The browser's click comes after its end.
 var is_stray = false
 
+// This guards the buttons and the dialogs' backdrop, which act on the browser's click. That comes
+// even after pointer.forget_press has called the same press off, since that only guards the canvas.
 task watch_dialogs {
-  restart on ending.is_shown, commands.panel
+  restart on dialogs.shown
 
   @meant = Set()
-  @is_too_soon = ending.is_shown
+  @is_too_soon = dialogs.shown == :summary
   await sleep(time_to_notice)
   @is_too_soon = false
 }
 
 // A finger's click goes to whatever is under it as it lifts. So this listens on the window, ahead
 // of every handler on the page.
-pub fn ignore() {
+pub fn add_listeners() {
   window.on_pointerdown(event => begin(event.pointer_id), capture: true)
   window.on_pointerup(event => end(event.pointer_id), capture: true)
   window.on_pointercancel(event => end(event.pointer_id), capture: true)
