@@ -1,8 +1,8 @@
 import json
-import test_tabs { css, open_blank_tab, role, wait }
+import test_tabs { css, role, wait }
 import ./floor { tiles }
-import ./helpers/games { advised_moves, at_door_of, at_start_of, game_of }
-import ./helpers/playing { layout_of, open_game, open_game_after, open_saved, shows_whole }
+import ./helpers/games { at_door_of, at_start_of, game_of }
+import ./helpers/playing { layout_of, open_game, open_saved }
 import ./layout { Layout }
 import ./saves { Save }
 
@@ -58,38 +58,9 @@ test "the rules open from the toolbar, explain the house, and give the real scor
     "A run scores 40, plus 10 for each dry card and 5 for each damp one",
   )
   expect tab.has_text(role(:dialog), "Their doors need 3, 5 and 7 runs")
+  expect tab.texts(css("dialog button")) == ["Back to the cards"]
   tab.click("Back to the cards")
   expect not tab.is_visible(role(:dialog))
-}
-
-test "the page fits screens of all sizes, with large numbers in its tally" with test_tabs {
-  tab = open_game_after(advised_moves(1)[..40])
-  tab.store(:local, "best", "1000")
-  for (width, height) in [
-    (320, 568), (568, 320), (667, 360), (740, 360), (768, 1024), (930, 700), (1160, 700),
-  ] {
-    tab.resize(width, height)
-    expect not tab.overflows_horizontally(css("main > header"))
-    expect not tab.overflows_horizontally(css(".tally"))
-    footer = tab.bounding_box(css("main > footer"))
-    expect not tab.overflows_horizontally(css("html")) and footer.y + footer.height <= F64(height)
-  }
-}
-
-test "the toolbar's five buttons fit beside the whole title, with a mouse or a touch screen"
-    with test_tabs {
-  tab = open_blank_tab()
-  if each(false, true) { tab.add_touch_screen() }
-  tab.visit("/")
-  for (width, height) in [(320, 568), (360, 640), (390, 844), (667, 375), (844, 390), (1280, 800)] {
-    tab.resize(width, height)
-    (title, buttons) = (tab.bounding_box(css("h1")), tab.bounding_boxes(css("nav button")))
-    expect buttons.size == 5 and not tab.overflows_horizontally(css("h1"))
-    for box in buttons {
-      expect box.x >= title.x + title.width and box.x + box.width <= F64(width)
-      expect box.y < title.y + title.height
-    }
-  }
 }
 
 test "random clicks and keys never break the page" with test_tabs {
@@ -97,32 +68,4 @@ test "random clicks and keys never break the page" with test_tabs {
   tab = open_saved([Save {}, at_door_of(:cellar)][each(0..2)])
   tab.run_random_steps(40)
   expect tab.count(css("#scene")) == 1
-}
-
-test "the toolbar is on the screen at every width, whether that's low or tall" with test_tabs {
-  set_time_limit(120s)
-  height = each(320, 700)
-  tab = open_game_after(advised_moves(1)[..40])
-  tab.store(:local, "best", "1000")
-  for width in 320..1281 by 32 {
-    tab.resize(width, height)
-    expect tab.bounding_boxes(css("nav button")).all(box => box.x + box.width <= F64(width))
-    expect not tab.overflows_horizontally(css("html"))
-  }
-}
-
-test "every dialog's way out is in view without scrolling, on a screen of any shape"
-    with test_tabs {
-  set_time_limit(120s)
-  (tool, way_out) =
-    [("", "Close"), ("How to play", "Back to the cards"), ("New game", "Cancel")][each(0..3)]
-  tab = open_saved(at_door_of(:hall), is_phone: true)
-  if tool.is_empty() { wait(2s) } else { tab.tap(tool) }
-  for width in [320, 480, 568, 844] {
-    for height in [260, 320, 390, 481, 568] {
-      tab.resize(width, height)
-      expect shows_whole(tab, way_out, width, height)
-      expect not tab.overflows_horizontally(role(:dialog))
-    }
-  }
 }

@@ -2,10 +2,7 @@ import json
 import test_tabs { css, role, wait }
 import ./helpers/games { advised_moves, careless_game, game_of, without_last_move }
 import ./helpers/notation { written }
-import ./helpers/playing {
-  corner_of, finish, layout_of, make, notice, open_game_after, open_saved, play, point, shows,
-  tally, wait_for_summary,
-}
+import ./helpers/playing { corner_of, finish, layout_of, make, notice, open_game_after, open_saved, play, point, shows, tally, wait_for_summary }
 import ./outcome { Outcome, cards_left, outcome }
 import ./saves { Save }
 

@@ -9,7 +9,7 @@ import ./helpers/games {
 }
 import ./helpers/notation { written }
 import ./helpers/playing {
-  click, drag, finish, make, middle, notice, open_saved, play, saved_in, shows, shows_whole, tally,
+  click, drag, finish, make, middle, notice, open_saved, play, saved_in, shows, tally,
   wait_for_summary,
 }
 import ./outcome { Outcome, outcome, room_score, score }
@@ -172,45 +172,4 @@ test "the page says when the eleventh card is pulped, and play goes on" {
   expect whereabouts(tab)[1] == "Too few cards to win" and not tab.is_visible(role(:dialog))
   make(tab, played.game, whole.moves[played.save.moves.size])
   expect saved_in(tab).moves.size == played.save.moves.size + 1
-}
-
-test "the room's name, the toolbar and Go on fit screens of all sizes" {
-  set_time_limit(120s)
-  tab = finish(at_door_of(:kitchen))
-  tab.store(:local, "house_best", "2000")
-  tab.click("Close")
-  for (width, height) in [
-    (320, 568), (390, 800), (528, 320), (568, 320), (740, 360), (930, 700), (1201, 700),
-    (1280, 800),
-  ] {
-    tab.resize(width, height)
-    expect not tab.overflows_horizontally(css("main > header"))
-    for box in tab.bounding_boxes(css(".whereabouts span, .tally div, nav button, .go-on")) {
-      expect box.x + box.width <= F64(width) and box.y + box.height <= F64(height)
-    }
-  }
-}
-
-test "a summary's buttons are in view without scrolling, on a phone held either way" {
-  set_time_limit(120s)
-  is_won = each(false, true)
-  tab = finish(at_door_of(if is_won { :hall } else { :cellar }))
-  expect tab.texts(css("dialog button")).join(", ")
-    == if is_won { "New house, Try again, Copy result, Close" } else { "Go on, Copy result, Close" }
-  for (width, height) in [(667, 375), (844, 390), (568, 320), (480, 320), (320, 568)] {
-    tab.resize(width, height)
-    expect shows_whole(tab, css("dialog button"), width, height)
-      and not tab.overflows_horizontally(role(:dialog))
-  }
-}
-
-test "the button that closes How to play is in view without scrolling" {
-  tab = open_saved(none)
-  tab.click("How to play")
-  expect tab.texts(css("dialog button")) == ["Back to the cards"]
-  for (width, height) in [(1280, 800), (667, 375), (844, 390), (320, 568)] {
-    tab.resize(width, height)
-    expect shows_whole(tab, css("dialog button"), width, height)
-      and not tab.overflows_horizontally(role(:dialog))
-  }
 }

@@ -2,10 +2,7 @@ import random
 import test_tabs { BrowserTab, wait }
 import ./helpers/games { advised_from, at_door_of, first_cellar, game_of, go_on, through_cellar }
 import ./helpers/notation { written }
-import ./helpers/playing {
-  click, drag, in_hand, make, middle, notice, open_game, open_game_after, open_saved, point,
-  saved_in, shows, tally,
-}
+import ./helpers/playing { click, drag, in_hand, make, middle, notice, open_game, open_game_after, open_saved, point, saved_in, shows, tally }
 import ./playthrough { Playthrough }
 
 with test_tabs

@@ -3,9 +3,7 @@ import json
 import test_tabs { BrowserTab, css, role, wait }
 import ./helpers/games { game_of, house_with, through_cellar }
 import ./helpers/notation { written }
-import ./helpers/playing {
-  click, in_hand, middle, notice, open_saved, play, point, saved_in, shows, tally, wait_for_summary,
-}
+import ./helpers/playing { click, in_hand, middle, notice, open_saved, play, point, saved_in, shows, tally, wait_for_summary }
 import ./rooms { Kind }
 import ./saves { Save }
 

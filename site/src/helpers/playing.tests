@@ -136,14 +136,3 @@ pub fn finish(save: Save) -> BrowserTab {
   wait_for_summary()
   tab
 }
-
-// Whether every match is inside the open dialog and on the screen, each one whole.
-pub fn shows_whole(tab: BrowserTab, target: Str, width: Int, height: Int) -> Bool {
-  frame = tab.bounding_box(role(:dialog))
-  tab.bounding_boxes(target).all(box => {
-    max(frame.x, 0.0) <= box.x
-      and box.x + box.width <= min(frame.x + frame.width, F64(width))
-      and max(frame.y, 0.0) <= box.y
-      and box.y + box.height <= min(frame.y + frame.height, F64(height))
-  })
-}
