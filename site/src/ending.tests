@@ -2,7 +2,10 @@ import json
 import test_tabs { css, role, wait }
 import ./helpers/games { advised_moves, careless_game, game_of, without_last_move }
 import ./helpers/notation { written }
-import ./helpers/playing { corner_of, finish, layout_of, make, notice, open_game_after, open_saved, play, point, shows, tally, wait_for_summary }
+import ./helpers/playing {
+  corner_of, finish, layout_of, make, notice, open_game_after, open_saved, play, point, tally,
+  wait_for_summary,
+}
 import ./outcome { Outcome, cards_left, outcome }
 import ./saves { Save }
 
@@ -166,28 +169,4 @@ test "points from before the first hint stay in the best score, as the summary a
   tab.click("Close")
   tab.click("How to play")
   expect tab.has_text(role(:dialog), rule)
-}
-
-test "a lay that left the player stuck is taken back, with the summary open or closed" {
-  set_time_limit(120s)
-  save = careless_game(Save {}, it => outcome(it.game) == :stuck and it.obstacle() is none)
-  tab = finish(save)
-  expect tab.is_visible("Stuck")
-  if each(true, false) {
-    tab.press("z")
-  } else {
-    tab.click("Close")
-    tab.click("Take back")
-  }
-
-  expect shows(tab, game_of(without_last_move(save))) and notice(tab).starts_with("Taken back.")
-  always(() => not tab.screen().lower_ascii().contains("stuck"), () => wait(3s))
-}
-
-test "Z leaves an open door and its summary as they are" {
-  moves = advised_moves(1)
-  tab = finish(Save { moves })
-  tab.press("z")
-  expect notice(tab) == "A lay that rescued a run can't be taken back."
-  expect tab.is_visible("You're out!") and tab.stored(:local, "game") == json.encode(Save { moves })
 }

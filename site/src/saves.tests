@@ -1,18 +1,14 @@
 import random
-import test_tabs { BrowserTab, wait }
-import ./helpers/games { advised_from, at_door_of, first_cellar, game_of, go_on, through_cellar }
+import test_tabs { wait }
+import ./helpers/games { advised_from, first_cellar, game_of, go_on, read_back, through_cellar }
 import ./helpers/notation { written }
-import ./helpers/playing { click, drag, in_hand, make, middle, notice, open_game, open_game_after, open_saved, point, saved_in, shows, tally }
+import ./helpers/playing {
+  click, deal_shown, drag, in_hand, make, middle, notice, open_game, open_game_after, open_saved,
+  point, saved_in, shows, tally,
+}
 import ./playthrough { Playthrough }
 
 with test_tabs
-
-fn deal_shown(tab: BrowserTab, number: Int, noun: Str = "deal") -> Bool {
-  tab.click("New game")
-  is_shown = tab.is_visible("You're on {noun} {number}. Starting another leaves it behind.")
-  tab.click("Cancel")
-  is_shown
-}
 
 test "a game outlasts a reload, and can be started over" {
   tab = open_game()
@@ -26,47 +22,11 @@ test "a game outlasts a reload, and can be started over" {
   expect notice(tab) == "Holding the 7 of clubs."
 }
 
-test "a deal is picked by date or by number, and a bad number is refused" {
-  tab = open_game()
-  tab.click("New game")
-  tab.click("Today's deal")
-  expect deal_shown(tab, 20270301)
-  tab.click("New game")
-  for bad in ["0", "100000000", "wet"] {
-    tab.type("Deal number", bad)
-    expect tab.is_disabled("Deal")
-  }
-
-  tab.type("Deal number", "42")
-  tab.click("Deal")
-  expect deal_shown(tab, 42)
-}
-
 test "a first visit opens the cellar of house 1" {
   tab = open_saved(none)
   expect shows(tab, Game.deal(1, kind: :house)) and tally(tab) == ["0", "0 of 3", "0", "0"]
   expect notice(tab).ends_with("Rescue three to open the door.")
   expect deal_shown(tab, 1, noun: "house")
-}
-
-test "New game offers either kind, at random, for today or by number, each with its own best" {
-  set_time_limit(120s)
-  tab = open_game()
-  tab.store(:local, "best", "830")
-  tab.store(:local, "house_best", "2000")
-  for (kind, label, best) in [(Kind.house, "House", "2000"), (Kind.single, "Single room", "830")] {
-    tab.click("New game")
-    tab.click(label)
-    tab.click("Random {kind.noun}")
-    expect saved_in(tab).kind == kind and saved_in(tab).deal != 1 and tally(tab)[3] == best
-    tab.click("New game")
-    tab.click("Today's {kind.noun}")
-    expect saved_in(tab) == Save { kind, deal: 20270301 }
-    tab.click("New game")
-    tab.type("{kind.heading} number", "42")
-    tab.click("Deal")
-    expect shows(tab, Game.deal(42, kind: kind)) and deal_shown(tab, 42, noun: kind.noun)
-  }
 }
 
 test "a move in another tab shows here, and calls off a drag that it interrupts" {
@@ -210,10 +170,6 @@ test "moves that couldn't be saved aren't given up for the older save" {
   expect saved_in(tab).moves.size == 4
 }
 
-fn read_back(save: Save) -> Playthrough {
-  Playthrough.of(json.try_decode<Save>(json.encode(save)) else panic("It can't be read."))
-}
-
 test "a house comes back from its save at every point, between rooms too" {
   var played = Playthrough(:house, 2)
   for room in 1..=3 {
@@ -249,55 +205,4 @@ test "a save from before there were houses comes back as a single room" {
   tab.reload()
   expect tally(tab) == ["205", "3 of 8", "1", "830"]
   expect not notice(tab).contains("The door is open")
-}
-
-fn house_after(moves: Str) -> Playthrough {
-  var played = Playthrough(:house, 1)
-  for move in written(moves) { played.play(move) }
-  played
-}
-
-test "one lay is taken back, and no other until another is made, even after a hint or a reload" {
-  var played = house_after("8s>A1 7c>D3")
-  played.take_back()
-  expect played.game == house_after("8s>A1").game and played.save.move_count() == 1
-  played.count_hint()
-  expect played.play(written("7c>A1")[0]) fails _
-  expect read_back(played.save) == played
-  expect played.take_back() fails :taken_back
-  played.play(written("4s>E3")[0])
-  played.take_back()
-  expect played.game == house_after("8s>A1").game and played.save.hints == 1
-}
-
-test "each move that can't be taken back has its own reason" {
-  expect house_after("").obstacle() == :no_move
-  expect house_after("8s>A1 draw").obstacle() == :drew
-  var played = Playthrough.of(at_door_of(:cellar))
-  expect played.obstacle() == :rescued
-  expect played.go_on() and played.obstacle() == :went_on
-}
-
-test "a lay stands if a card went damp, soaked or to pulp, however far away it was laid" {
-  for moves in ["", "Js>A4", "Js>A4 Js>A3"] {
-    var played = house_after("Js>A3 Js>A4 Js>A3 {moves}")
-    before = copy played
-    expect played.take_back() fails :wetted
-    expect played == before
-  }
-}
-
-test "a lay that only flooded a bare tile is taken back, and the water leaves that tile" {
-  var played = house_after("3d>A4 8s>A1 7c>D3")
-  expect played.game.floor.puddle == [3, 2]
-  played.take_back()
-  expect played.game == house_after("3d>A4 8s>A1").game and played.game.floor.puddle == [3]
-}
-
-test "a save from before there was Take back can have its last lay taken back" {
-  moves = json.encode(written("8s>A1"))
-  text = `{"deal":1,"moves":` + moves + `,"hints":2,"kind":"house","earlier":[]}`
-  var played = Playthrough.of(json.try_decode<Save>(text) else panic("It can't be read."))
-  played.take_back()
-  expect played.game == Game.deal(1, kind: :house) and played.save.hints == 2
 }

@@ -1,13 +1,71 @@
-// Takes lays back on the page.
+// Takes lays back, first by the rule alone and then on the page.
 import json
 import test_tabs { BrowserTab, css, role, wait }
-import ./helpers/games { game_of, house_with, through_cellar }
+import ./helpers/games {
+  advised_moves, at_door_of, careless_game, game_of, house_with, read_back, through_cellar,
+  without_last_move,
+}
 import ./helpers/notation { written }
-import ./helpers/playing { click, in_hand, middle, notice, open_saved, play, point, saved_in, shows, tally, wait_for_summary }
+import ./helpers/playing {
+  click, finish, in_hand, middle, notice, open_saved, play, point, saved_in, shows, tally,
+  wait_for_summary,
+}
+import ./outcome { outcome }
 import ./rooms { Kind }
 import ./saves { Save }
 
 with test_tabs
+
+fn house_after(moves: Str) -> Playthrough {
+  var played = Playthrough(:house, 1)
+  for move in written(moves) { played.play(move) }
+  played
+}
+
+test "one lay is taken back, and no other until another is made, even after a hint or a reload" {
+  var played = house_after("8s>A1 7c>D3")
+  played.take_back()
+  expect played.game == house_after("8s>A1").game and played.save.move_count() == 1
+  played.count_hint()
+  expect played.play(written("7c>A1")[0]) fails _
+  expect read_back(played.save) == played
+  expect played.take_back() fails :taken_back
+  played.play(written("4s>E3")[0])
+  played.take_back()
+  expect played.game == house_after("8s>A1").game and played.save.hints == 1
+}
+
+test "each move that can't be taken back has its own reason" {
+  expect house_after("").obstacle() == :no_move
+  expect house_after("8s>A1 draw").obstacle() == :drew
+  var played = Playthrough.of(at_door_of(:cellar))
+  expect played.obstacle() == :rescued
+  expect played.go_on() and played.obstacle() == :went_on
+}
+
+test "a lay stands if a card went damp, soaked or to pulp, however far away it was laid" {
+  for moves in ["", "Js>A4", "Js>A4 Js>A3"] {
+    var played = house_after("Js>A3 Js>A4 Js>A3 {moves}")
+    before = copy played
+    expect played.take_back() fails :wetted
+    expect played == before
+  }
+}
+
+test "a lay that only flooded a bare tile is taken back, and the water leaves that tile" {
+  var played = house_after("3d>A4 8s>A1 7c>D3")
+  expect played.game.floor.puddle == [3, 2]
+  played.take_back()
+  expect played.game == house_after("3d>A4 8s>A1").game and played.game.floor.puddle == [3]
+}
+
+test "a save from before there was Take back can have its last lay taken back" {
+  moves = json.encode(written("8s>A1"))
+  text = `{"deal":1,"moves":` + moves + `,"hints":2,"kind":"house","earlier":[]}`
+  var played = Playthrough.of(json.try_decode<Save>(text) else panic("It can't be read."))
+  played.take_back()
+  expect played.game == Game.deal(1, kind: :house) and played.save.hints == 2
+}
 
 fn is_dimmed(tab: BrowserTab) -> Bool { tab.is_disabled("Take back") }
 
@@ -149,6 +207,30 @@ test "a tab that slept through another's lay, or its taking back, takes nothing 
   tab.press("z")
   expect saved_in(tab) == later and shows(tab, game_of(later))
   expect is_dimmed(tab) == later.has_taken_back
+}
+
+test "a lay that left the player stuck is taken back, with the summary open or closed" {
+  set_time_limit(120s)
+  save = careless_game(Save {}, it => outcome(it.game) == :stuck and it.obstacle() is none)
+  tab = finish(save)
+  expect tab.is_visible("Stuck")
+  if each(true, false) {
+    tab.press("z")
+  } else {
+    tab.click("Close")
+    tab.click("Take back")
+  }
+
+  expect shows(tab, game_of(without_last_move(save))) and notice(tab).starts_with("Taken back.")
+  always(() => not tab.screen().lower_ascii().contains("stuck"), () => wait(3s))
+}
+
+test "Z leaves an open door and its summary as they are" {
+  moves = advised_moves(1)
+  tab = finish(Save { moves })
+  tab.press("z")
+  expect notice(tab) == "A lay that rescued a run can't be taken back."
+  expect tab.is_visible("You're out!") and tab.stored(:local, "game") == json.encode(Save { moves })
 }
 
 test "How to play says when a lay can be taken back" {

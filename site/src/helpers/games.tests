@@ -1,5 +1,6 @@
 // Games for the tests to start from. Positions that no deal gives are made in game.tests, since
 // only that file may fill in a Game's fields.
+import json
 import random
 import ../advisor { advice }
 import ../game { Game, Move }
@@ -9,6 +10,11 @@ import ../saves { Save }
 import ./notation { written }
 
 pub fn game_of(save: Save) -> Game { save.replay() else panic("The save breaks the rules.") }
+
+// What comes back once a save has been written and read.
+pub fn read_back(save: Save) -> Playthrough {
+  Playthrough.of(json.try_decode<Save>(json.encode(save)) else panic("It can't be read."))
+}
 
 pub fn without_last_move(save: Save) -> Save {
   Save { ..save, moves: save.moves[..save.moves.size - 1] }

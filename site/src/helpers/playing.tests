@@ -93,6 +93,14 @@ pub fn saved_in(tab: BrowserTab) -> Save {
   json.try_decode<Save>(tab.stored(:local, "game") else "") else panic("There's no save.")
 }
 
+// Whether New game says that the player is on this deal.
+pub fn deal_shown(tab: BrowserTab, number: Int, noun: Str = "deal") -> Bool {
+  tab.click("New game")
+  is_shown = tab.is_visible("You're on {noun} {number}. Starting another leaves it behind.")
+  tab.click("Cancel")
+  is_shown
+}
+
 // The corner that shows of a card, wherever it is.
 pub fn corner_of(tab: BrowserTab, game: Game, card: Card) -> Point {
   layout = layout_of(tab)
