@@ -2,9 +2,13 @@ import json
 import random
 import test_tabs
 import ./game { cornered, staged, with_deck_shuffled }
-import ./helpers/games { advised_from, advised_moves, first_cellar, game_of, go_on, near_the_door, pass }
+import ./helpers/games {
+  advised_from, advised_moves, first_cellar, game_of, go_on, near_the_door, pass,
+}
 import ./helpers/notation { named, written }
-import ./helpers/playing { click, middle, notice, open_game, open_game_after, open_saved, saved_in, tally }
+import ./helpers/playing {
+  click, middle, notice, open_game, open_game_after, open_saved, saved_in, tally,
+}
 import ./outcome { outcome }
 import ./saves { Save }
 

@@ -6,7 +6,7 @@ import ./floor { Floor, Tile, moves_per_tile, tile_count, tiles }
 import ./outcome { room_score }
 import ./rooms { Kind, Room, room_after }
 import ./rulebook {
-  copies_of, follows, is_legal, is_topped_by_run, is_true_of, leads_on, may_lay, places_in, points,
+  copies_of, follows, is_legal, is_true_of, leads_on, may_lay, places_in, points,
   points_follow_the_line, runs_from, without_runs,
 }
 import ./tableau { Tableau, hand_size, new_pack, run_length }
@@ -222,13 +222,16 @@ pub fn Game.legal_moves(self) -> List<Move> {
 }
 
 pub fn Game.play(edit self, move: Move) {
+  // When a move is made, and what it leaves alone.
   claim succeeds == is_legal(old self, move)
   claim if fails { identical(self, old self) }
   claim @number == old @number and @room == old @room and @earlier == old @earlier
 
-  // The cards are put down, and the runs that they complete are rescued. Then each card that lies
-  // in the water gets one stage wetter, and no other does.
+  // Exactly what it does. The cards are put down, and the runs that they complete are rescued. The
+  // water spreads, and each card that lies in it gets one stage wetter. Then the pulp drops out,
+  // and the runs that the water completed are rescued.
   spec exposed = places_in(old @tableau).after(move).after_rescues(old @wetness)
+  claim fails or @floor.is_one_move_after(old @floor)
   claim fails or every card: Card {
     @wetness[card]
       == if exposed.is_under(@floor.puddle, card) {
@@ -238,60 +241,22 @@ pub fn Game.play(edit self, move: Move) {
       }
   }
 
-  // Then the pulp drops out, and the runs that the water completed are rescued.
   claim fails or places_in(@tableau) == exposed.after_pulp_drops(@wetness).after_rescues(@wetness)
 
-  // No card recovers, and none skips a stage.
+  // Two of SPEC.md's rules, in plain terms. No card recovers or skips a stage, and the water takes
+  // nothing but the lowest tile that touches the puddle. The third, on being stuck, is `outcome`'s.
   claim every card: Card { Int(@wetness[card]) - Int(old @wetness[card]) is 0 | 1 }
-
-  // Every move lets in more water, and the puddle takes nothing but the lowest tile on its shore.
-  claim fails or @floor.is_one_move_after(old @floor)
-  claim fails
-    or @floor.water() == old @floor.water() + 1
-    or every tile: Tile { @floor.is_flooded(tile) }
   claim every tile: Tile {
     @floor.is_flooded(tile) == (old @floor).is_flooded(tile) or (old @floor).next_tile() == tile
   }
 
-  // The water never harms a card that's in the hand or on a dry tile.
-  claim every card in @tableau.hand { @wetness[card] == old @wetness[card] }
-  claim every tile: Tile {
-    @floor.is_flooded(tile) or every card in @pile(tile) { @wetness[card] == old @wetness[card] }
-  }
-
-  // Nor does it harm one that's in the deck, or has been rescued already.
-  claim every card in old @tableau.deck { @wetness[card] == old @wetness[card] }
+  // Points. The water never harms a rescued card, which the proof of `prospects` leans on. So the
+  // score never falls. It rises when a run is rescued, and at no other time.
   claim every card in old @tableau.line { @wetness[card] == old @wetness[card] }
-
-  // No card sits in the water and stays as it was.
-  claim fails or every tile in @floor.puddle {
-    every card in @pile(tile) { Int(@wetness[card]) == Int(old @wetness[card]) + 1 }
-  }
-
-  // Nothing but pulp is lost, and nothing comes back from the pulp or the line.
-  claim every tile: Tile {
-    lost = old @tableau.pulp[tile]
-    @tableau.pulp[tile].size >= lost.size
-      and @tableau.pulp[tile][..lost.size] == lost
-      and every card in @tableau.pulp[tile][lost.size..] { @wetness[card] == :pulp }
-  }
-
-  claim @tableau.line.size >= old @tableau.line.size
-    and @tableau.line[..old @tableau.line.size] == old @tableau.line
-
-  // No complete run is left on top of a pile.
-  claim fails or every tile: Tile { not is_topped_by_run(@wetness, @pile(tile)) }
-
-  // The score never falls. It rises when a run is rescued, and at no other time.
   claim if @tableau.line == old @tableau.line {
     points(self) == points(old self)
   } else {
     points(self) >= points(old self) + 40
-  }
-
-  // No pulp is left in a pile.
-  claim fails or every tile: Tile {
-    every card in @pile(tile) { @wetness[card] != :pulp }
   }
 
   if @refusal(move) is some(refusal) { fail refusal }
@@ -302,7 +267,6 @@ pub fn Game.play(edit self, move: Move) {
   @rescue_runs()
   @floor.spread()
   proof @tableau.is_in_one_place()
-  prove every card in old @tableau.deck { @tableau.deck.has(card) or @tableau.hand.has(card) }
   prove every card in old @tableau.line { @tableau.line.has(card) }
   @wet_to(@wetness_after_soaking())
   @rescue_runs()

@@ -3,9 +3,15 @@ import json
 import test_tabs { BrowserTab, css, role, wait }
 import ./advisor { advice }
 import ./game { Game }
-import ./helpers/games { advised_from, at_door_of, careless_game, first_cellar, game_of, go_on, through_cellar, without_last_move }
+import ./helpers/games {
+  advised_from, at_door_of, careless_game, first_cellar, game_of, go_on, through_cellar,
+  without_last_move,
+}
 import ./helpers/notation { written }
-import ./helpers/playing { click, drag, finish, make, middle, notice, open_saved, play, saved_in, shows, tally, wait_for_summary }
+import ./helpers/playing {
+  click, drag, finish, make, middle, notice, open_saved, play, saved_in, shows, tally,
+  wait_for_summary,
+}
 import ./outcome { Outcome, outcome, room_score, score }
 import ./playthrough { Playthrough }
 import ./saves { Save }

@@ -3,7 +3,10 @@ import test_tabs { BrowserTab, role }
 import ./game { Move }
 import ./geometry { Point }
 import ./helpers/notation { written }
-import ./helpers/playing { click, corner, drag, in_hand, layout_of, middle, notice, open_game, open_game_after, point, scene, tally }
+import ./helpers/playing {
+  click, corner, drag, in_hand, layout_of, middle, notice, open_game, open_game_after, point, scene,
+  tally,
+}
 import ./saves { Save }
 
 with test_tabs

@@ -2,9 +2,14 @@ import random
 import test_tabs { BrowserTab, wait }
 import ./floor { tile_name, tiles }
 import ./game { cornered, staged }
-import ./helpers/games { careless_game, game_of, house_with, pass, through_cellar, without_last_move }
+import ./helpers/games {
+  careless_game, game_of, house_with, pass, through_cellar, without_last_move,
+}
 import ./helpers/notation { named, tile_named, written }
-import ./helpers/playing { click, corner_of, in_hand, layout_of, make, notice, open_game, open_saved, scene, wait_for_summary }
+import ./helpers/playing {
+  click, corner_of, in_hand, layout_of, make, notice, open_game, open_saved, scene,
+  wait_for_summary,
+}
 import ./playthrough { Playthrough }
 import ./rooms { Room }
 import ./saves { Save }

@@ -3,7 +3,9 @@ import test_tabs { BrowserTab, TestColor, wait }
 import ../floor { tile_name, tiles }
 import ../helpers/games { advised_moves, at_start_of }
 import ../helpers/notation { tile_named }
-import ../helpers/playing { drag, in_hand, layout_of, middle, open_game, open_game_after, open_saved, scene, tally }
+import ../helpers/playing {
+  drag, in_hand, layout_of, middle, open_game, open_game_after, open_saved, scene, tally,
+}
 import ../rooms { Room }
 import ./room { labels }
 
