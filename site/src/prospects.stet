@@ -8,14 +8,10 @@ import ./rulebook { is_legal, is_stuck, points_for_runs }
 
 // What comes of the whole move, anywhere on the floor. `points` is for its runs, without the door's
 // bonus. A dead end is a lay that leaves the player stuck.
-pub data Consequence {
-  points: Int = 0,
-  pulped: Int = 0,
-  was_bare: Bool = false,
-  is_dead_end: Bool = false,
-}
+pub data Consequence { points: Int = 0, pulped: Int = 0, is_dead_end: Bool = false }
 
-pub data Prospect { tile: Tile, consequence: Consequence }
+// `is_bare` says whether the tile has no cards on it now.
+pub data Prospect { tile: Tile, is_bare: Bool, consequence: Consequence }
 
 // There's one for each tile that will take the card.
 pub fn prospects(game: Game, card: Card) -> List<Prospect> {
@@ -44,13 +40,14 @@ pub fn prospects(game: Game, card: Card) -> List<Prospect> {
     }
 
     after = game.after(:lay(card, tile)) else continue
-    all.push(Prospect { tile, consequence: consequence(game, after, tile) })
+    is_bare = game.pile(tile).is_empty()
+    all.push(Prospect { tile, is_bare, consequence: consequence(game, after) })
   }
 
   all
 }
 
-fn consequence(before: Game, after: Game, tile: Tile) -> Consequence {
+fn consequence(before: Game, after: Game) -> Consequence {
   spec earlier = before.tableau.line
   spec later = after.tableau.line
 
@@ -67,7 +64,6 @@ fn consequence(before: Game, after: Game, tile: Tile) -> Consequence {
   Consequence {
     points: run_scores(after).sum() - run_scores(before).sum(),
     pulped: after.cards_lost() - before.cards_lost(),
-    was_bare: before.pile(tile).is_empty(),
     is_dead_end: outcome(after) == :stuck,
   }
 }

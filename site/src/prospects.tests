@@ -24,8 +24,9 @@ test "each tile that takes a card says what would come of it" {
     Consequence { pulped: 2 },
     Consequence { points: 100, pulped: 2 },
     Consequence { pulped: 2 },
-    Consequence { pulped: 2, was_bare: true },
+    Consequence { pulped: 2 },
   ]
+  expect all[..4].map(it => it.is_bare) == [false, false, false, true]
 }
 
 test "a run that the water completes elsewhere is credited to every tile" {
@@ -33,7 +34,7 @@ test "a run that the water completes elsewhere is credited to every tile" {
   pass(edit game, 2)
   all = prospects(game, named("Kh"))
   expect all.size == 17
-    and all.all(it => it.consequence == Consequence { points: 70, was_bare: true })
+    and all.all(it => it.is_bare and it.consequence == Consequence { points: 70 })
 }
 
 fn caption_on(tile: Tile, game: Game, card: Card) -> Text {

@@ -3,15 +3,23 @@ import browser
 import ../floor { Tile }
 import ../geometry { Area, Point }
 import ../layout { Layout }
-import ../prospects { Consequence, Prospect }
+import ../prospects { Prospect }
 import ./cards { fill_shape }
 import ./shapes { Pen, fill_box, outline_box, write }
 
+// How a tile is marked. One with nothing to tell is either a pile that the cards fit on, or bare.
+table Mark | rgb: Str      | fill_opacity: F64 | line_opacity: F64 | is_dashed: Bool {
+  warning  | "255 130 100" | 0.18              | 1.0               | false
+  rescue   | "255 210 90"  | 0.18              | 1.0               | false
+  fit      | "150 240 140" | 0.18              | 1.0               | false
+  bare     | "255 244 214" | 0.05              | 0.55              | true
+}
+
 // A loss outranks a rescue, since it's the one to be warned of.
-fn tint(consequence: Consequence) -> Str {
-  if consequence.pulped > 0 or consequence.is_dead_end { return "255 130 100" }
-  if consequence.points > 0 { return "255 210 90" }
-  if consequence.was_bare { "255 244 214" } else { "150 240 140" }
+fn mark_for(prospect: Prospect) -> Mark {
+  if prospect.consequence.pulped > 0 or prospect.consequence.is_dead_end { return :warning }
+  if prospect.consequence.points > 0 { return :rescue }
+  if prospect.is_bare { :bare } else { :fit }
 }
 
 // `aimed` is the tile that the pointer is over.
@@ -19,19 +27,12 @@ pub fn paint(pen: Pen, layout: Layout, prospects: [Prospect], aimed: Tile?) {
   unit = layout.unit()
   for prospect in prospects {
     area = layout.tile(prospect.tile).inset(4.0 * unit)
-    rgb = tint(prospect.consequence)
-    is_bare = prospect.consequence == Consequence { was_bare: true }
-    opacity = (if is_bare { 0.05 } else { 0.18 }) + (if aimed == prospect.tile { 0.2 } else { 0.0 })
-    fill_box(pen, area, "rgb({rgb} / {opacity})", radius: 8.0 * unit)
+    mark = mark_for(prospect)
+    opacity = mark.fill_opacity + if aimed == prospect.tile { 0.2 } else { 0.0 }
+    fill_box(pen, area, "rgb({mark.rgb} / {opacity})", radius: 8.0 * unit)
     pen.save()
-    if is_bare { pen.set_line_dash([7.0 * unit, 8.0 * unit]) }
-    outline_box(
-      pen,
-      area,
-      "rgb({rgb} / {if is_bare { 0.55 } else { 1.0 }})",
-      3.0 * unit,
-      radius: 8.0 * unit,
-    )
+    if mark.is_dashed { pen.set_line_dash([7.0 * unit, 8.0 * unit]) }
+    outline_box(pen, area, "rgb({mark.rgb} / {mark.line_opacity})", 3.0 * unit, radius: 8.0 * unit)
     pen.restore()
   }
 }
@@ -44,7 +45,7 @@ pub fn paint_captions(pen: Pen, layout: Layout, prospects: [Prospect]) {
     for row, line in caption.lines().reversed() {
       center = tile.at(0.5, 1.0) - Point { y: size * (0.9 + 1.7 * F64(row)) }
       label = Area.around(center, size * 6.2, size * 1.6)
-      fill_box(pen, label, "rgb({tint(prospect.consequence)})", radius: size)
+      fill_box(pen, label, "rgb({mark_for(prospect).rgb})", radius: size)
       write(pen, line, center, size, "#2a1606")
     }
   }
