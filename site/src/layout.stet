@@ -114,6 +114,11 @@ pub fn Layout.deck(self) -> Area {
   card_area(center, @bench_card_width())
 }
 
+// The deck slants up and to the left from its bottom card, which has index 0.
+pub fn Layout.center_in_deck(self, index: Int) -> Point {
+  @deck().center() - Point { x: 0.3, y: 0.5 } * F64(index)
+}
+
 pub fn Layout.hand_slot(self, index: Int) -> Area {
   width = @bench_card_width()
   center = if @is_wide() {

@@ -26,7 +26,7 @@ pub fn poses(game: Game, layout: Layout) -> List<Pose> {
   }
 
   for index, card in game.tableau.deck {
-    center = layout.deck().center() - Point { x: 0.3, y: 0.5 } * F64(index)
+    center = layout.center_in_deck(index)
     all.push(Pose { card, area: card_area(center, layout.deck().width), is_face_up: false })
   }
 

@@ -4,7 +4,7 @@ import math { tau }
 import ../card { Card, Face, Suit, Wetness }
 import ../geometry { Area, Point, mix }
 import ./shapes {
-  Pen, draw_line, fill_box, glow, outline_box, scatter, serif, set_font, shade_box, stroke,
+  Pen, draw_line, drop_shape, fill_box, fill_shape, glow, lamplight, outline_box, scatter, serif, set_font, shade_box, stroke,
 }
 
 const sheet = Area { x: -50.0, y: -70.0, width: 100.0, height: 140.0 }
@@ -19,7 +19,6 @@ table pip_shape(suit: Suit) -> Str {
   :diamonds => "M0-10.5Q3.5-4.5 8.5 0Q3.5 4.5 0 10.5Q-3.5 4.5-8.5 0Q-3.5-4.5 0-10.5Z"
 }
 
-pub const drop_shape = "M0-11C3-6 8-2 8 3A8 8 0 0 1-8 3C-8-2-3-6 0-11Z"
 const waves_shape = "M-9-6Q-4.5-11 0-6T9-6M-9 1Q-4.5-4 0 1T9 1M-9 8Q-4.5 3 0 8T9 8"
 const king_shape = "M-10 5L-12-6L-5-1L0-9L5-1L12-6L10 5ZM-10 6.5H10V9H-10Z"
 
@@ -27,15 +26,6 @@ const queen_shape =
   "M-9 5L-12-4L-6 0L-5-7L-2-1L0-9L2-1L5-7L6 0L12-4L9 5Q0 2-9 5ZM-9 6.5Q0 3.5 9 6.5V9Q0 6-9 9Z"
 
 const jack_shape = "M-8 5Q-8-3-14-1Q-10-10-3-1Q-3-7 1-11Q2-5 3-1Q10-10 14-1Q8-3 8 5ZM-9 6.5H9V9H-9Z"
-
-pub fn fill_shape(pen: Pen, shape: Str, center: Point, size: F64, color: Str) {
-  pen.save()
-  pen.translate(center.x, center.y)
-  pen.scale(size / 20.0, size / 20.0)
-  pen.fill_style = color
-  pen.fill(Path2D(shape), :nonzero)
-  pen.restore()
-}
 
 // `lift` is 0 for a card that's lying down, and 1 for one that's held.
 pub fn paint_shadow(pen: Pen, lift: F64) {
@@ -47,7 +37,7 @@ pub fn paint_shadow(pen: Pen, lift: F64) {
 }
 
 pub fn paint_halo(pen: Pen, lift: F64) {
-  fill_box(pen, sheet.inset(-4.5 * lift), "#ffd27a", radius: corner_radius + 4.0)
+  fill_box(pen, sheet.inset(-4.5 * lift), lamplight, radius: corner_radius + 4.0)
 }
 
 pub fn paint_back(pen: Pen) {

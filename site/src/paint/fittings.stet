@@ -4,7 +4,7 @@ import ../game { Game }
 import ../geometry { Area, Point, mix }
 import ../layout { Layout }
 import ../tableau { hand_size }
-import ./shapes { Pen, draw_line, fill_box, glow, outline_box, shade_box, write }
+import ./shapes { Pen, draw_line, fill_box, glow, lamplight, outline_box, shade_box, write }
 
 // The door has a bolt for each run that it needs, and `swing` goes from 0 to 1 as it opens.
 pub fn paint_door(pen: Pen, layout: Layout, game: Game, swing: F64) {
@@ -19,7 +19,7 @@ pub fn paint_door(pen: Pen, layout: Layout, game: Game, swing: F64) {
 
   fill_box(pen, frame, "#0a1011", radius: edge)
   if swing > 0.0 {
-    shade_box(pen, doorway, ["#fffbe6", "#ffd27a"])
+    shade_box(pen, doorway, ["#fffbe6", lamplight])
     glow(pen, doorway.center(), layout.width * 0.4, "255 220 140", 0.5 * swing)
   }
 
@@ -54,7 +54,8 @@ pub fn paint_pegs(pen: Pen, layout: Layout, game: Game) {
   }
 }
 
-pub fn paint_bench(pen: Pen, layout: Layout, game: Game) {
+// The places for the deck and the hand, and their labels.
+pub fn paint_bench_marks(pen: Pen, layout: Layout, game: Game) {
   deck = layout.deck()
   for slot in List.filled_by(hand_size, index => layout.hand_slot(index)) + [deck] {
     fill_box(pen, slot.inset(1.0), "rgb(0 0 0 / 0.22)", radius: slot.width * 0.08)
@@ -78,10 +79,9 @@ pub fn paint_bench(pen: Pen, layout: Layout, game: Game) {
 // The deck says how many cards a draw would bring, whenever one is allowed.
 pub fn paint_draw_label(pen: Pen, layout: Layout, game: Game) {
   if not game.allows(:draw) { return }
-  deck = layout.deck()
-  size = max(deck.width * 0.18, 11.0)
-  center = deck.center() - Point { x: 0.3, y: 0.5 } * F64(game.tableau.deck.size - 1)
-  fill_box(pen, Area.around(center, size * 4.8, size * 1.8), "#ffd27a", radius: size)
+  size = max(layout.deck().width * 0.18, 11.0)
+  center = layout.center_in_deck(game.tableau.deck.size - 1)
+  fill_box(pen, Area.around(center, size * 4.8, size * 1.8), lamplight, radius: size)
   write(
     pen,
     "Draw {min(hand_size - game.tableau.hand.size, game.tableau.deck.size)}",

@@ -11,7 +11,7 @@ import ../poses { Pose }
 import ../prospects { Prospect }
 import ./cards
 import ./fittings
-import ./shapes { Pen, glow, set_font }
+import ./shapes { Pen, glow, lamplight, set_font }
 import ./targets
 import ./warnings
 import ./water
@@ -36,7 +36,7 @@ pub fn Scene.paint(self, pen: Pen, motion: Motion, time: F64) {
   water.paint_labels(pen, @layout, @game.floor)
   water.paint_drip(pen, @layout, @game.floor, time)
   fittings.paint_door(pen, @layout, @game, motion.door)
-  fittings.paint_bench(pen, @layout, @game)
+  fittings.paint_bench_marks(pen, @layout, @game)
   targets.paint(pen, @layout, @prospects, @aimed)
 
   @paint_cards(pen, motion, time, are_lifted: false)
@@ -106,7 +106,7 @@ fn paint_points(pen: Pen, effect: Effect, points: Int, layout: Layout) {
   pen.line_width = size * 0.16
   pen.stroke_style = "#33200f"
   pen.stroke_text("+{points}", center.x, center.y)
-  pen.fill_style = "#ffd27a"
+  pen.fill_style = lamplight
   pen.fill_text("+{points}", center.x, center.y)
   pen.restore()
 }

@@ -8,6 +8,9 @@ pub type Pen = CanvasRenderingContext2D
 pub const serif = `Cambria, "Times New Roman", "Liberation Serif", serif`
 pub const sans = `system-ui, "Liberation Sans", sans-serif`
 
+// The color of whatever calls for the player's eye, which is --lamp in style.css.
+pub const lamplight = "#ffd27a"
+
 pub fn trace_box(pen: Pen, area: Area, radius: F64) {
   pen.begin_path()
   pen.round_rect(area.x, area.y, area.width, area.height, max(radius, 0.0))
@@ -38,6 +41,18 @@ pub fn fill_disc(pen: Pen, center: Point, radius: F64, color: Str) {
   pen.arc(center.x, center.y, max(radius, 0.0), 0, tau)
   pen.fill_style = color
   pen.fill()
+}
+
+pub const drop_shape = "M0-11C3-6 8-2 8 3A8 8 0 0 1-8 3C-8-2-3-6 0-11Z"
+
+// A shape is an SVG path, about 20 across.
+pub fn fill_shape(pen: Pen, shape: Str, center: Point, size: F64, color: Str) {
+  pen.save()
+  pen.translate(center.x, center.y)
+  pen.scale(size / 20.0, size / 20.0)
+  pen.fill_style = color
+  pen.fill(Path2D(shape), :nonzero)
+  pen.restore()
 }
 
 // A soft patch of light or stain. `rgb` is its color's three numbers.

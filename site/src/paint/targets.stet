@@ -4,8 +4,7 @@ import ../floor { Tile }
 import ../geometry { Area, Point }
 import ../layout { Layout }
 import ../prospects { Prospect }
-import ./cards { fill_shape }
-import ./shapes { Pen, fill_box, outline_box, write }
+import ./shapes { Pen, fill_box, fill_shape, lamplight, outline_box, write }
 
 // How a tile is marked. One with nothing to tell is either a pile that the cards fit on, or bare.
 table Mark | rgb: Str      | fill_opacity: F64 | line_opacity: F64 | is_dashed: Bool {
@@ -58,5 +57,5 @@ pub fn paint_arrow(pen: Pen, layout: Layout, tile: Tile, time: F64) {
   size = layout.card_width() * 0.6
   center = layout.tile(tile).at(0.0, 0.62) + Point { x: size * (0.45 + (time * 5.0).sin() * 0.12) }
   fill_shape(pen, arrow_shape, center, size * 1.2, "#2a1606")
-  fill_shape(pen, arrow_shape, center, size, "#ffd27a")
+  fill_shape(pen, arrow_shape, center, size, lamplight)
 }

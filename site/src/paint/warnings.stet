@@ -4,8 +4,7 @@ import ../floor { Tile, tiles, tiles_forecast }
 import ../game { Game }
 import ../geometry { Point }
 import ../layout { Layout }
-import ./cards { drop_shape, fill_shape }
-import ./shapes { Pen, fill_disc, write }
+import ./shapes { Pen, drop_shape, fill_disc, fill_shape, write }
 
 pub fn paint(pen: Pen, layout: Layout, game: Game) {
   size = max(32.0 * layout.unit(), 23.0)

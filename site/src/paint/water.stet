@@ -5,9 +5,8 @@ import ../floor { Floor }
 import ../geometry { Area, Point, mix }
 import ../layout { Layout }
 import ../puddle { pools }
-import ./cards { drop_shape, fill_shape }
 import ./room { label_size, labels }
-import ./shapes { Pen, scatter, set_font, stroke }
+import ./shapes { Pen, drop_shape, fill_shape, scatter, set_font, stroke }
 
 const seconds_between_drips = 1.7
 
