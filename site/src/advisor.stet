@@ -7,6 +7,7 @@ import ./rulebook { is_legal, is_stuck }
 
 const moves_ahead = 3
 const lines_followed = 5
+const cost_of_a_lost_card = 160
 
 data Line { first: Move, game: Game, worth: Int }
 
@@ -83,15 +84,17 @@ fn best(take lines: List<Line>) -> List<Line> {
 
 // A rough measure of a position. The weights were found by trial.
 fn worth(game: Game) -> Int {
-  // A house's door opens with many piles left. If those counted, it would pay to put it off for one
-  // more tidy move. So it outranks any position, and it's worth waiting a move only to save a card.
-  if game.room != :single and game.is_door_open() {
-    return 100_000 + score(game) - game.cards_lost() * 160 - game.floor.water() * 120
-  }
+  is_at_a_house_door = game.room != :single and game.is_door_open()
+  so_far = score(game) - game.cards_lost() * cost_of_a_lost_card
+  so_far + if is_at_a_house_door { house_door_worth(game) } else { progress_worth(game) }
+}
 
+// A house's door opens with many piles left. If those counted, it would pay to put it off for one
+// more tidy move. So it outranks any position, and a move costs a little less than a lost card.
+fn house_door_worth(game: Game) -> Int { 100_000 - game.floor.water() * 120 }
+
+fn progress_worth(game: Game) -> Int {
   game.runs_rescued() * 840
-    + score(game)
-    - game.cards_lost() * 160
     - game.tableau.deck.size * 25
     - game.tableau.hand.size * 10
     + tiles.sum(tile => pile_worth(game, tile))
