@@ -1,21 +1,55 @@
 # Patience on a Wet Floor
 
-A patience game on a 2D canvas. You're locked in a house that leaks, and the puddle washes the suits
-and then the ranks off your cards, which makes them more useful just before it ruins them. Rescue
-runs to open three doors with one pack, or play a single room.
+This is a patience game that's played on a web page. You're locked in a house that leaks, and the
+puddle washes the suits and then the ranks off your cards, which makes them more useful just before
+it ruins them. You rescue runs of six cards to open three doors with one pack, or you play a single
+room.
 
-    stet run --watch    # serves it at http://127.0.0.1:8080 (needs Node 22.15 or later)
-    stet test           # runs the tests, many of them in Chromium
+It's written in Stet, a language whose compiler proves claims about the code. The rules of play are
+[proved](#whats-proved), and the page that shows them is [only tested](#whats-only-tested). Stet's
+pages are experimental, and this one has only been tried in Chromium.
+
+## Running it
+
+You need Stet, and Node 22.15 or later. The tests also need Chromium. Run these in this folder.
+
+    stet run --watch    # serves the game at http://127.0.0.1:8080
+    stet test           # runs the tests
     stet test --scripts # also crashes Chromium's graphics, to see that the picture comes back
     stet prove          # proves the claims
     stet release        # writes the site to site/dist
 
-Drag a card, or click it and then a tile. Click the deck to draw. The arrow keys and Enter do the
-same, Z takes back a slip, and `?` shows the rules and the other keys. The game is saved after every
-move. New game offers a house or a single room, each random, today's, or by number, so that a friend
-can play yours.
+Drag a card to a tile, or click it and then the tile. Click the deck to draw. The arrow keys and
+Enter do the same, Z takes back a slip, and `?` shows the rules and the other keys. The game is
+saved after every move. "New game" offers a house or a single room, each random, today's, or by
+number, so that a friend can play yours.
 
-It's written in Stet, whose pages are experimental. It has only been tried in Chromium.
+## Your first run
+
+Start the game with this command, and open http://127.0.0.1:8080.
+
+    stet run
+
+A first visit opens the cellar of house 1. If you've played before, choose "New game" and "House",
+type 1, and press "Deal".
+
+Each tile has its name and its height in a corner. The name is a letter for its column, from A on
+the left to E, and a number for its row, from 1 at the wall to 4. So C1 is the middle tile by the
+wall. The leak is beside it on D1, and the 8♦ tops the pile on D3. Make these five moves, and read
+the status line below the floor after each.
+
+| Lay | From | On | The status line says |
+|-|-|-|-|
+| the 7♣ | your hand | D3 | C1 floods in 2 moves. |
+| the 6♥ | C1 | D3 | C1 floods in 1 move. |
+| the 5♣ | C3 | D3 | C1 is under water. 2 cards went damp. C2 floods in 3 moves. |
+| the 9♥ | A1 | E2 | Last chance for 2 soaked cards! |
+| both blue cards, by the one underneath | C1 | D3 | Run rescued, for 80 points. C2 floods in 1 move. |
+
+The fourth move gives the two cards on C1 time to soak, so that they fit anywhere and can finish the
+run. The header now shows a score of 80, and 1 of 3 runs. The six cards hang on the **washing line**
+along the wall, where every rescued run stays out of the water, and one of the door's bolts has slid
+back.
 
 ## The rules
 
@@ -24,7 +58,7 @@ It's written in Stet, whose pages are experimental. It has only been tried in Ch
 - The floor has 20 tiles, of heights from 0 to 9. Twelve get a pile of three cards, face up. Four
   cards go to your hand, and the rest stay in the deck.
 - A **run** goes down by one in alternating colors, from any rank. Aces are low. A complete run is
-  six cards, and it's rescued as soon as it tops a pile.
+  six cards, and it's rescued to the washing line as soon as it tops a pile.
 - A **move** is to lay a card from your hand or the floor, with any that lie on it, or to draw until
   you hold four. A run can go on a card that it fits, even in the water. Anything can go on a bare
   tile that isn't flooded.
@@ -47,19 +81,17 @@ It's written in Stet, whose pages are experimental. It has only been tried in Ch
 
 ### Taking back
 
-- **"Take back"**, or Z, works just when your last move in this room was a lay, no run was rescued
-  and no card got wetter on that move, and you haven't taken back since. So it can't take back a
-  draw or "Go on", and you must make another lay before you can use it again.
-- A lay on which any card got wetter is final, wherever that card lies, since cards never recover.
-- A lay that only flooded a bare tile can be taken back, and the water leaves that tile.
+- **"Take back"**, or Z, works just when your last move in this room was a lay that rescued no run
+  and made no card wetter, anywhere on the floor, and you haven't taken back since. So it never
+  dries a card or takes back a draw or "Go on", and you must make another lay to use it again.
 - The lay's cards return to their pile in order, or to their place in the hand. It no longer counts
-  as a move, so the water goes back by one. Any card that you're holding is put back.
+  as a move, so the water goes back by one, and leaves any bare tile that the lay flooded. Any card
+  that you're holding is put back.
 - It isn't a move, and being stuck doesn't prevent it. Z works while the summary is open too.
 - It's free. It never changes the deck, the score, your best or the count of hints.
 - When it can't be used, the button is dimmed. Pressing that or Z changes nothing but the status
   line, which says why.
-- Reloads and other tabs agree on whether you can take back. A save from before there was "Take
-  back" can have its last lay taken back, by the same rule.
+- Reloads and other tabs agree on whether you can take back.
 
 ### The house
 
@@ -68,8 +100,9 @@ It's written in Stet, whose pages are experimental. It has only been tried in Ch
   then on, the page shows "Too few cards to win" in place of the cards to spare.
 - The cellar of house N is deal N. The other two rooms have their own floors and shuffles. The same
   number and moves always give the same house.
-- **"Go on"** deals the next room, with a one-tile puddle and an empty line. It isn't a move. It's
-  in the summary, and beside the status line whenever that's closed.
+- **"Go on"** deals the next room, with a one-tile puddle and an empty washing line. It isn't a
+  move. It's in the summary, which is the dialog that comes up as a room ends, and it's beside the
+  status line whenever that's closed.
 - **The pack** that enters a room is every card that isn't pulp, once, exactly as wet as it was.
   Pulp stays behind. No card recovers, and no pulp returns, anywhere in a house.
 - A short pack shortens the deck. Below 40 cards, the hand gets four, and the twelve piles share the
@@ -84,19 +117,20 @@ It's written in Stet, whose pages are experimental. It has only been tried in Ch
 ### Hints, best scores and saves
 
 - Hints are free. They aim for this room's door, and don't peek at the deck. "Copy result" counts
-  them, if you took any.
+  them, if you took any. The same hint isn't counted twice, unless you've tried a move, taken one
+  back or reloaded in between.
 - A hint is never a dead end while you can draw, or make a lay that isn't one, even if the dead end
   rescues a run. If only dead ends are left, it suggests one.
 - Hints look only three moves ahead, so they don't find every win. A draw never counts as a dead
   end, so one that's suggested can still leave you stuck.
 - Houses have one best score, and single rooms another. From its first hint, the rest of a game or a
-  house doesn't count toward it. A hint doesn't take back a best score that was set before it.
-- A deal or a house that's played again counts toward the best score, with its hints forgotten.
+  house doesn't count toward it, though a best that was set before the hint stands. A deal or a
+  house that's played again counts afresh, with its hints forgotten.
 - No deal or house is checked as it's dealt, so one may not be winnable.
-- A first visit, or a save that can't be read, opens house 1. A save from before there were houses
-  is a single room, and the best score from then is the single rooms'.
-- A save with a move that breaks the rules starts its deal over, or its house from the cellar, and
-  doesn't say why. So does one that goes on from a room that doesn't lead on.
+- A first visit, or a save that can't be read, opens house 1. A save that breaks the rules, by a
+  move or by going on, starts its deal over, or its house from the cellar, and doesn't say why.
+- An older save still opens, and its last lay can be taken back by the usual rule. One from before
+  there were houses is a single room, and the best score from then is the single rooms'.
 - Tabs share one game, so a new game in any replaces it in all. A tab that has missed another's save
   shows the newer game in place of the move, hint, "Take back" or "Go on" that you ask for.
 
@@ -107,9 +141,23 @@ It's written in Stet, whose pages are experimental. It has only been tried in Ch
 - A tap or a click that begins in a summary's first half second does nothing, however long it's
   held. It neither presses a button nor closes the summary. The keys work at once, and once one has
   closed the summary, the next tap counts.
-- The half second is counted to when the page hears of a press. So on a page that lags, an early tap
-  can still count.
-- A summary that has waited behind another dialog has its half second when that closes.
+- That half second starts when the summary appears, even if it has waited behind another dialog.
+  It's counted to when the page hears of a press, so on a page that lags, an early tap can still
+  count. One that began at 28 ms has dealt a new game, when the page heard of it at 754 ms.
+
+## Known limits
+
+- One slip can be final. A stray tap on "Hint" stops the game counting toward your best, and Enter
+  twice on "New game" replaces the game.
+- The "Stuck" summary doesn't mention "Take back", and a summary that you've closed only comes back
+  with a reload, or when the game ends in another way.
+- A best score that's set while the browser's storage is full can be lost.
+- On a phone, a tile's caption can cover its flood countdown. On one that's held sideways, a pile
+  can cover its tile's name and height.
+- A long status line has to be scrolled on a small phone, and a screen that's under 320 pixels high
+  can cut it off. With text at 150%, the page is wider than a phone of 360 pixels.
+- A screen reader isn't told of a tile's caption, such as "Dead end".
+- The letter keys do nothing on a Russian keyboard layout, though the toolbar still works.
 
 ## What's proved
 
@@ -172,42 +220,53 @@ That the page asks for the right answer, and then shows and saves it, is only te
 
 ## What's only tested
 
-- That a deal has twelve piles of three on an uneven floor, and how a short pack is shared out.
-- That a number keeps its deal and its house, that a house's cellar is its deal, and that its other
-  rooms differ. That an older save comes back as a single room.
-- That a game ends, that the countdowns and the pulp warnings come true, and that you're told of the
-  eleventh pulped card.
-- That hints reach the door in a few sample games, and don't peek at the deck.
-- That "Take back" is dimmed just when it won't work, that it puts back a held card, and that
-  reloads and other tabs agree on it.
-- That a tap or a click does nothing if it began before the summary opened, or in its first half
-  second.
-- That the whole picture comes back by itself each time that the browser resets its graphics, in
-  "How to play" too.
-- That the toolbar, the buttons of the summary and of "How to play", and all of New game's choices
-  are in view on a phone held either way. On a shorter screen, that "Cancel" is.
-- The rest of the page: the pointer, touch, the keys, saving, two tabs on one game, that taking a
-  hint counts it, the other words, the summary's figures, the dialogs and the picture. The water,
-  the cards' colors, the badges, the pegs, the bolts, and the colors of each room, of a flooded
-  tile's label and of a dead end are read back from the canvas. The lettering on the canvas has only
-  been looked at, and nobody has listened to the sounds or tried a real screen reader.
+The tests try each of these on some games and some screens, and not on all.
+
+- A deal has twelve piles of three on an uneven floor, and a short pack is shared out evenly.
+- A number keeps its deal and its house, a house's cellar is its deal, and its other rooms differ.
+  An older save comes back as a single room.
+- A game ends, the countdowns and the pulp warnings come true, and you're told of the eleventh
+  pulped card.
+- Hints reach the door in a few sample games, and don't peek at the deck.
+- "Take back" is dimmed just when it won't work, it puts back a held card, and reloads and other
+  tabs agree on it.
+- A tap or a click does nothing if it began before the summary opened, or if the page hears of it in
+  the summary's first half second.
+- The whole picture comes back by itself each time that the browser resets its graphics, in "How to
+  play" too.
+- The toolbar, the buttons of the summary and of "How to play", and all of New game's choices are in
+  view on a phone held either way. On a shorter screen, "Cancel" still is.
+- The example in "Your first run" goes as it's shown.
+
+The rest of the page is only tested too. That's the pointer, touch, the keys, saving, two tabs on
+one game, the counting of hints, the other words, the summary's figures, the dialogs and the
+picture. The water, the cards' colors, the badges, the pegs, the bolts, the tiles' outlines, and the
+colors of each room and of the labels are read back from the canvas. The lettering on the canvas has
+only been looked at, and nobody has listened to the sounds or tried a real screen reader.
 
 As a check on rulebook.stet itself, model.tests compares whole games and houses, move by move, with
 a plain model that was written separately. It takes lays back too.
 
 ## The code
 
-It's all in site/src, apart from the script in test/.
+It's all in site/src, apart from the script in test/. A name in this table is a .stet file, unless
+it says otherwise, and a file's tests are beside it in a .tests file of the same name.
 
 | Files | What they hold |
 |-|-|
-| card, floor, rooms, tableau, game, outcome | The rules and their claims |
-| rulebook | The rules again, as the claims state them. It never runs |
-| advisor, prospects, narration, saves | Plain functions of a game: hints, previews, words, saves and taking back |
-| geometry, layout, poses, spots, puddle, motion | Where things are on the canvas, and how they move |
-| paint/ | The drawing |
-| progress, session, pointer, stray_taps, keyboard, commands, sound | The page's state, and what changes it |
-| app, stage, help, new_game, ending | The views |
+| card, floor, rooms, tableau, game, outcome | They have the rules of play, and their claims. |
+| rulebook | It has the rules again, as the claims state them. It never runs. |
+| saves | It says what a save holds, and replays one. |
+| playthrough, take_back, best_score | They pair a game with its save, and have the rules of taking back and of the best score. |
+| advisor, prospects, narration | They work out the hints, the tiles' captions and the words. |
+| geometry, layout, poses, spots, puddle, motion | They say where things are on the canvas, and how they move. |
+| paint/ | It does the drawing. |
+| progress, session, dialogs | They hold the page's state: the game, the held card and the hint, and which dialog is shown. |
+| saved_game, saved_best | They keep the game and the best scores in the browser's storage, which tabs share. |
+| pointer, stray_taps, keyboard, commands, sound | They hear the player, and make the sounds. |
+| app, stage, help, new_game, ending | They are the views. |
+| house.tests, screens.tests, model.tests | They test a whole house on the page, what fits on which screen, and the game against a model. |
+| helpers/ | It has what the tests share: moves written as `8s>A1`, games to start from, and playing on the page. |
 
 The page uses Stet's look, icons, dialogs and shortcuts. It leaves out extra/sortable, which moves
 elements in lists and not cards on a canvas, and extra/undo, whose copies last only as long as the

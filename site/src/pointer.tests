@@ -4,30 +4,33 @@ import ./game { Move }
 import ./geometry { Point }
 import ./helpers/notation { written }
 import ./helpers/playing {
-  click, corner, drag, in_hand, layout_of, middle, notice, open_game, open_game_after, point, scene,
-  tally,
+  click, corner, drag, in_hand, layout_of, middle, notice, open_game, open_game_after, open_saved,
+  point, scene, tally,
 }
 import ./saves { Save }
 
 with test_tabs
 
+// On a first visit, this is the example in README.md.
 test "a run is built by clicks and drags, and rescued at its sixth card" {
-  tab = open_game()
+  is_first_visit = each(false, true)
+  (tab, door) = if is_first_visit { (open_saved(none), 3) } else { (open_game(), 8) }
   click(tab, in_hand(tab, 3))
   expect notice(tab) == "Holding the 7 of clubs."
   click(tab, middle(tab, "D3"))
   expect notice(tab) == "C1 floods in 2 moves."
   drag(tab, middle(tab, "C1"), middle(tab, "D3"))
+  expect notice(tab) == "C1 floods in 1 move."
   drag(tab, middle(tab, "C3"), middle(tab, "D3"))
   expect notice(tab) == "C1 is under water. 2 cards went damp. C2 floods in 3 moves."
   drag(tab, corner(tab, "A1", 2, 3), middle(tab, "E2"))
   expect notice(tab) == "Last chance for 2 soaked cards!"
-  expect tally(tab) == ["0", "0 of 8", "0", "0"]
+  expect tally(tab) == ["0", "0 of {door}", "0", "0"]
 
   // The two soaked cards finish 8d 7c 6h 5c.
   drag(tab, corner(tab, "C1", 0, 2), middle(tab, "D3"))
   expect notice(tab) == "Run rescued, for 80 points. C2 floods in 1 move."
-  expect tally(tab) == ["80", "1 of 8", "0", "80"]
+  expect tally(tab) == ["80", "1 of {door}", "0", "80"]
 }
 
 test "a buried card is lifted with those on it, and a second click puts them back" {

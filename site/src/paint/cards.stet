@@ -4,7 +4,8 @@ import math { tau }
 import ../card { Card, Face, Suit, Wetness }
 import ../geometry { Area, Point, mix }
 import ./shapes {
-  Pen, draw_line, drop_shape, fill_box, fill_shape, glow, lamplight, outline_box, scatter, serif, set_font, shade_box, stroke,
+  Pen, draw_line, drop_shape, fill_box, fill_shape, glow, lamplight, outline_box, scatter, serif,
+  set_font, shade_box, stroke,
 }
 
 const sheet = Area { x: -50.0, y: -70.0, width: 100.0, height: 140.0 }
