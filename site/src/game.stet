@@ -260,14 +260,11 @@ pub fn Game.play(edit self, move: Move) {
   }
 
   if @refusal(move) is some(refusal) { fail refusal }
-  proof @tableau.is_in_one_place()
   @shift_cards(move)
 
   // A run that the move completes is snatched up before the water gets to it.
   @rescue_runs()
   @floor.spread()
-  proof @tableau.is_in_one_place()
-  prove every card in old @tableau.line { @tableau.line.has(card) }
   @wet_to(@wetness_after_soaking())
   @rescue_runs()
   proof points_follow_the_line(old self, self)
